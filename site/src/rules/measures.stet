@@ -1,0 +1,64 @@
+// Weights, money and minutes, as a chef types them and reads them. They're all whole numbers
+// inside, so no sum depends on how a fraction happens to round.
+
+// These limits are far beyond any joint, and are there to catch a slip of the finger.
+pub type Grams = Int where 0 <= it <= 50_000
+pub type Weight = Int where 1 <= it <= 50_000
+pub type Pence = Int where 0 <= it <= 1_000_000
+pub type Price = Int where 1 <= it <= 1_000_000
+pub type Portion = Int where 50 <= it <= 1000
+pub type Minutes = Int where 1 <= it <= 1440
+
+// Reads kilograms, as in "4.85" or "4,85 kg", or grams that say so, as in "850 g".
+pub fn read_grams(typed: Str) -> Grams? {
+  text = typed.trim().lower_ascii()
+  if text.strip_suffix("kg") is some(number) { return Grams.of(try read_fixed(number, 3)) }
+  if text.strip_suffix("g") is some(number) { return Grams.of(try read_fixed(number, 0)) }
+  Grams.of(try read_fixed(text, 3))
+}
+
+// Reads pounds, as in "78" or "£78.50".
+pub fn read_pence(typed: Str) -> Pence? {
+  text = typed.trim()
+  Pence.of(try read_fixed(text.strip_prefix("£") else text, 2))
+}
+
+pub fn read_weight(typed: Str) -> Weight? { Weight.of(try read_grams(typed)) }
+pub fn read_price(typed: Str) -> Price? { Price.of(try read_pence(typed)) }
+pub fn read_minutes(typed: Str) -> Minutes? { Minutes.of(try read_fixed(typed, 0)) }
+
+pub fn read_portion(typed: Str) -> Portion? {
+  text = typed.trim()
+  Portion.of(try read_fixed(text.strip_suffix("g") else text, 0))
+}
+
+// Reads a number of at most `places` decimals, counted in units of the last place.
+fn read_fixed(typed: Str, places: Size) -> Int? {
+  text = typed.trim().replace(",", ".")
+  (whole, after_point) = text.cut('.')
+  fraction = after_point else ""
+  if fraction.size > places or (whole.is_empty() and fraction.is_empty()) { return none }
+  "{whole}{fraction}{"0".repeat(places - fraction.size)}".parse_digits(10)
+}
+
+pub fn plain_kilos(grams: Int) -> Text { "{grams / 1000}.{(grams % 1000).zero_pad(3)}" }
+pub fn plain_pounds(pence: Int) -> Text { "{pence / 100}.{(pence % 100).zero_pad(2)}" }
+
+pub fn weight_text(grams: Int) -> Text {
+  if grams < 1000 { "{grams} g" } else { "{plain_kilos(grams)} kg" }
+}
+
+pub fn money_text(pence: Int) -> Text {
+  "£{(pence / 100).with_commas()}.{(pence % 100).zero_pad(2)}"
+}
+
+pub fn minutes_text(minutes: Int) -> Text {
+  if minutes < 60 { return "{minutes} min" }
+  if minutes % 60 == 0 { "{minutes / 60} hr" } else { "{minutes / 60} hr {minutes % 60} min" }
+}
+
+// A part of a second counts as a whole one, so a countdown shows zero only when it's over.
+pub fn countdown_text(left: Duration) -> Text {
+  seconds = left.round_up(1s).seconds()
+  "{seconds / 3600}:{(seconds / 60 % 60).zero_pad(2)}:{(seconds % 60).zero_pad(2)}"
+}

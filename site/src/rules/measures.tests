@@ -1,0 +1,36 @@
+test "a weight is in kilograms unless it says grams" {
+  expect read_grams(each("4.85", "4,850", " 4.85 KG ", "4850g", "4850 g")) == 4850
+  expect read_grams(".5") == 500
+  expect read_grams("5") == 5000
+}
+
+test "what isn't a weight is never guessed at" {
+  expect read_weight(each("", ".", "kg", "0", "-4", "4.8505", "4.8.5", "4 5", "1e3")) is none
+  expect read_weight(each("4850", "4.5 g", "9 lb", "99999999999999999999999")) is none
+}
+
+test "money is in pounds and pence" {
+  expect read_price(each("78.5", "£78.50", "78,50", "£ 78.50")) == 7850
+  expect read_price(each("", "£", "0", "-1", "78.505", "1,250", "10000.01")) is none
+  expect read_pence("0") == 0
+}
+
+test "portions and minutes are whole numbers" {
+  expect read_portion(each("160", "160 g")) == 160
+  expect read_portion(each("49", "1001", "160.5")) is none
+  expect read_minutes("90") == 90
+  expect read_minutes(each("", "0", "1.5", "1441")) is none
+}
+
+test "what the page writes in a field reads back the same" (grams: Grams, pence: Pence) {
+  expect read_grams(plain_kilos(grams)) == grams
+  expect read_grams(weight_text(grams)) == grams
+  expect read_pence(plain_pounds(pence)) == pence
+}
+
+expect weight_text(999) == "999 g"
+expect weight_text(4050) == "4.050 kg"
+expect money_text(5) == "£0.05"
+expect money_text(123_450) == "£1,234.50"
+expect [45, 60, 100].map(minutes_text) == ["45 min", "1 hr", "1 hr 40 min"]
+expect [0s, 1ms, 3725s].map(countdown_text) == ["0:00:00", "0:00:01", "1:02:05"]
