@@ -1,0 +1,47 @@
+// A kitchen timer. It keeps the moment at which it's due, and never counts down by itself, so it
+// stays right while the page is closed or the device is asleep.
+import json { Json }
+import ./measures { Minutes }
+
+// On the practice clock, an hour passes in ten seconds.
+pub table Pace | speed: Int {
+  real         | 1
+  practice     | 360
+}
+
+pub Pace is Json
+
+// `minutes` is the whole wait that was asked for, with any that were added later.
+pub data Timer { pace: Pace, started: Moment, due: Moment, minutes: Int }
+pub Timer is Json
+
+const time_to_take_back = 1m
+
+pub fn Timer.new(minutes: Minutes, pace: Pace, now: Moment) -> Timer {
+  claim if pace == :real { result.due == now + 1m * minutes }
+
+  Timer { pace, started: now, due: now + 1m * minutes / pace.speed, minutes }
+}
+
+pub fn Timer.is_running(self, now: Moment) -> Bool { now < @due }
+
+// These two are in the kitchen's time, which for a practice joint is faster than the wall clock's.
+pub fn Timer.left(self, now: Moment) -> Duration { max(@due - now, 0s) * @pace.speed }
+pub fn Timer.waited(self, now: Moment) -> Duration { max(now - @started, 0s) * @pace.speed }
+
+// How much of the wait is still to come, from 0 to 1.
+pub fn Timer.share_left(self, now: Moment) -> F64 {
+  min(@left(now).float_seconds() / (F64(@minutes) * 60.0), 1.0)
+}
+
+// After the bell, the extra minutes count from now, so that she gets all that she asked for.
+pub fn Timer.extend(edit self, extra: Minutes, now: Moment) {
+  claim @due >= old @due
+
+  @due = max(@due, now) + 1m * extra / @pace.speed
+  @minutes += extra
+}
+
+// A timer that was set wrongly can be taken back in its first minute. Any later, and that would be
+// a way to cut a wait short without its showing.
+pub fn Timer.can_take_back(self, now: Moment) -> Bool { @waited(now) < time_to_take_back }
