@@ -1,0 +1,133 @@
+// The record of one joint: what was paid, what it weighed after each stage, and the timer that's
+// set for it. Other files can read a Joint, but only the functions here can change one.
+import json { Json }
+import ./measures { Grams, Minutes, Pence, Price, Weight }
+import ./timer { Pace, Timer }
+
+pub type Stage = weigh | trim | roast | rest | hold
+
+pub fn Stage.has_wait(self) -> Bool { self is :roast | :rest | :hold }
+
+// The trimmings that she keeps, and what she reckons they're worth.
+pub data Stockpot { grams: Grams = 0, pence_per_kilo: Pence = 0 }
+
+// What she enters at the end of a stage. `stockpot` counts only at the trim.
+pub data Reading { stage: Stage, grams: Weight, stockpot: Stockpot = Stockpot {} }
+
+// A finished stage, with the timer that ran its wait.
+pub data Weighing { grams: Weight, at: Moment, timer: Timer? }
+
+pub fn Weighing.was_cut_short(self) -> Bool { @timer is some(wait) and wait.is_running(@at) }
+
+pub type Refusal =
+  | heavier_than_before(grams: Weight)
+  | more_than_came_off(grams: Int)
+  | trimmings_dearer_than_joint
+  | out_of_turn
+
+pub type Joint {
+  pub readonly paid: Price,
+  pub readonly pace: Pace,
+  pub readonly weighings: List<Weighing> = [],  // One for each finished stage, in their order.
+  pub readonly stockpot: Stockpot = Stockpot {},
+  pub readonly timer: Timer? = none,
+}
+  claim @weighings.size <= Stage.all.size
+  // The joint never gains weight.
+  // allow(slow-guard): there are five weighings at most.
+  claim every later in 0..@weighings.size {
+    every earlier in 0..later { @weighings[later].grams <= @weighings[earlier].grams }
+  }
+  // The stockpot gets only what the knife took off, at no more than the joint cost by the kilo.
+  claim if @weighings.size < 2 {
+    @stockpot == Stockpot {}
+  } else {
+    @stockpot.grams <= @weighings[0].grams - @weighings[1].grams
+      and @stockpot.pence_per_kilo * @weighings[0].grams <= @paid * 1000
+  }
+
+pub Stockpot is Json
+pub Weighing is Json
+pub Joint is Json
+
+pub fn Joint.new(paid: Price, pace: Pace) -> Joint { Joint { paid, pace } }
+
+// The stage that's waiting for its weighing, or none once the test is over.
+pub fn Joint.stage(self) -> Stage? { Stage.all.get(@weighings.size) }
+
+pub fn Joint.weighing(self, stage: Stage) -> Weighing? { @weighings.get(Int(stage)) }
+
+pub fn Joint.is_provisional(self) -> Bool { @weighings.any(weighing => weighing.was_cut_short()) }
+
+// Ends the current stage. If its timer is still running, that cuts the wait short.
+pub fn Joint.weigh(edit self, reading: Reading, now: Moment) {
+  spec is_heavier = any earlier in old @weighings { reading.grams > earlier.grams }
+  spec is_in_turn =
+    old @stage() == reading.stage and (old @timer is not none or not reading.stage.has_wait())
+  spec is_early = old @timer is some(wait) and now < wait.due
+  claim succeeds == (is_in_turn and not is_heavier and (old self).has_room_for_stockpot(reading))
+  claim if fails { identical(self, old self) }
+  claim if succeeds {
+    @weighings == old @weighings + [Weighing { grams: reading.grams, at: now, timer: old @timer }]
+  }
+
+  claim if succeeds { @is_provisional() == (old @is_provisional() or is_early) }
+  claim @paid == old @paid
+
+  if @stage() != reading.stage { fail Refusal.out_of_turn }
+  if reading.stage.has_wait() and @timer is none { fail Refusal.out_of_turn }
+  if @objection_to(reading) is some(refusal) { fail refusal }
+
+  @weighings.push(Weighing { grams: reading.grams, at: now, timer: @timer.take() })
+  if reading.stage == :trim { @stockpot = reading.stockpot }
+}
+
+spec fn Joint.has_room_for_stockpot(self, reading: Reading) -> Bool {
+  if reading.stage != :trim { return true }
+  delivered = @weighings.first() else return false
+  reading.grams + reading.stockpot.grams <= delivered.grams
+    and reading.stockpot.pence_per_kilo * delivered.grams <= @paid * 1000
+}
+
+// Why this reading can't stand beside the other entries, if it can't.
+pub fn Joint.objection_to(self, reading: Reading) -> Refusal? {
+  position = Int(reading.stage)
+  if @weighings.get(position - 1) is some(before) and reading.grams > before.grams {
+    return :heavier_than_before(before.grams)
+  }
+
+  if reading.stage == :trim and @weighing(:weigh) is some(delivered) {
+    return reading.stockpot.objection(@paid, delivered.grams, reading.grams)
+  }
+
+  none
+}
+
+fn Stockpot.objection(self, paid: Price, delivered: Weight, trimmed: Weight) -> Refusal? {
+  if @grams > delivered - trimmed { return :more_than_came_off(delivered - trimmed) }
+  if @pence_per_kilo * delivered > paid * 1000 { return :trimmings_dearer_than_joint }
+  none
+}
+
+// A second press, or one from a page that's out of date, leaves the timer as it is.
+pub fn Joint.start_timer(edit self, stage: Stage, minutes: Minutes, now: Moment) {
+  claim if old @timer is not none { identical(self, old self) }
+  claim identical(@weighings, old @weighings)
+
+  if @stage() == stage and stage.has_wait() and @timer is none {
+    @timer = Timer(minutes, @pace, now)
+  }
+}
+
+pub fn Joint.extend_timer(edit self, extra: Minutes, now: Moment) {
+  claim identical(@weighings, old @weighings)
+
+  if edit @timer is some(wait) { wait.extend(extra, now) }
+}
+
+pub fn Joint.take_back_timer(edit self, now: Moment) {
+  claim if old @timer is some(wait) and now - wait.started >= 1m { identical(self, old self) }
+  claim identical(@weighings, old @weighings)
+
+  if @timer is some(wait) and wait.can_take_back(now) { @timer = none }
+}

@@ -1,0 +1,53 @@
+import ./samples { joint_after, noon }
+
+test "the stages come in order, and end after the hold" {
+  expect joint_after(0).stage() == :weigh
+  expect joint_after(3).stage() == :rest
+  expect joint_after(5).stage() is none
+  expect not joint_after(5).is_provisional()
+}
+
+test "a gram too many is refused, and the same weight is taken" {
+  var joint = joint_after(2)
+  joint.start_timer(:roast, 90, noon)
+  expect joint.weigh(
+    Reading { stage: :roast, grams: 4401 },
+    noon,
+  ) fails Refusal.heavier_than_before(4400)
+  expect joint.timer?.due == noon + 90m
+  joint.weigh(Reading { stage: :roast, grams: 4400 }, noon + 90m)
+  expect joint.timer is none and not joint.is_provisional()
+}
+
+test "a wait that's cut by an instant leaves the joint provisional to the end" {
+  var joint = joint_after(3)
+  joint.start_timer(:rest, 30, noon)
+  joint.weigh(Reading { stage: :rest, grams: 3400 }, noon + 30m - 1ms)
+  joint.start_timer(:hold, 60, noon + 1h)
+  joint.weigh(Reading { stage: :hold, grams: 3000 }, noon + 3h)
+  expect joint.is_provisional()
+}
+
+test "a wait can't be skipped, and a stage can't be weighed twice" {
+  var joint = joint_after(2)
+  reading = Reading { stage: each(Stage.trim, Stage.roast, Stage.rest), grams: 3000 }
+  expect joint.weigh(reading, noon) fails Refusal.out_of_turn
+}
+
+test "the stockpot can have all that came off at the joint's own price, and no more" {
+  var joint = joint_after(1)
+  expect joint.weigh(trim_keeping(601, 300), noon) fails Refusal.more_than_came_off(600)
+  expect joint.weigh(trim_keeping(600, 1201), noon) fails Refusal.trimmings_dearer_than_joint
+  joint.weigh(trim_keeping(600, 1200), noon)
+  expect joint.stockpot == Stockpot { grams: 600, pence_per_kilo: 1200 }
+}
+
+fn trim_keeping(grams: Grams, pence_per_kilo: Pence) -> Reading {
+  Reading { stage: :trim, grams: 4400, stockpot: Stockpot { grams, pence_per_kilo } }
+}
+
+test "a saved joint that has gained weight isn't read" {
+  saved = json.encode(joint_after(5))
+  expect json.try_decode<Joint>(saved) == joint_after(5)
+  expect json.try_decode<Joint>(saved.replace("2900", "3900")) is none
+}
