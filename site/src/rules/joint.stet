@@ -21,6 +21,7 @@ pub fn Weighing.was_cut_short(self) -> Bool { @timer is some(wait) and wait.is_r
 
 pub type Refusal =
   | heavier_than_before(grams: Weight)
+  | lighter_than_after(grams: Weight)
   | more_than_came_off(grams: Int)
   | trimmings_dearer_than_joint
   | out_of_turn
@@ -89,11 +90,51 @@ spec fn Joint.has_room_for_stockpot(self, reading: Reading) -> Bool {
     and reading.stockpot.pence_per_kilo * delivered.grams <= @paid * 1000
 }
 
+// Mends a slip in a stage that's over. No correction can make a short wait look like a full one.
+pub fn Joint.correct(edit self, reading: Reading) {
+  claim if fails {
+    identical(self, old self)
+  } else {
+    @weighing(reading.stage)?.grams == reading.grams
+  }
+
+  claim every other: Stage {
+    other == reading.stage or @weighing(other) == old @weighing(other)
+  }
+
+  claim @timer == old @timer and @paid == old @paid
+  claim @is_provisional() == old @is_provisional()
+
+  if @weighing(reading.stage) is none { fail Refusal.out_of_turn }
+  if @objection_to(reading) is some(refusal) { fail refusal }
+
+  @weighings[Int(reading.stage)].grams = reading.grams
+  if reading.stage == :trim { @stockpot = reading.stockpot }
+}
+
+pub fn Joint.correct_price(edit self, paid: Price) {
+  claim identical(self, if fails { old self } else { Joint { ..old self, paid } })
+
+  if @weighing(:weigh) is some(delivered) and @stockpot.is_dearer(paid, delivered.grams) {
+    fail Refusal.trimmings_dearer_than_joint
+  }
+
+  @paid = paid
+}
+
 // Why this reading can't stand beside the other entries, if it can't.
 pub fn Joint.objection_to(self, reading: Reading) -> Refusal? {
   position = Int(reading.stage)
   if @weighings.get(position - 1) is some(before) and reading.grams > before.grams {
     return :heavier_than_before(before.grams)
+  }
+
+  if @weighings.get(position + 1) is some(after) and reading.grams < after.grams {
+    return :lighter_than_after(after.grams)
+  }
+
+  if reading.stage == :weigh and @weighing(:trim) is some(trimmed) {
+    return @stockpot.objection(@paid, reading.grams, trimmed.grams)
   }
 
   if reading.stage == :trim and @weighing(:weigh) is some(delivered) {
@@ -105,8 +146,12 @@ pub fn Joint.objection_to(self, reading: Reading) -> Refusal? {
 
 fn Stockpot.objection(self, paid: Price, delivered: Weight, trimmed: Weight) -> Refusal? {
   if @grams > delivered - trimmed { return :more_than_came_off(delivered - trimmed) }
-  if @pence_per_kilo * delivered > paid * 1000 { return :trimmings_dearer_than_joint }
+  if @is_dearer(paid, delivered) { return :trimmings_dearer_than_joint }
   none
+}
+
+fn Stockpot.is_dearer(self, paid: Price, delivered: Weight) -> Bool {
+  @pence_per_kilo * delivered > paid * 1000
 }
 
 // A second press, or one from a page that's out of date, leaves the timer as it is.

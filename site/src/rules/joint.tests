@@ -10,10 +10,7 @@ test "the stages come in order, and end after the hold" {
 test "a gram too many is refused, and the same weight is taken" {
   var joint = joint_after(2)
   joint.start_timer(:roast, 90, noon)
-  expect joint.weigh(
-    Reading { stage: :roast, grams: 4401 },
-    noon,
-  ) fails Refusal.heavier_than_before(4400)
+  expect joint.weigh(Reading { stage: :roast, grams: 4401 }, noon) fails :heavier_than_before(4400)
   expect joint.timer?.due == noon + 90m
   joint.weigh(Reading { stage: :roast, grams: 4400 }, noon + 90m)
   expect joint.timer is none and not joint.is_provisional()
@@ -31,13 +28,13 @@ test "a wait that's cut by an instant leaves the joint provisional to the end" {
 test "a wait can't be skipped, and a stage can't be weighed twice" {
   var joint = joint_after(2)
   reading = Reading { stage: each(Stage.trim, Stage.roast, Stage.rest), grams: 3000 }
-  expect joint.weigh(reading, noon) fails Refusal.out_of_turn
+  expect joint.weigh(reading, noon) fails :out_of_turn
 }
 
 test "the stockpot can have all that came off at the joint's own price, and no more" {
   var joint = joint_after(1)
-  expect joint.weigh(trim_keeping(601, 300), noon) fails Refusal.more_than_came_off(600)
-  expect joint.weigh(trim_keeping(600, 1201), noon) fails Refusal.trimmings_dearer_than_joint
+  expect joint.weigh(trim_keeping(601, 300), noon) fails :more_than_came_off(600)
+  expect joint.weigh(trim_keeping(600, 1201), noon) fails :trimmings_dearer_than_joint
   joint.weigh(trim_keeping(600, 1200), noon)
   expect joint.stockpot == Stockpot { grams: 600, pence_per_kilo: 1200 }
 }
@@ -50,4 +47,26 @@ test "a saved joint that has gained weight isn't read" {
   saved = json.encode(joint_after(5))
   expect json.try_decode<Joint>(saved) == joint_after(5)
   expect json.try_decode<Joint>(saved.replace("2900", "3900")) is none
+}
+
+test "a correction has to fit between its neighbours" {
+  var joint = joint_after(5)
+  expect joint.correct(Reading { stage: :roast, grams: 4401 }) fails :heavier_than_before(4400)
+  expect joint.correct(Reading { stage: :roast, grams: 3349 }) fails :lighter_than_after(3350)
+  grams = each(3350, 4400)
+  joint.correct(Reading { stage: :roast, grams })
+  expect joint.weighings.map(it => Int(it.grams)) == [5000, 4400, grams, 3350, 2900]
+}
+
+test "a correction can't leave the stockpot with more than it could have had" {
+  var joint = joint_after(2)
+  expect joint.correct(Reading { stage: :weigh, grams: 4899 }) fails :more_than_came_off(499)
+  expect joint.correct_price(1499) fails :trimmings_dearer_than_joint
+  joint.correct_price(1500)
+  expect joint.paid == 1500
+}
+
+test "a stage that isn't over can't be corrected" {
+  var joint = joint_after(2)
+  expect joint.correct(Reading { stage: :roast, grams: 3000 }) fails :out_of_turn
 }
