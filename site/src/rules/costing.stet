@@ -1,0 +1,96 @@
+// What a joint's record comes to, in money and in plates. Nothing here is saved, so a corrected
+// entry changes every figure that follows from it.
+import ./joint { Joint, Stage }
+import ./measures { Portion }
+
+// Where the money that was paid has gone, in pence.
+pub data Account { meat: Int, stockpot: Int }
+
+// The stockpot's credit is rounded down, and the meat that's left carries all the rest.
+pub fn account(joint: Joint) -> Account {
+  claim result.meat + result.stockpot == joint.paid
+  claim result.stockpot == joint.stockpot.grams * joint.stockpot.pence_per_kilo / 1000
+
+  // However she values the trimmings, they never make the meat look free.
+  claim result.stockpot >= 0 and result.meat > 0
+
+  credit = joint.stockpot.grams * joint.stockpot.pence_per_kilo / 1000
+  Account { meat: joint.paid - credit, stockpot: credit }
+}
+
+// How things stood at the end of one stage, and what that stage alone took.
+pub data Line {
+  key stage: Stage,
+  grams: Int,
+  grams_lost: Int,
+  plates: Int,
+  plates_lost: Int,
+  portion_cost: Int?,
+}
+
+pub fn lines(joint: Joint, portion: Portion) -> List<Line> {
+  claim result.size == joint.weighings.size
+  claim every i in 0..result.size { result[i] == line_at(joint, portion, i) }
+
+  List.filled_by(joint.weighings.size, position => line_at(joint, portion, position))
+}
+
+fn line_at(joint: Joint, portion: Portion, position: Int) -> Line {
+  require 0 <= position < joint.weighings.size
+  claim result.grams == joint.weighings[position].grams
+
+  // Only whole plates count, since nobody can be sold the end that's left over.
+  claim result.plates * portion <= result.grams < (result.plates + 1) * portion
+
+  grams: Int = joint.weighings[position].grams
+  before: Int = joint.weighings[max(position - 1, 0)].grams
+  plates = grams / portion
+
+  // Until it's trimmed, the joint carries the whole invoice.
+  carried: Int = if position == 0 { joint.paid } else { account(joint).meat }
+
+  Line {
+    stage: Stage.all[position],
+    grams,
+    grams_lost: before - grams,
+    plates,
+    plates_lost: before / portion - plates,
+    portion_cost: cost_each(carried, plates),
+  }
+}
+
+// It's rounded up, so the plates always cover the money, and a penny less on each wouldn't.
+fn cost_each(pence: Int, plates: Int) -> Int? {
+  require pence > 0 and plates >= 0
+  claim (result is none) == (plates == 0)
+  claim if result is some(cost) { (cost - 1) * plates < pence <= cost * plates }
+
+  if plates == 0 { none } else { pence.ceil_div(plates) }
+}
+
+// The plates of the last line and the stockpot pay for the joint between them.
+pub proof fn plates_cover_the_invoice(joint: Joint, portion: Portion) {
+  claim if lines(joint, portion).last() is some(last) and last.portion_cost is some(cost) {
+    0 <= cost * last.plates + account(joint).stockpot - joint.paid < last.plates
+  }
+}
+
+// Each plate that goes is put down to the stage that took it, and no stage gives one back.
+pub proof fn every_plate_is_counted(joint: Joint, portion: Portion) {
+  spec all = lines(joint, portion)
+  claim every i in 1..all.size {
+    all[i].plates_lost >= 0 and all[i].plates + all[i].plates_lost == all[i - 1].plates
+  }
+}
+
+// A credit at the trim can rightly bring the cost down, as when the trimmings come out of the end
+// that was left over. Nothing else ever does.
+pub proof fn only_a_credit_lowers_the_cost(joint: Joint, portion: Portion, position: Int) {
+  require 1 <= position < joint.weighings.size
+  require position != Int(Stage.trim) or account(joint).stockpot == 0
+
+  spec all = lines(joint, portion)
+  claim if all[position].portion_cost is some(after) {
+    all[position - 1].portion_cost is some(before) and before <= after
+  }
+}

@@ -1,0 +1,26 @@
+import ./joint { Reading, Stockpot }
+import ./samples { joint_after, noon }
+
+test "the sample joint, worked by hand at 200 g a portion" {
+  found = lines(joint_after(5), 200)
+  expect found.map(line => line.grams_lost) == [0, 600, 900, 150, 450]
+  expect found.map(line => line.plates) == [25, 22, 17, 16, 14]
+  expect found.map(line => line.plates_lost) == [0, 3, 5, 1, 2]
+  expect found.filter_map(line => line.portion_cost) == [240, 266, 345, 366, 418]
+}
+
+test "the meat carries the whole invoice until there are trimmings" {
+  expect account(joint_after(each(0, 1))) == Account { meat: 6000, stockpot: 0 }
+  expect account(joint_after(each(2, 5))) == Account { meat: 5850, stockpot: 150 }
+}
+
+test "a trim that costs no whole plate still earns its credit, rounded down" {
+  var trimmed = joint_after(1)
+  stockpot = Stockpot { grams: 199, pence_per_kilo: 300 }
+  trimmed.weigh(Reading { stage: :trim, grams: 4800, stockpot }, noon)
+  expect account(trimmed) == Account { meat: 5941, stockpot: 59 }
+  expect lines(trimmed, 300).filter_map(line => line.portion_cost) == [375, 372]
+}
+
+expect lines(joint_after(0), 200).is_empty()
+expect cost_each(6000, 0) is none
