@@ -8,6 +8,8 @@ pub type Pence = Int where 0 <= it <= 1_000_000
 pub type Price = Int where 1 <= it <= 1_000_000
 pub type Portion = Int where 50 <= it <= 1000
 pub type Minutes = Int where 1 <= it <= 1440
+pub type Margin = Int where 0 <= it <= 95
+pub type Vat = Int where 0 <= it <= 30
 
 // Reads kilograms, as in "4.85" or "4,85 kg", or grams that say so, as in "850 g".
 pub fn read_grams(typed: Str) -> Grams? {
@@ -25,11 +27,14 @@ pub fn read_pence(typed: Str) -> Pence? {
 
 pub fn read_weight(typed: Str) -> Weight? { Weight.of(try read_grams(typed)) }
 pub fn read_price(typed: Str) -> Price? { Price.of(try read_pence(typed)) }
-pub fn read_minutes(typed: Str) -> Minutes? { Minutes.of(try read_fixed(typed, 0)) }
+pub fn read_minutes(typed: Str) -> Minutes? { Minutes.of(try read_whole(typed, "min")) }
+pub fn read_margin(typed: Str) -> Margin? { Margin.of(try read_whole(typed, "%")) }
+pub fn read_vat(typed: Str) -> Vat? { Vat.of(try read_whole(typed, "%")) }
+pub fn read_portion(typed: Str) -> Portion? { Portion.of(try read_whole(typed, "g")) }
 
-pub fn read_portion(typed: Str) -> Portion? {
+fn read_whole(typed: Str, unit: Str) -> Int? {
   text = typed.trim()
-  Portion.of(try read_fixed(text.strip_suffix("g") else text, 0))
+  read_fixed(text.strip_suffix(unit) else text, 0)
 }
 
 // Reads a number of at most `places` decimals, counted in units of the last place.

@@ -22,6 +22,12 @@ test "portions and minutes are whole numbers" {
   expect read_minutes(each("", "0", "1.5", "1441")) is none
 }
 
+test "a margin is short of 100%, which no price could meet" {
+  expect read_margin(each("68", "68 %")) == 68
+  expect read_margin(each("96", "100", "-5")) is none
+  expect read_vat("0") == 0
+}
+
 test "what the page writes in a field reads back the same" (grams: Grams, pence: Pence) {
   expect read_grams(plain_kilos(grams)) == grams
   expect read_grams(weight_text(grams)) == grams

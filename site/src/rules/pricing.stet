@@ -1,0 +1,57 @@
+// From what a portion costs to what the menu should say.
+import json { Json }
+import ./costing { account, lines }
+import ./joint { Joint }
+import ./measures { Margin, Pence, Portion, Vat }
+
+// `sides` is the cost of everything else on the plate. The margin is gross profit, as a
+// percentage of the price before VAT.
+pub data Terms { portion: Portion = 160, sides: Pence = 0, margin: Margin = 68, vat: Vat = 20 }
+pub Terms is Json
+
+// The lowest price, with VAT, that meets the margin.
+pub fn Terms.menu_price(self, portion_cost: Int) -> Int {
+  require portion_cost > 0
+  claim @is_met(result, portion_cost) and not @is_met(result - 1, portion_cost)
+
+  ((portion_cost + @sides) * (100 + @vat)).ceil_div(100 - @margin)
+}
+
+// The profit is at least the margin's share of the price before VAT. Both sides are multiplied by
+// 100 + vat, so that nothing is rounded.
+spec fn Terms.is_met(self, price: Int, portion_cost: Int) -> Bool {
+  profit = price * 100 - (portion_cost + @sides) * (100 + @vat)
+  profit * 100 >= @margin * price * 100
+}
+
+// What a price really earns, in tenths of a percent. It's rounded down, so a price that misses the
+// target never seems to reach it.
+pub fn Terms.margin_at(self, price: Int, portion_cost: Int) -> Int {
+  require price > 0
+  claim (result >= @margin * 10) == @is_met(price, portion_cost)
+
+  1000 - ((portion_cost + @sides) * (100 + @vat) * 10).ceil_div(price)
+}
+
+// If she sells every plate at the menu price, she makes her margin on all that she really spent.
+pub proof fn a_sold_out_joint_makes_the_margin(joint: Joint, terms: Terms) {
+  claim if lines(joint, terms.portion).last() is some(last) and last.portion_cost is some(cost) {
+    takings = terms.menu_price(cost) * last.plates
+    spent = joint.paid - account(joint).stockpot + terms.sides * last.plates
+    takings * (100 - terms.margin) >= spent * (100 + terms.vat)
+  }
+
+  if lines(joint, terms.portion).last() is some(last) and last.portion_cost is some(cost) {
+    costing.plates_cover_the_invoice(joint, terms.portion)
+    plates_add_up(terms, terms.menu_price(cost), cost, last.plates, account(joint).meat)
+  }
+}
+
+proof fn plates_add_up(terms: Terms, price: Int, cost: Int, plates: Int, meat: Int) {
+  require terms.is_met(price, cost) and plates >= 0 and meat <= cost * plates
+  claim price * plates * (100 - terms.margin) >= (meat + terms.sides * plates) * (100 + terms.vat)
+
+  prove price * (100 - terms.margin) >= (cost + terms.sides) * (100 + terms.vat)
+  prove price * (100 - terms.margin) * plates >= (cost + terms.sides) * (100 + terms.vat) * plates
+  prove cost * plates * (100 + terms.vat) >= meat * (100 + terms.vat)
+}
