@@ -1,0 +1,37 @@
+// The book's first opening: its title page, and the invoice of a new joint.
+import ../kitchen
+import ./invoice { InvoiceForm }
+
+pub view Cover() {
+  <div class="book">
+    <section class="leaf left title-page">
+      <p class="kicker">"A kitchen procedure in five weighings"</p>
+      <h1 tabindex="-1" autofocus>"The Roast Yield Test"</h1>
+      <p class="lede">
+        "Beef is bought raw and sold carved. Follow one joint from the delivery to the end of "
+        "service, and find what a served portion really costs."
+      </p>
+    </section>
+    <section class="leaf right">
+      <header>
+        <p class="kicker">"To begin"</p>
+        <h2 class="chapter">"Take one joint of beef"</h2>
+      </header>
+      <div>
+        <h3>"You will also need"</h3>
+        <ul class="needs">
+          <li>"The butcher’s invoice"</li>
+          <li>"A scale, kept beside you"</li>
+          <li>"A knife, and a bowl for trimmings"</li>
+          <li>"The oven and the warming cupboard"</li>
+          <li>"As long as a Sunday lunch lasts"</li>
+        </ul>
+      </div>
+      <InvoiceForm
+        written={none}
+        button="Begin the test"
+        on.save={kitchen.begin(value.name, value.paid, value.portion)}
+      />
+    </section>
+  </div>
+}
