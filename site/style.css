@@ -82,7 +82,7 @@ h3, .kicker { font: var(--label); letter-spacing: .18em; text-transform: upperca
 /* Forms have large targets, for wet hands. */
 
 form { display: grid; gap: 1rem; max-width: none; margin: 0 }
-form > footer { display: flex; flex-wrap: wrap; justify-content: start; gap: .6rem; margin: 0; padding: 0 }
+form > footer { display: flex; flex-wrap: wrap; justify-content: start; gap: .6rem; margin: 0; padding: 0; border: 0 }
 .pair { display: grid; grid-template-columns: 1fr 1fr; gap: 1rem 1.6rem }
 
 button { font-family: inherit }

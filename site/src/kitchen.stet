@@ -1,7 +1,7 @@
 // The page's state: the book, which is saved in the browser, and the joint that's open in this tab.
 import storage
 import ./rules/book { Book }
-import ./rules/joint { Joint }
+import ./rules/joint { Joint, Reading }
 import ./rules/measures { Portion, Price }
 import ./rules/pricing { Terms }
 
@@ -19,4 +19,9 @@ pub fn close() { @bookmark.set(no_joint) }
 pub fn begin(name: Str, paid: Price, portion: Portion) {
   now = Clock.now()
   open(@saved.change(it => it.add(name, Joint(paid, :real), Terms { portion }, now)))
+}
+
+pub fn weigh(id: Int, reading: Reading) {
+  now = Clock.now()
+  @saved.change(it => it.change(id, entry => entry.joint.weigh(reading, now)))
 }

@@ -1,13 +1,23 @@
 // The book, open at one joint.
 import ../rules/book { Entry }
-import ../rules/measures { money_text }
+import ./draft { Draft }
+import ./stage { StagePage }
 
 pub view Spread(entry: Entry) {
+  <header class="running-head"><h1>{entry.name}</h1></header>
   <div class="book">
-    <section class="leaf left">
-      <h1 class="chapter">{entry.name}</h1>
-      <p class="lede">"Bought for {money_text(entry.joint.paid)}"</p>
-    </section>
+    <Instructions key={entry.joint.weighings.size} entry={entry}/>
     <section class="leaf right"></section>
   </div>
+}
+
+// This starts afresh at each stage.
+view Instructions(entry: Entry) {
+  var typed = Draft {}
+
+  <section class="leaf left">
+    if entry.joint.stage() is some(current) {
+      <StagePage entry={entry} stage={current} typed={edit @typed}/>
+    }
+  </section>
 }

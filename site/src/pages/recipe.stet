@@ -1,0 +1,60 @@
+// The book's words for each stage.
+import ../rules/joint { Stage }
+
+pub table title(stage: Stage) -> Str {
+  :weigh => "Weigh"
+  :trim  => "Trim"
+  :roast => "Roast"
+  :rest  => "Rest"
+  :hold  => "Hold"
+}
+
+pub table heading(stage: Stage) -> Str {
+  :weigh => "Weigh it as it came"
+  :trim  => "Trim and tie"
+  :roast => "Into the oven"
+  :rest  => "Leave it to rest"
+  :hold  => "Hold it through lunch"
+}
+
+pub table ordinal(stage: Stage) -> Str {
+  :weigh => "first"
+  :trim  => "second"
+  :roast => "third"
+  :rest  => "fourth"
+  :hold  => "last"
+}
+
+pub table weight_label(stage: Stage) -> Str {
+  :weigh => "Weight as delivered"
+  :trim  => "Weight once trimmed"
+  :roast => "Weight out of the oven"
+  :rest  => "Weight once rested"
+  :hold  => "Weight at the end of service"
+}
+
+pub fn method(stage: Stage) -> List<Text> {
+  match stage {
+    :weigh => [
+      "Take the joint out of its wrapping, and pat it dry.",
+      "Set a clean tray on the scale and bring it to zero. Do the same at every weighing.",
+      "Weigh the joint whole, fat, bone and all. Believe the scale, whatever the label says.",
+    ]
+    :trim => [
+      "Take off whatever you wouldn’t serve: bone, sinew and spare fat. Tie the joint and weigh it.",
+      "Weigh any trimmings that will really go in the stockpot. What goes in the bin earns nothing.",
+    ]
+    :roast => [
+      "Roast it just as you would on a Sunday. The timer only keeps time: you judge when it’s cooked.",
+      "Lift it from the tin, and weigh it at once.",
+    ]
+    :rest => [
+      "Cover it loosely, and leave it alone for as long as you usually do.",
+      "Pour the juices off for the gravy, and weigh the meat without them.",
+    ]
+    :hold => [
+      "Keep it whole in the warming cupboard, at your usual safe heat, from first orders to last.",
+      "Drain it and weigh it. This is the joint that your last table is served from.",
+    ]
+  }
+}

@@ -1,0 +1,16 @@
+import ../rules/book { Entry }
+import ../rules/joint { Stage }
+import ./draft { Draft }
+import ./recipe
+import ./weighing { WeighingForm }
+
+pub view StagePage(entry: Entry, stage: Stage, edit typed: Draft) {
+  <header>
+    <p class="kicker">"The {recipe.ordinal(stage)} weighing"</p>
+    <h2 class="chapter">{recipe.heading(stage)}</h2>
+  </header>
+  <ol class="method">
+    for step in recipe.method(stage) { <li>{step}</li> }
+  </ol>
+  <WeighingForm entry={entry} stage={stage} typed={edit @typed}/>
+}

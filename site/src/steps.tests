@@ -1,0 +1,27 @@
+// The steps that the page tests share. They enter the same joint as rules/samples.tests.
+import test_tabs { BrowserTab, css, open_tab }
+
+pub fn begin_topside() -> BrowserTab {
+  tab = open_tab("/")
+  tab.type("The joint", "Topside")
+  tab.type("Invoice price", "60")
+  tab.type("One portion", "200")
+  tab.click("Begin the test")
+  tab
+}
+
+pub fn write_weight(tab: BrowserTab, kilos: Str) {
+  tab.type(css("#weight"), kilos)
+  tab.click("Write it down")
+}
+
+pub fn trimmed_topside() -> BrowserTab {
+  tab = begin_topside()
+  write_weight(tab, "5")
+  tab.type("Kept for the stockpot", "0.5")
+  tab.type("Their worth", "3")
+  write_weight(tab, "4.4")
+  tab
+}
+
+pub fn chapter(tab: BrowserTab) -> Text { tab.texts(css(".chapter")).join(", ") }
