@@ -1,3 +1,4 @@
+import widgets/dialog
 import ./kitchen
 import ./pages/cover { Cover }
 import ./pages/spread { Spread }
@@ -9,5 +10,6 @@ view Page() {
     } else {
       <Cover/>
     }
+    <dialog.ConfirmDialog/>
   </main>
 }

@@ -1,8 +1,8 @@
 // The page's state: the book, which is saved in the browser, and the joint that's open in this tab.
 import storage
 import ./rules/book { Book }
-import ./rules/joint { Joint, Reading }
-import ./rules/measures { Portion, Price }
+import ./rules/joint { Joint, Reading, Stage }
+import ./rules/measures { Minutes, Portion, Price }
 import ./rules/pricing { Terms }
 
 const no_joint = 0
@@ -13,15 +13,44 @@ live bookmark = storage.slot("open-joint", no_joint, area: :session)
 
 pub live open_entry = @saved.value.find(@bookmark.value)
 
+// The time that the timers are drawn at. What's recorded always comes from the clock itself.
+pub var now = Clock.now()
+
+live timers = @saved.value.entries.filter_map(entry => entry.joint.timer)
+
+task keep_time {
+  run while not @timers.is_empty()
+  restart on @timers
+
+  loop {
+    @now = Clock.now()
+    await sleep(500ms)
+  }
+}
+
 pub fn open(id: Int) { @bookmark.set(id) }
 pub fn close() { @bookmark.set(no_joint) }
 
 pub fn begin(name: Str, paid: Price, portion: Portion) {
-  now = Clock.now()
-  open(@saved.change(it => it.add(name, Joint(paid, :real), Terms { portion }, now)))
+  moment = Clock.now()
+  open(@saved.change(it => it.add(name, Joint(paid, :real), Terms { portion }, moment)))
 }
 
-pub fn weigh(id: Int, reading: Reading) {
-  now = Clock.now()
-  @saved.change(it => it.change(id, entry => entry.joint.weigh(reading, now)))
+pub fn weigh(id: Int, reading: Reading, moment: Moment) {
+  @saved.change(it => it.change(id, entry => entry.joint.weigh(reading, moment)))
+}
+
+pub fn start_timer(id: Int, stage: Stage, minutes: Minutes) {
+  moment = Clock.now()
+  @saved.change(it => it.change(id, entry => entry.joint.start_timer(stage, minutes, moment)))
+}
+
+pub fn extend_timer(id: Int, extra: Minutes) {
+  moment = Clock.now()
+  @saved.change(it => it.change(id, entry => entry.joint.extend_timer(extra, moment)))
+}
+
+pub fn take_back_timer(id: Int) {
+  moment = Clock.now()
+  @saved.change(it => it.change(id, entry => entry.joint.take_back_timer(moment)))
 }

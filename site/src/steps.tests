@@ -24,4 +24,9 @@ pub fn trimmed_topside() -> BrowserTab {
   tab
 }
 
+pub fn start_timer(tab: BrowserTab, minutes: Int) {
+  tab.type("Set the timer for", "{minutes}")
+  tab.click("Start the timer")
+}
+
 pub fn chapter(tab: BrowserTab) -> Text { tab.texts(css(".chapter")).join(", ") }

@@ -1,9 +1,9 @@
-// What she has typed for a weighing, and the queries that it can raise.
+// What she has typed on a stage's page, and the queries that it can raise.
 import ../parts/field { Query }
 import ../rules/joint { Reading, Refusal, Stage, Stockpot }
 import ../rules/measures { read_grams, read_pence, read_weight, weight_text }
 
-pub data Draft { weight: Text = "", kept: Text = "", worth: Text = "" }
+pub data Draft { weight: Text = "", kept: Text = "", worth: Text = "", minutes: Text = "" }
 
 const weight_query = Query {
   field: "weight",

@@ -33,6 +33,13 @@ pub table weight_label(stage: Stage) -> Str {
   :hold  => "Weight at the end of service"
 }
 
+// No roasting time is suggested, since that's for the chef to judge.
+pub table usual_minutes(stage: Stage) -> Str {
+  :rest => "30"
+  :hold => "180"
+  else  => ""
+}
+
 pub fn method(stage: Stage) -> List<Text> {
   match stage {
     :weigh => [

@@ -1,6 +1,7 @@
 // The book, open at one joint.
 import ../rules/book { Entry }
 import ./draft { Draft }
+import ./recipe
 import ./stage { StagePage }
 
 pub view Spread(entry: Entry) {
@@ -13,7 +14,7 @@ pub view Spread(entry: Entry) {
 
 // This starts afresh at each stage.
 view Instructions(entry: Entry) {
-  var typed = Draft {}
+  var typed = Draft { minutes: recipe.usual_minutes(entry.joint.stage() else :weigh) }
 
   <section class="leaf left">
     if entry.joint.stage() is some(current) {

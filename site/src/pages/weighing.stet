@@ -1,7 +1,9 @@
+import widgets/dialog
 import ../kitchen
 import ../parts/field { Field, Query }
 import ../rules/book { Entry }
-import ../rules/joint { Refusal, Stage }
+import ../rules/joint { Reading, Refusal, Stage }
+import ../rules/measures { duration_text }
 import ./draft { Draft, query_for }
 import ./recipe
 
@@ -11,7 +13,7 @@ pub view WeighingForm(entry: Entry, stage: Stage, edit typed: Draft) {
 
   fn submit() {
     @query = none
-    kitchen.weigh(entry.id, @typed.reading(stage)) catch problem {
+    await record(entry, @typed.reading(stage)) catch problem {
       @query = match problem {
         Query(asked) => asked
         Refusal(refusal) => query_for(refusal)
@@ -21,10 +23,28 @@ pub view WeighingForm(entry: Entry, stage: Stage, edit typed: Draft) {
     if @query is some(asked) { Window.focus(asked.field) }
   }
 
-  <form on.submit={submit()}>
+  <form on.submit={await submit()}>
     <WeighingFields stage={stage} typed={edit @typed} query={@query}/>
     <footer><button class="primary">"Write it down"</button></footer>
   </form>
+}
+
+// A weight that will be refused is refused before she's asked about the timer. The weighing is
+// dated from before the question, so an early one stays early however long she takes to answer.
+fn record(take entry: Entry, take reading: Reading) {
+  moment = Clock.now()
+  if entry.joint.objection_to(reading) is some(refusal) { fail refusal }
+  if entry.joint.timer is some(wait) and wait.is_running(moment) {
+    is_sure = await dialog.confirm(
+      "Cut the {reading.stage.name} short?",
+      detail: "The timer has {duration_text(wait.left(moment))} to run. Weigh now, and the final costing will be marked provisional.",
+      accept: "Cut it short",
+      decline: "Keep waiting",
+    )
+    if not is_sure { return }
+  }
+
+  kitchen.weigh(entry.id, reading, moment)
 }
 
 view WeighingFields(stage: Stage, edit typed: Draft, query: Query?) {

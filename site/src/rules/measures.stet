@@ -62,6 +62,8 @@ pub fn minutes_text(minutes: Int) -> Text {
   if minutes % 60 == 0 { "{minutes / 60} hr" } else { "{minutes / 60} hr {minutes % 60} min" }
 }
 
+pub fn duration_text(length: Duration) -> Text { minutes_text(length.round_up(1m) / 1m) }
+
 // A part of a second counts as a whole one, so a countdown shows zero only when it's over.
 pub fn countdown_text(left: Duration) -> Text {
   seconds = left.round_up(1s).seconds()
