@@ -68,6 +68,25 @@ main { max-width: 78rem; margin: 0 auto; padding: 1.25rem 1.5rem 2rem; backgroun
   box-shadow: inset 0 0 3.5rem #a87a2e2b, 2px 1px #cdbb96, 4px 2px #eee2c6, 6px 3px #bfab84;
 }
 
+/* The tabs stand up from the top of the book. */
+.thumb-index { display: flex; flex: none; align-items: end; gap: 3px; border: 0; box-shadow: none; overflow: visible }
+
+.thumb-index [role=tab] {
+  height: 2.35rem;
+  margin: 0;
+  padding: 0 .9rem;
+  border: 0;
+  border-radius: 7px 7px 0 0;
+  background: #d8c7a2;
+  box-shadow: inset 0 -5px 6px -4px #0007;
+  font-size: 1rem;
+  color: var(--ink);
+}
+
+.thumb-index [role=tab][aria-selected=true] { height: 2.7rem; background: var(--paper); font-weight: 700; color: var(--red) }
+.thumb-index [role=tab]:is(:disabled, [aria-disabled=true]) { background: #435067; color: #b6bdc9; opacity: 1 }
+.leaf:focus-visible { outline: 0 }
+
 /* The type */
 
 h1, h2, h3, p, figure { margin: 0 }
@@ -77,6 +96,7 @@ h3, .kicker { font: var(--label); letter-spacing: .18em; text-transform: upperca
 .chapter { font-size: clamp(2rem, 3.4vw, 2.7rem); line-height: 1.1 }
 .lede { font-size: 1.2rem; font-style: italic; line-height: 1.4; color: var(--faded) }
 .aside { font-size: .95rem; font-style: italic; line-height: 1.35; color: var(--faded) }
+.jotting { font-size: 1.15rem; font-style: italic; line-height: 1.35; color: var(--pen); rotate: -.6deg }
 .leaf > header { padding-bottom: .7rem; border-bottom: 4px double var(--rule) }
 
 /* Forms have large targets, for wet hands. */

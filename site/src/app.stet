@@ -1,4 +1,5 @@
 import widgets/dialog
+import widgets/toasts
 import ./kitchen
 import ./pages/cover { Cover }
 import ./pages/spread { Spread }
@@ -6,10 +7,11 @@ import ./pages/spread { Spread }
 view Page() {
   <main class="light">
     if kitchen.open_entry is some(entry) {
-      <Spread key={entry.id} entry={entry}/>
+      <Spread key={(entry.id, entry.joint.weighings.size)} entry={entry}/>
     } else {
       <Cover/>
     }
     <dialog.ConfirmDialog/>
+    <toasts.ToastList/>
   </main>
 }

@@ -40,6 +40,18 @@ pub fn weigh(id: Int, reading: Reading, moment: Moment) {
   @saved.change(it => it.change(id, entry => entry.joint.weigh(reading, moment)))
 }
 
+pub fn correct(id: Int, reading: Reading) {
+  @saved.change(it => it.change(id, entry => entry.joint.correct(reading)))
+}
+
+pub fn correct_invoice(id: Int, name: Str, paid: Price, portion: Portion) {
+  @saved.change(it => it.change(id, entry => {
+    entry.joint.correct_price(paid)
+    entry.name = name
+    entry.terms.portion = portion
+  }))
+}
+
 pub fn start_timer(id: Int, stage: Stage, minutes: Minutes) {
   moment = Clock.now()
   @saved.change(it => it.change(id, entry => entry.joint.start_timer(stage, minutes, moment)))

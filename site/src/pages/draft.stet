@@ -1,7 +1,9 @@
 // What she has typed on a stage's page, and the queries that it can raise.
 import ../parts/field { Query }
-import ../rules/joint { Reading, Refusal, Stage, Stockpot }
-import ../rules/measures { read_grams, read_pence, read_weight, weight_text }
+import ../rules/joint { Joint, Reading, Refusal, Stage, Stockpot }
+import ../rules/measures {
+  plain_kilos, plain_pounds, read_grams, read_pence, read_weight, weight_text,
+}
 
 pub data Draft { weight: Text = "", kept: Text = "", worth: Text = "", minutes: Text = "" }
 
@@ -12,6 +14,17 @@ const weight_query = Query {
 
 const kept_query = Query { field: "kept", words: "Write their weight in kilograms, such as 0.450." }
 const worth_query = Query { field: "worth", words: "Write their worth by the kilo, such as 2.50." }
+
+// What was entered at a stage that's over.
+pub fn Draft.of(joint: Joint, stage: Stage) -> Draft {
+  weight = joint.weighing(stage).map(it => plain_kilos(it.grams)) else ""
+  if joint.stockpot.grams == 0 { return Draft { weight } }
+  Draft {
+    weight,
+    kept: plain_kilos(joint.stockpot.grams),
+    worth: plain_pounds(joint.stockpot.pence_per_kilo),
+  }
+}
 
 pub fn Draft.reading(self, stage: Stage) -> Reading {
   grams = read_weight(@weight) else fail weight_query
@@ -25,27 +38,19 @@ fn Draft.stockpot(self) -> Stockpot {
   Stockpot { grams, pence_per_kilo: read_pence(@worth) else fail worth_query }
 }
 
-pub fn query_for(refusal: Refusal) -> Query {
+pub fn query_for(refusal: Refusal, field: Str = "weight") -> Query {
+  Query { field, words: "{reason(refusal)} Nothing has been changed." }
+}
+
+fn reason(refusal: Refusal) -> Text {
   match refusal {
-    :heavier_than_before(grams) => Query {
-      field: "weight",
-      words: "Are you sure? It was only {weight_text(grams)} at the weighing before, and a joint can’t gain. "
-        + "Look for a tray on the scale, or turn back and correct that weight. Nothing has been changed.",
-    }
-    :lighter_than_after(grams) => Query {
-      field: "weight",
-      words: "Are you sure? It was still {weight_text(grams)} at the weighing after, and a joint can’t gain. "
-        + "Nothing has been changed.",
-    }
-    :more_than_came_off(grams) => Query {
-      field: "weight",
-      words: "That means {weight_text(grams)} was trimmed off, which is less than the stockpot has. "
-        + "Nothing has been changed.",
-    }
-    :trimmings_dearer_than_joint => Query {
-      field: "weight",
-      words: "That would make the trimmings dearer by the kilo than the joint itself. Nothing has been changed.",
-    }
-    :out_of_turn => Query { field: "weight", words: "This stage isn’t waiting to be weighed." }
+    :heavier_than_before(grams) => "Can that be right? It was only {weight_text(grams)} at the weighing before, and a joint can’t gain. "
+      + "Look for a tray on the scale, or turn back and correct that weight."
+    :lighter_than_after(grams) =>
+      "It was still {weight_text(grams)} at the weighing after, and a joint can’t gain."
+    :more_than_came_off(grams) => "That means {weight_text(grams)} was trimmed off, which is less than was kept for the stockpot."
+    :trimmings_dearer_than_joint =>
+      "That would make the trimmings dearer by the kilo than the joint itself."
+    :out_of_turn => "This stage isn’t waiting to be weighed."
   }
 }

@@ -1,6 +1,10 @@
+import widgets/toasts
+import ../kitchen
 import ../parts/field { Field, Query }
+import ../rules/book { Entry }
 import ../rules/measures { Portion, Price, plain_pounds, read_portion, read_price }
 import ../rules/pricing { Terms }
+import ./draft { query_for }
 
 pub data Invoice { name: Text, paid: Price, portion: Portion }
 
@@ -15,6 +19,36 @@ const price_query = Query {
 }
 
 const unnamed = "Joint of beef"
+
+pub view InvoicePage(entry: Entry) {
+  live written = Invoice { name: entry.name, paid: entry.joint.paid, portion: entry.terms.portion }
+  var objection: Query? = none
+
+  fn correct(invoice: Invoice) {
+    kitchen.correct_invoice(entry.id, invoice.name, invoice.paid, invoice.portion) catch refusal {
+      @objection = query_for(refusal, field: "paid")
+      return
+    }
+
+    @objection = none
+    toasts.show("Corrected.", kind: :success)
+  }
+
+  <header>
+    <p class="kicker">"From the butcher"</p>
+    <h2 class="chapter">"The invoice"</h2>
+  </header>
+  <p>
+    "Correct any of these, and every figure will follow. Your weights and the timer stay as they are."
+  </p>
+  <InvoiceForm
+    key={@written}
+    written={@written}
+    button="Correct it"
+    objection={@objection}
+    on.save={correct(value)}
+  />
+}
 
 // `objection` is a query that comes from outside the form, after it has been sent.
 pub view InvoiceForm(written: Invoice?, button: Str, objection: Query? = none, on.save: Invoice) {

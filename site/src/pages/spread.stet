@@ -1,24 +1,55 @@
 // The book, open at one joint.
+import widgets/tabs
 import ../rules/book { Entry }
+import ../rules/joint { Stage }
 import ./draft { Draft }
+import ./invoice { InvoicePage }
 import ./recipe
 import ./stage { StagePage }
 
-pub view Spread(entry: Entry) {
-  <header class="running-head"><h1>{entry.name}</h1></header>
-  <div class="book">
-    <Instructions key={entry.joint.weighings.size} entry={entry}/>
-    <section class="leaf right"></section>
-  </div>
+type Leaf = invoice | stage(Stage) | costing
+
+const leaves: List<Leaf> = [Leaf.invoice] + Stage.all.map(it => Leaf.stage(it)) + [Leaf.costing]
+
+fn Leaf.title(self) -> Text {
+  match self {
+    :invoice => "Invoice"
+    :stage(which) => recipe.title(which)
+    :costing => "Costing"
+  }
 }
 
-// This starts afresh at each stage.
-view Instructions(entry: Entry) {
+// This has to be given a new key at each stage. What's typed is kept here, so that it's still
+// there when she comes back from an earlier page.
+pub view Spread(entry: Entry) {
+  live latest = entry.joint.stage().map(it => Leaf.stage(it)) else Leaf.costing
+  live unreached =
+    List.filled_by(leaves.size, i => i).filter(i => i > entry.joint.weighings.size + 1)
+  var shown = @latest
   var typed = Draft { minutes: recipe.usual_minutes(entry.joint.stage() else :weigh) }
 
-  <section class="leaf left">
-    if entry.joint.stage() is some(current) {
-      <StagePage entry={entry} stage={current} typed={edit @typed}/>
-    }
-  </section>
+  <header class="running-head">
+    <tabs.Tabs
+      id="leaves"
+      class="thumb-index"
+      aria-label="Pages"
+      items={leaves}
+      selected={@shown}
+      disabled={@unreached}
+      on.select={@shown = value}
+    >
+      view label(leaf) { {leaf.title()} }
+    </tabs.Tabs>
+    <h1>{entry.name}</h1>
+  </header>
+  <div class="book">
+    <tabs.Panel id="leaves" class="leaf left" autofocus>
+      match @shown {
+        :invoice => <InvoicePage entry={entry}/>
+        :stage(which) => <StagePage key={which} entry={entry} stage={which} typed={edit @typed}/>
+        :costing => <h2 class="chapter">"The costing"</h2>
+      }
+    </tabs.Panel>
+    <section class="leaf right"></section>
+  </div>
 }

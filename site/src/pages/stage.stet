@@ -1,5 +1,7 @@
+import locale
 import ../rules/book { Entry }
-import ../rules/joint { Stage }
+import ../rules/joint { Stage, Weighing }
+import ../rules/measures { duration_text, minutes_text }
 import ./draft { Draft }
 import ./recipe
 import ./waiting { Countdown, TimerForm }
@@ -13,10 +15,36 @@ pub view StagePage(entry: Entry, stage: Stage, edit typed: Draft) {
   <ol class="method">
     for step in recipe.method(stage) { <li>{step}</li> }
   </ol>
-  if stage.has_wait() and entry.joint.timer is none {
+  if entry.joint.weighing(stage) is some(weighed) {
+    <FinishedStage
+      key={(weighed.grams, entry.joint.stockpot)}
+      entry={entry}
+      stage={stage}
+      weighed={weighed}
+    />
+  } else if stage.has_wait() and entry.joint.timer is none {
     <TimerForm id={entry.id} stage={stage} typed={edit @typed.minutes}/>
   } else {
     if entry.joint.timer is some(wait) { <Countdown id={entry.id} wait={wait}/> }
     <WeighingForm entry={entry} stage={stage} typed={edit @typed}/>
+  }
+}
+
+view FinishedStage(entry: Entry, stage: Stage, weighed: Weighing) {
+  var typed = Draft.of(entry.joint, stage)
+
+  <p class="jotting">"Weighed at {locale.moment_time(weighed.at)}{timing(weighed)}."</p>
+  <WeighingForm entry={entry} stage={stage} typed={edit @typed}/>
+}
+
+fn timing(weighed: Weighing) -> Text {
+  wait = weighed.timer else return ""
+  length = minutes_text(wait.minutes)
+  if weighed.was_cut_short() {
+    ", with {duration_text(wait.left(weighed.at))} of its {length} still to run"
+  } else if wait.pace == :real and weighed.at - wait.due >= 1m {
+    ", {duration_text(weighed.at - wait.due)} after its {length} was up"
+  } else {
+    ", after its full {length}"
   }
 }

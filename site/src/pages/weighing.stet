@@ -1,4 +1,5 @@
 import widgets/dialog
+import widgets/toasts
 import ../kitchen
 import ../parts/field { Field, Query }
 import ../rules/book { Entry }
@@ -7,13 +8,21 @@ import ../rules/measures { duration_text }
 import ./draft { Draft, query_for }
 import ./recipe
 
-// The weighing that ends the current stage.
+// The weighing that ends a stage. Once the stage is over, the same form corrects it.
 pub view WeighingForm(entry: Entry, stage: Stage, edit typed: Draft) {
+  live is_over = entry.joint.weighing(stage) is not none
   var query: Query? = none
+
+  fn save() {
+    reading = @typed.reading(stage)
+    if not @is_over { return await record(entry, reading) }
+    kitchen.correct(entry.id, reading)
+    toasts.show("Corrected.", kind: :success)
+  }
 
   fn submit() {
     @query = none
-    await record(entry, @typed.reading(stage)) catch problem {
+    await save() catch problem {
       @query = match problem {
         Query(asked) => asked
         Refusal(refusal) => query_for(refusal)
@@ -25,7 +34,11 @@ pub view WeighingForm(entry: Entry, stage: Stage, edit typed: Draft) {
 
   <form on.submit={await submit()}>
     <WeighingFields stage={stage} typed={edit @typed} query={@query}/>
-    <footer><button class="primary">"Write it down"</button></footer>
+    <footer>
+      <button class="primary">
+        if @is_over { "Correct it" } else { "Write it down" }
+      </button>
+    </footer>
   </form>
 }
 

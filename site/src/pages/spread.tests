@@ -1,0 +1,53 @@
+import test_tabs { css, open_tab, role, wait }
+import ../steps { begin_topside, chapter, start_timer, trimmed_topside, write_weight }
+
+with test_tabs
+
+test "earlier pages can be opened, and later ones can't" {
+  tab = trimmed_topside()
+  expect tab.is_enabled("Roast") and tab.is_disabled("Rest") and tab.is_disabled("Costing")
+  tab.click("Trim")
+  expect tab.value("Weight once trimmed") == "4.400"
+  expect tab.value("Kept for the stockpot") == "0.500" and tab.value("Their worth") == "3.00"
+}
+
+test "a slip is corrected without losing the page that's half filled" {
+  tab = begin_topside()
+  write_weight(tab, "0.5")
+  write_weight(tab, "4.4")
+  tab.click("Weigh")
+  tab.type("Weight as delivered", "5")
+  tab.click("Correct it")
+  expect tab.is_visible("Corrected.")
+  tab.click("Trim")
+  tab.click("Write it down")
+  expect chapter(tab) == "Into the oven"
+}
+
+test "a correction that's refused disturbs neither the entry nor the timer" {
+  tab = trimmed_topside()
+  start_timer(tab, 90)
+  tab.click("Trim")
+  tab.type("Weight once trimmed", "5.2")
+  tab.click("Correct it")
+  expect tab.has_text(role(:alert), "It was only 5.000 kg")
+  tab.click("Weigh")
+  tab.type("Weight as delivered", "4")
+  tab.click("Correct it")
+  expect tab.has_text(role(:alert), "It was still 4.400 kg") and not tab.is_visible("Corrected.")
+  wait(20s)
+  tab.click("Roast")
+  expect tab.texts(css(".digits")) == ["1:29:40"]
+}
+
+test "the invoice is corrected whole, or not at all" {
+  tab = trimmed_topside()
+  tab.click("Invoice")
+  tab.type("The joint", "Sirloin")
+  tab.type("Invoice price", "6")
+  tab.click("Correct it")
+  expect tab.has_text(role(:alert), "dearer by the kilo") and tab.texts(css("h1")) == ["Topside"]
+  tab.type("Invoice price", "90")
+  tab.click("Correct it")
+  expect tab.count(role(:alert)) == 0 and tab.texts(css("h1")) == ["Sirloin"]
+}
