@@ -1,5 +1,5 @@
 // The steps that the page tests share. They enter the same joint as rules/samples.tests.
-import test_tabs { BrowserTab, css, open_tab }
+import test_tabs { BrowserTab, css, open_tab, wait }
 
 pub fn begin_topside() -> BrowserTab {
   tab = open_tab("/")
@@ -27,6 +27,18 @@ pub fn trimmed_topside() -> BrowserTab {
 pub fn start_timer(tab: BrowserTab, minutes: Int) {
   tab.type("Set the timer for", "{minutes}")
   tab.click("Start the timer")
+}
+
+pub fn wait_and_weigh(tab: BrowserTab, kilos: Str) {
+  start_timer(tab, 1)
+  wait(1m)
+  write_weight(tab, kilos)
+}
+
+pub fn finished_topside() -> BrowserTab {
+  tab = trimmed_topside()
+  for kilos in ["3.5", "3.35", "2.9"] { wait_and_weigh(tab, kilos) }
+  tab
 }
 
 pub fn chapter(tab: BrowserTab) -> Text { tab.texts(css(".chapter")).join(", ") }

@@ -1,5 +1,6 @@
 // The book's first opening: its title page, and the invoice of a new joint.
 import ../kitchen
+import ../parts/drawing { Drawing }
 import ./invoice { InvoiceForm }
 
 pub view Cover() {
@@ -7,6 +8,15 @@ pub view Cover() {
     <section class="leaf left title-page">
       <p class="kicker">"A kitchen procedure in five weighings"</p>
       <h1 tabindex="-1" autofocus>"The Roast Yield Test"</h1>
+      <figure>
+        <Drawing
+          scene={none}
+          share={0.62}
+          share_before={1.0}
+          browning={1.0}
+          label="A roast joint, much smaller than it was when delivered"
+        />
+      </figure>
       <p class="lede">
         "Beef is bought raw and sold carved. Follow one joint from the delivery to the end of "
         "service, and find what a served portion really costs."

@@ -33,6 +33,23 @@ pub table weight_label(stage: Stage) -> Str {
   :hold  => "Weight at the end of service"
 }
 
+pub table condition(stage: Stage) -> Str {
+  :weigh => "Delivered"
+  :trim  => "Trimmed"
+  :roast => "Roasted"
+  :rest  => "Rested"
+  :hold  => "Held"
+}
+
+// What's to blame for the weight that a stage loses.
+pub table culprit(stage: Stage) -> Str {
+  :weigh => "The scale"
+  :trim  => "The knife"
+  :roast => "The oven"
+  :rest  => "Resting"
+  :hold  => "The cupboard"
+}
+
 // No roasting time is suggested, since that's for the chef to judge.
 pub table usual_minutes(stage: Stage) -> Str {
   :rest => "30"

@@ -3,6 +3,7 @@ import widgets/tabs
 import ../rules/book { Entry }
 import ../rules/joint { Stage }
 import ./draft { Draft }
+import ./figure { Figure }
 import ./invoice { InvoicePage }
 import ./recipe
 import ./stage { StagePage }
@@ -50,6 +51,6 @@ pub view Spread(entry: Entry) {
         :costing => <h2 class="chapter">"The costing"</h2>
       }
     </tabs.Panel>
-    <section class="leaf right"></section>
+    <section class="leaf right"><Figure entry={entry}/></section>
   </div>
 }

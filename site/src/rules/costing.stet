@@ -68,6 +68,12 @@ fn cost_each(pence: Int, plates: Int) -> Int? {
   if plates == 0 { none } else { pence.ceil_div(plates) }
 }
 
+// How much of the delivered weight is left at the last line, to the nearest percent.
+pub fn yield_percent(so_far: [Line]) -> Int {
+  last = so_far.last() else return 100
+  (last.grams * 100 + so_far[0].grams / 2) / so_far[0].grams
+}
+
 // The plates of the last line and the stockpot pay for the joint between them.
 pub proof fn plates_cover_the_invoice(joint: Joint, portion: Portion) {
   claim if lines(joint, portion).last() is some(last) and last.portion_cost is some(cost) {

@@ -1,0 +1,31 @@
+import test_tabs { css, wait }
+import ../steps { begin_topside, finished_topside, start_timer, trimmed_topside, write_weight }
+
+with test_tabs
+
+test "the joint shrinks by its weight, and the cost climbs beside it" {
+  tab = finished_topside()
+  expect tab.texts(css(".rung"))
+    == ["Delivered £2.40", "Trimmed £2.66", "Roasted £3.45", "Rested £3.66"]
+  expect tab.texts(css(".ticket > *")) == ["A 200 g portion", "£4.18", "Held"]
+  expect tab.is_visible("The cupboard took 450 g. That leaves 2.900 kg, or 58%.")
+
+  // These are the square roots of 58% and 67%.
+  style = tab.attribute(css(".joint"), "style") else ""
+  expect style.contains("--size: 0.762") and style.contains("--size-before: 0.819")
+}
+
+test "there's no cost before the first weighing, or for less than a portion" {
+  tab = begin_topside()
+  expect tab.texts(css(".ticket strong")) == ["£ ?"]
+  write_weight(tab, "0.199")
+  expect tab.texts(css(".ticket strong")) == ["—"]
+  expect tab.is_visible("At 199 g, it looks like 0 plates.")
+}
+
+test "the joint browns as the roast's timer runs" {
+  tab = trimmed_topside()
+  start_timer(tab, 2)
+  wait(30s)
+  expect (tab.attribute(css("figure svg"), "style") else "").contains("--browning: 25%")
+}
