@@ -6,6 +6,7 @@ import ../rules/costing { Line }
 import ../rules/joint { Joint }
 import ../rules/measures { money_text, weight_text }
 import ./recipe
+import ./tally { Money, Plates }
 
 pub view Figure(entry: Entry) {
   live lines = costing.lines(entry.joint, entry.terms.portion)
@@ -15,6 +16,8 @@ pub view Figure(entry: Entry) {
     <CostLadder lines={@lines} portion={entry.terms.portion}/>
     <figcaption class="jotting">{caption(@lines)}</figcaption>
   </figure>
+  <Plates lines={@lines}/>
+  <Money joint={entry.joint}/>
 }
 
 view JointSoFar(joint: Joint, lines: [Line]) {
