@@ -25,6 +25,7 @@ figcaption { grid-column: 1 / -1 }
 }
 
 .ladder .ticket:only-child { animation: none }
+.ticket b { font: var(--label); text-transform: uppercase; color: var(--red) }
 .ticket strong { font-size: 2.3rem; line-height: 1.05; color: var(--red) }
 
 @keyframes climb {

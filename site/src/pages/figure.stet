@@ -13,7 +13,11 @@ pub view Figure(entry: Entry) {
 
   <figure>
     <JointSoFar joint={entry.joint} lines={@lines}/>
-    <CostLadder lines={@lines} portion={entry.terms.portion}/>
+    <CostLadder
+      lines={@lines}
+      portion={entry.terms.portion}
+      is_provisional={entry.joint.is_provisional()}
+    />
     <figcaption class="jotting">{caption(@lines)}</figcaption>
   </figure>
   <Plates lines={@lines}/>
@@ -48,7 +52,7 @@ fn browning(joint: Joint, now: Moment) -> F64 {
 }
 
 // Each cost is struck out in its turn, and the ticket climbs on top of it.
-view CostLadder(lines: [Line], portion: Int) {
+view CostLadder(lines: [Line], portion: Int, is_provisional: Bool) {
   <ol class="ladder" aria-label="The cost of a portion at each stage">
     for line in lines[..max(lines.size - 1, 0)] {
       <li class="rung">
@@ -59,6 +63,7 @@ view CostLadder(lines: [Line], portion: Int) {
       <span>"A {portion} g portion"</span>
       <strong>{lines.last().map(line => cost_text(line.portion_cost)) else "£ ?"}</strong>
       <em>{lines.last().map(line => Text(recipe.condition(line.stage))) else "Not yet weighed"}</em>
+      if is_provisional { <b>"Provisional"</b> }
     </li>
   </ol>
 }

@@ -7,6 +7,7 @@ import ./figure { Figure }
 import ./invoice { InvoicePage }
 import ./recipe
 import ./stage { StagePage }
+import ./verdict { CostingPage }
 
 type Leaf = invoice | stage(Stage) | costing
 
@@ -48,7 +49,7 @@ pub view Spread(entry: Entry) {
       match @shown {
         :invoice => <InvoicePage entry={entry}/>
         :stage(which) => <StagePage key={which} entry={entry} stage={which} typed={edit @typed}/>
-        :costing => <h2 class="chapter">"The costing"</h2>
+        :costing => <CostingPage entry={entry}/>
       }
     </tabs.Panel>
     <section class="leaf right"><Figure entry={entry}/></section>

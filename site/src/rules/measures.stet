@@ -57,6 +57,10 @@ pub fn money_text(pence: Int) -> Text {
   "£{(pence / 100).with_commas()}.{(pence % 100).zero_pad(2)}"
 }
 
+pub fn percent_text(tenths: Int) -> Text {
+  "{if tenths < 0 { "−" } else { "" }}{tenths.abs() / 10}.{tenths.abs() % 10}%"
+}
+
 pub fn minutes_text(minutes: Int) -> Text {
   if minutes < 60 { return "{minutes} min" }
   if minutes % 60 == 0 { "{minutes / 60} hr" } else { "{minutes / 60} hr {minutes % 60} min" }

@@ -41,3 +41,4 @@ expect money_text(123_450) == "£1,234.50"
 expect [45, 60, 100].map(minutes_text) == ["45 min", "1 hr", "1 hr 40 min"]
 expect [0s, 1ms, 3725s].map(countdown_text) == ["0:00:00", "0:00:01", "1:02:05"]
 expect [1s, 60s, 61s].map(duration_text) == ["1 min", "1 min", "2 min"]
+expect [680, -5].map(percent_text) == ["68.0%", "−0.5%"]

@@ -1,0 +1,84 @@
+// The last page, which says what the cupboard cost and what the menu should charge.
+import ../rules/book { Entry }
+import ../rules/costing { Line }
+import ../rules/joint { Joint, Stage }
+import ../rules/measures { duration_text, money_text, percent_text, weight_text }
+import ../rules/pricing { Terms }
+
+pub view CostingPage(entry: Entry) {
+  live lines = costing.lines(entry.joint, entry.terms.portion)
+
+  [delivered, _, _, rested, held] = @lines else return
+
+  <header>
+    <p class="kicker">"At the end of service"</p>
+    <h2 class="chapter">"The costing"</h2>
+    if entry.joint.is_provisional() { <p class="stamp">"Provisional"</p> }
+  </header>
+  if entry.joint.is_provisional() {
+    <p class="caveat">"{short_waits(entry.joint)} A full wait may cost you more."</p>
+  }
+  <div class="finding">
+    <p class="headline">
+      "The warming cupboard alone cost you "
+      <strong>
+        if held.plates_lost == 0 {
+          "no whole plate"
+        } else {
+          {held.plates_lost.with_noun("plate", "plates")}
+        }
+      </strong>
+      "."
+    </p>
+    <p>{cupboard_detail(rested, held, entry.terms)}</p>
+  </div>
+  if held.portion_cost is some(cost) and delivered.portion_cost is some(raw_cost) {
+    <Chalkboard terms={entry.terms} cost={cost} is_provisional={entry.joint.is_provisional()}/>
+    <p class="jotting">{priced_raw(entry.terms, raw_cost, cost)}</p>
+  } else {
+    <p class="caveat">"There isn’t one whole portion left to price. Try a smaller one."</p>
+  }
+}
+
+view Chalkboard(terms: Terms, cost: Int, is_provisional: Bool) {
+  <div class="chalkboard" role="status">
+    <p class="dish">
+      <span>
+        if is_provisional { "Provisional price" } else { "Menu price" }
+      </span>
+      <strong>{money_text(terms.menu_price(cost))}</strong>
+    </p>
+    <p class="small-print">
+      "The least that makes {terms.margin}% on a plate costing {money_text(cost + terms.sides)}, "
+      "after {terms.vat}% VAT."
+    </p>
+  </div>
+}
+
+fn short_waits(joint: Joint) -> Text {
+  var sentences = List<Text>()
+  for stage in Stage.all {
+    weighed = joint.weighing(stage) else continue
+    if weighed.was_cut_short() and weighed.timer is some(wait) {
+      sentences.push("The {stage.name} was cut short by {duration_text(wait.left(weighed.at))}.")
+    }
+  }
+
+  sentences.join(" ")
+}
+
+fn cupboard_detail(rested: Line, held: Line, terms: Terms) -> Text {
+  if held.grams_lost == 0 { return "The joint came out as heavy as it went in." }
+  taken = "It took {weight_text(held.grams_lost)}"
+  if held.plates_lost == 0 { return "{taken}, all from the end that was left over." }
+
+  (some(before), some(after)) = (rested.portion_cost, held.portion_cost) else return "{taken}."
+  sales = terms.menu_price(after) * held.plates_lost
+  "{taken}, and put {money_text(after - before)} on every portion. At the price below, that’s {money_text(sales)} of lunches never sold."
+}
+
+// What would have come of trusting the delivered weight.
+fn priced_raw(terms: Terms, raw_cost: Int, true_cost: Int) -> Text {
+  price = terms.menu_price(raw_cost)
+  "Going by the raw weight, you’d have charged {money_text(price)} and made {percent_text(terms.margin_at(price, true_cost))}."
+}

@@ -1,0 +1,60 @@
+import test_tabs { css, wait }
+import ../steps { finished_topside, start_timer, trimmed_topside, wait_and_weigh, write_weight }
+
+with test_tabs
+
+test "the costing gives the cupboard's plates and the menu price" {
+  tab = finished_topside()
+  expect tab.texts(css(".finding p")) == [
+    "The warming cupboard alone cost you 2 plates.",
+    "It took 450 g, and put £0.52 on every portion. At the price below, that’s £31.36 of lunches never sold.",
+  ]
+
+  // £4.18 ÷ 0.32 × 1.2 is £15.675.
+  expect tab.texts(css(".dish > *")) == ["Menu price", "£15.68"]
+  expect tab.is_visible("The least that makes 68% on a plate costing £4.18, after 20% VAT.")
+  expect tab.is_visible("Going by the raw weight, you’d have charged £9.00 and made 44.2%.")
+  expect not tab.screen().contains("Provisional")
+}
+
+test "any wait that's cut short marks the costing, even after a correction and a reload" {
+  short = each("roast", "rest", "hold")
+  tab = trimmed_topside()
+  for (stage, kilos) in [("roast", "3.5"), ("rest", "3.35"), ("hold", "2.9")] {
+    if stage == short {
+      start_timer(tab, 30)
+      write_weight(tab, kilos)
+      tab.click("Cut it short")
+    } else {
+      wait_and_weigh(tab, kilos)
+    }
+  }
+
+  tab.click("Hold")
+  tab.type("Weight at the end of service", "2.8")
+  tab.click("Correct it")
+  tab.reload()
+  expect tab.texts(css(".stamp")) == ["Provisional"] and tab.is_visible("Provisional price")
+  expect tab.has_text(css(".ticket"), "Provisional")
+  expect tab.is_visible("The {short} was cut short by 30 min. A full wait may cost you more.")
+}
+
+test "an early weighing stays early if the bell rings while she's being asked" {
+  tab = trimmed_topside()
+  start_timer(tab, 1)
+  write_weight(tab, "3.5")
+  wait(2m)
+  tab.click("Cut it short")
+  expect tab.has_text(css(".ticket"), "Provisional")
+}
+
+test "a cupboard that takes little, nothing or nearly everything is described as it is" {
+  (kilos, plates, detail) = each(
+    ("3.35", "no whole plate", "The joint came out as heavy as it went in."),
+    ("3.2", "no whole plate", "It took 150 g, all from the end that was left over."),
+    ("0.1", "16 plates", "There isn’t one whole portion left to price. Try a smaller one."),
+  )
+  tab = trimmed_topside()
+  for weight in ["3.5", "3.35", kilos] { wait_and_weigh(tab, weight) }
+  expect tab.texts(css(".headline strong")) == [plates] and tab.is_visible(detail)
+}
