@@ -3,7 +3,7 @@ import storage
 import ./rules/book { Book }
 import ./rules/joint { Joint, Reading, Stage }
 import ./rules/measures { Minutes, Portion, Price }
-import ./rules/pricing { Terms }
+import ./rules/pricing { Term, Terms }
 
 const no_joint = 0
 
@@ -65,4 +65,8 @@ pub fn extend_timer(id: Int, extra: Minutes) {
 pub fn take_back_timer(id: Int) {
   moment = Clock.now()
   @saved.change(it => it.change(id, entry => entry.joint.take_back_timer(moment)))
+}
+
+pub fn set_term(id: Int, term: Term) {
+  @saved.change(it => it.change(id, entry => entry.terms.set(term)))
 }

@@ -4,6 +4,7 @@ import ../rules/costing { Line }
 import ../rules/joint { Joint, Stage }
 import ../rules/measures { duration_text, money_text, percent_text, weight_text }
 import ../rules/pricing { Terms }
+import ./terms { TermsFields }
 
 pub view CostingPage(entry: Entry) {
   live lines = costing.lines(entry.joint, entry.terms.portion)
@@ -34,10 +35,11 @@ pub view CostingPage(entry: Entry) {
   </div>
   if held.portion_cost is some(cost) and delivered.portion_cost is some(raw_cost) {
     <Chalkboard terms={entry.terms} cost={cost} is_provisional={entry.joint.is_provisional()}/>
-    <p class="jotting">{priced_raw(entry.terms, raw_cost, cost)}</p>
+    <p class="jotting">{comparison(entry.terms, raw_cost, cost)}</p>
   } else {
     <p class="caveat">"There isn’t one whole portion left to price. Try a smaller one."</p>
   }
+  <TermsFields id={entry.id} terms={entry.terms}/>
 }
 
 view Chalkboard(terms: Terms, cost: Int, is_provisional: Bool) {
@@ -77,8 +79,14 @@ fn cupboard_detail(rested: Line, held: Line, terms: Terms) -> Text {
   "{taken}, and put {money_text(after - before)} on every portion. At the price below, that’s {money_text(sales)} of lunches never sold."
 }
 
-// What would have come of trusting the delivered weight.
-fn priced_raw(terms: Terms, raw_cost: Int, true_cost: Int) -> Text {
+// What her own price makes or, until she gives one, what trusting the raw weight would have made.
+fn comparison(terms: Terms, raw_cost: Int, true_cost: Int) -> Text {
+  if terms.charged is some(charged) {
+    made = terms.margin_at(charged, true_cost)
+    outcome = if made >= terms.margin * 10 { "meets" } else { "misses" }
+    return "Your {money_text(charged)} makes {percent_text(made)}, which {outcome} the target."
+  }
+
   price = terms.menu_price(raw_cost)
   "Going by the raw weight, you’d have charged {money_text(price)} and made {percent_text(terms.margin_at(price, true_cost))}."
 }

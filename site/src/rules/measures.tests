@@ -22,9 +22,9 @@ test "portions and minutes are whole numbers" {
   expect read_minutes(each("", "0", "1.5", "1441")) is none
 }
 
-test "a margin is short of 100%, which no price could meet" {
-  expect read_margin(each("68", "68 %")) == 68
-  expect read_margin(each("96", "100", "-5")) is none
+test "VAT is a whole percentage" {
+  expect read_vat(each("20", "20 %")) == 20
+  expect read_vat(each("31", "100", "-5")) is none
   expect read_vat("0") == 0
 }
 

@@ -2,12 +2,31 @@
 import json { Json }
 import ./costing { account, lines }
 import ./joint { Joint }
-import ./measures { Margin, Pence, Portion, Vat }
+import ./measures { Margin, Pence, Portion, Price, Vat }
 
 // `sides` is the cost of everything else on the plate. The margin is gross profit, as a
-// percentage of the price before VAT.
-pub data Terms { portion: Portion = 160, sides: Pence = 0, margin: Margin = 68, vat: Vat = 20 }
+// percentage of the price before VAT. `charged` is what her menu says today.
+pub data Terms {
+  portion: Portion = 160,
+  sides: Pence = 0,
+  margin: Margin = 68,
+  vat: Vat = 20,
+  charged: Price? = none,
+}
+
 pub Terms is Json
+
+pub type Term = portion(Portion) | sides(Pence) | margin(Margin) | vat(Vat) | charged(Price?)
+
+pub fn Terms.set(edit self, term: Term) {
+  match term {
+    :portion(grams) => @portion = grams
+    :sides(pence) => @sides = pence
+    :margin(percent) => @margin = percent
+    :vat(percent) => @vat = percent
+    :charged(price) => @charged = price
+  }
+}
 
 // The lowest price, with VAT, that meets the margin.
 pub fn Terms.menu_price(self, portion_cost: Int) -> Int {

@@ -1,0 +1,112 @@
+// The terms that the menu price depends on, which she can try different values for.
+import ../kitchen
+import ../parts/field { Field, Query }
+import ../rules/measures { Margin, plain_pounds, read_pence, read_portion, read_price, read_vat }
+import ../rules/pricing { Term, Terms }
+import ./invoice { portion_query }
+
+pub view TermsFields(id: Int, terms: Terms) {
+  <div class="terms">
+    <div class="margin">
+      <label for="margin">"Target margin"</label>
+      <input
+        id="margin"
+        type="range"
+        min="0"
+        max="95"
+        value={Int(terms.margin)}
+        on.input={if Margin.of(value) is some(margin) { kitchen.set_term(id, :margin(margin)) }}
+      />
+      <span>"{terms.margin}%"</span>
+    </div>
+    <TermField
+      entry_id={id}
+      id="portion"
+      label="Portion"
+      after="g"
+      saved="{terms.portion}"
+      parse={portion_term}
+      advice={portion_query.words}
+    />
+    <TermField
+      entry_id={id}
+      id="sides"
+      label="Veg & gravy"
+      before="£"
+      saved={plain_pounds(terms.sides)}
+      parse={sides_term}
+      advice="Write pounds a plate, such as 1.20."
+    />
+    <TermField
+      entry_id={id}
+      id="vat"
+      label="VAT"
+      after="%"
+      saved="{terms.vat}"
+      parse={vat_term}
+      advice="Write a whole number, from 0 to 30."
+    />
+    <TermField
+      entry_id={id}
+      id="charged"
+      label="You charge"
+      before="£"
+      saved={terms.charged.map(it => plain_pounds(it)) else ""}
+      parse={charged_term}
+      advice="Write pounds, such as 17.50."
+    />
+  </div>
+}
+
+// A term is saved when she leaves its field or presses Enter, so half a number is never priced.
+view TermField(
+  entry_id: Int,
+  id: HtmlName,
+  label: Str,
+  saved: Text,
+  parse: fn(Str) -> Term?,
+  advice: Str,
+  before: Str = "",
+  after: Str = "",
+) {
+  var typed = saved
+  var query: Query? = none
+
+  task follow_saved {
+    restart on saved
+
+    @typed = saved
+    @query = none
+  }
+
+  fn save() {
+    term = parse(@typed) else {
+      @query = Query { field: "{id}", words: advice }
+      return
+    }
+
+    @query = none
+    kitchen.set_term(entry_id, term)
+  }
+
+  <Field
+    id={id}
+    label={label}
+    text={edit @typed}
+    query={@query}
+    before={before}
+    after={after}
+    on.change={save()}
+  />
+}
+
+fn portion_term(typed: Str) -> Term? { Term.portion(try read_portion(typed)) }
+fn vat_term(typed: Str) -> Term? { Term.vat(try read_vat(typed)) }
+
+fn sides_term(typed: Str) -> Term? {
+  if typed.is_blank() { Term.sides(0) } else { Term.sides(try read_pence(typed)) }
+}
+
+fn charged_term(typed: Str) -> Term? {
+  if typed.is_blank() { Term.charged(none) } else { Term.charged(try read_price(typed)) }
+}

@@ -1,0 +1,42 @@
+import test_tabs { BrowserTab, css, role }
+import ../steps { finished_topside }
+
+with test_tabs
+
+fn enter(tab: BrowserTab, label: Str, text: Str) {
+  tab.type(label, text)
+  tab.press("enter")
+}
+
+test "the price follows each term, and the terms are kept" {
+  tab = finished_topside()
+  tab.type("Target margin", "70")
+  enter(tab, "Veg & gravy", "1.2")
+  expect tab.texts(css(".dish strong")) == ["£21.52"]
+
+  // Now there are 18 plates at £3.25, and £4.45 ÷ 0.3 is £14.833.
+  enter(tab, "Portion", "160")
+  enter(tab, "VAT", "0")
+  tab.reload()
+  expect tab.texts(css(".dish strong")) == ["£14.84"]
+  expect tab.is_visible("The least that makes 70% on a plate costing £4.45, after 0% VAT.")
+}
+
+test "a term that can't be read is queried, and the price stays" {
+  tab = finished_topside()
+  enter(tab, "VAT", "200")
+  expect tab.texts(role(:alert)) == ["Write a whole number, from 0 to 30."]
+  expect tab.texts(css(".dish strong")) == ["£15.68"]
+  enter(tab, "VAT", "20")
+  expect tab.count(role(:alert)) == 0
+}
+
+test "her own price is judged against the target, to the penny" {
+  tab = finished_topside()
+  enter(tab, "You charge", "15.67")
+  expect tab.is_visible("Your £15.67 makes 67.9%, which misses the target.")
+  enter(tab, "You charge", "15.68")
+  expect tab.is_visible("Your £15.68 makes 68.0%, which meets the target.")
+  enter(tab, "You charge", "")
+  expect not tab.screen().contains("the target.")
+}
