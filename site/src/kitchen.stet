@@ -3,6 +3,7 @@ import storage
 import ./rules/book { Book }
 import ./rules/joint { Joint, Reading, Stage }
 import ./rules/measures { Minutes, Portion, Price }
+import ./rules/practice
 import ./rules/pricing { Term, Terms }
 
 const no_joint = 0
@@ -24,7 +25,9 @@ task keep_time {
 
   loop {
     @now = Clock.now()
-    await sleep(500ms)
+    await sleep(
+      if @timers.any(it => it.pace == :practice and it.is_running(@now)) { 70ms } else { 500ms }
+    )
   }
 }
 
@@ -34,6 +37,12 @@ pub fn close() { @bookmark.set(no_joint) }
 pub fn begin(name: Str, paid: Price, portion: Portion) {
   moment = Clock.now()
   open(@saved.change(it => it.add(name, Joint(paid, :real), Terms { portion }, moment)))
+}
+
+pub fn begin_practice() {
+  moment = Clock.now()
+  sample = Joint(practice.invoice_price, :practice)
+  open(@saved.change(it => it.add(practice.name, sample, practice.terms, moment)))
 }
 
 pub fn weigh(id: Int, reading: Reading, moment: Moment) {

@@ -5,3 +5,5 @@ figure { width: min(100%, 24rem); margin-block: -1.6rem -1rem }
 
 .needs { margin: .5rem 0 0; padding: 0; list-style: none }
 .needs li { margin: 0; padding: .2rem 0; border-bottom: 1px dotted var(--rule) }
+
+.practice { display: grid; justify-items: center; gap: .4rem }

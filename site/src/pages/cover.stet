@@ -21,6 +21,12 @@ pub view Cover() {
         "Beef is bought raw and sold carved. Follow one joint from the delivery to the end of "
         "service, and find what a served portion really costs."
       </p>
+      <div class="practice">
+        <button class="outlined" on.click={kitchen.begin_practice()}>
+          "Try the practice joint"
+        </button>
+        <p class="aside">"It brings its own scale, and an hour passes in ten seconds."</p>
+      </div>
     </section>
     <section class="leaf right">
       <header>

@@ -4,6 +4,7 @@ import ../rules/joint { Joint, Reading, Refusal, Stage, Stockpot }
 import ../rules/measures {
   plain_kilos, plain_pounds, read_grams, read_pence, read_weight, weight_text,
 }
+import ../rules/practice { usual_minutes }
 
 pub data Draft { weight: Text = "", kept: Text = "", worth: Text = "", minutes: Text = "" }
 
@@ -15,15 +16,17 @@ const weight_query = Query {
 const kept_query = Query { field: "kept", words: "Write their weight in kilograms, such as 0.450." }
 const worth_query = Query { field: "worth", words: "Write their worth by the kilo, such as 2.50." }
 
-// What was entered at a stage that's over.
-pub fn Draft.of(joint: Joint, stage: Stage) -> Draft {
-  weight = joint.weighing(stage).map(it => plain_kilos(it.grams)) else ""
-  if joint.stockpot.grams == 0 { return Draft { weight } }
-  Draft {
-    weight,
-    kept: plain_kilos(joint.stockpot.grams),
-    worth: plain_pounds(joint.stockpot.pence_per_kilo),
-  }
+// No roasting time is suggested for a real joint, since that's for the chef to judge.
+pub fn Draft.fresh(joint: Joint) -> Draft {
+  stage = joint.stage() else return Draft {}
+  if stage == :roast and joint.pace == :real { return Draft {} }
+  Draft { minutes: "{usual_minutes(stage)}" }
+}
+
+pub fn Draft.of(grams: Int, stockpot: Stockpot) -> Draft {
+  weight = plain_kilos(grams)
+  if stockpot.grams == 0 { return Draft { weight } }
+  Draft { weight, kept: plain_kilos(stockpot.grams), worth: plain_pounds(stockpot.pence_per_kilo) }
 }
 
 pub fn Draft.reading(self, stage: Stage) -> Reading {

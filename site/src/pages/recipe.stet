@@ -50,13 +50,6 @@ pub table culprit(stage: Stage) -> Str {
   :hold  => "The cupboard"
 }
 
-// No roasting time is suggested, since that's for the chef to judge.
-pub table usual_minutes(stage: Stage) -> Str {
-  :rest => "30"
-  :hold => "180"
-  else  => ""
-}
-
 pub fn method(stage: Stage) -> List<Text> {
   match stage {
     :weigh => [

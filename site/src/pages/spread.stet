@@ -5,9 +5,9 @@ import ../rules/joint { Stage }
 import ./draft { Draft }
 import ./figure { Figure }
 import ./invoice { InvoicePage }
-import ./recipe
 import ./stage { StagePage }
 import ./verdict { CostingPage }
+import ./recipe
 
 type Leaf = invoice | stage(Stage) | costing
 
@@ -28,7 +28,7 @@ pub view Spread(entry: Entry) {
   live unreached =
     List.filled_by(leaves.size, i => i).filter(i => i > entry.joint.weighings.size + 1)
   var shown = @latest
-  var typed = Draft { minutes: recipe.usual_minutes(entry.joint.stage() else :weigh) }
+  var typed = Draft.fresh(entry.joint)
 
   <header class="running-head">
     <tabs.Tabs

@@ -1,7 +1,10 @@
 import locale
+import ../kitchen
+import ../parts/practice_scale { PracticeScale }
 import ../rules/book { Entry }
 import ../rules/joint { Stage, Weighing }
 import ../rules/measures { duration_text, minutes_text }
+import ../rules/practice
 import ./draft { Draft }
 import ./recipe
 import ./waiting { Countdown, TimerForm }
@@ -26,12 +29,16 @@ pub view StagePage(entry: Entry, stage: Stage, edit typed: Draft) {
     <TimerForm id={entry.id} stage={stage} typed={edit @typed.minutes}/>
   } else {
     if entry.joint.timer is some(wait) { <Countdown id={entry.id} wait={wait}/> }
+    if entry.joint.pace == :practice
+        and practice.scale_reading(entry.joint, kitchen.now) is some(shown) {
+      <PracticeScale reading={shown} on.use={@typed = Draft.of(shown.grams, shown.stockpot)}/>
+    }
     <WeighingForm entry={entry} stage={stage} typed={edit @typed}/>
   }
 }
 
 view FinishedStage(entry: Entry, stage: Stage, weighed: Weighing) {
-  var typed = Draft.of(entry.joint, stage)
+  var typed = Draft.of(weighed.grams, entry.joint.stockpot)
 
   <p class="jotting">"Weighed at {locale.moment_time(weighed.at)}{timing(weighed)}."</p>
   <WeighingForm entry={entry} stage={stage} typed={edit @typed}/>

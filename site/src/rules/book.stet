@@ -11,6 +11,8 @@ pub Book is Json
 
 // An id is never used twice, so a tab that's out of date can't write in another joint's pages.
 pub fn Book.add(edit self, name: Str, take joint: Joint, terms: Terms, now: Moment) -> Int {
+  // There's one practice joint at most.
+  if joint.pace == :practice { @entries.retain(entry => entry.joint.pace == :real) }
   @last_id += 1
   @entries.push(Entry { id: @last_id, name, begun: now, joint, terms })
   @last_id
