@@ -68,6 +68,23 @@ main { max-width: 78rem; margin: 0 auto; padding: 1.25rem 1.5rem 2rem; backgroun
   box-shadow: inset 0 0 3.5rem #a87a2e2b, 2px 1px #cdbb96, 4px 2px #eee2c6, 6px 3px #bfab84;
 }
 
+.loose-sheet {
+  --background: #fffaf0;
+  --card: #fffaf0;
+  --border: #d9cbae;
+  display: grid;
+  grid-template-columns: minmax(0, 1fr);
+  gap: .8rem;
+  max-width: 62rem;
+  margin: 2rem auto 0;
+  padding: 1.6rem clamp(1rem, 3vw, 2.2rem);
+  outline: 0;
+  background: var(--background);
+  box-shadow: 0 .6rem 1.6rem #000a;
+}
+
+.loose-sheet h2 { font-size: 1.7rem }
+
 /* The tabs stand up from the top of the book. */
 .thumb-index { display: flex; flex: none; align-items: end; gap: 3px; border: 0; box-shadow: none; overflow: visible }
 

@@ -4,6 +4,8 @@ import ./kitchen
 import ./pages/cover { Cover }
 import ./pages/spread { Spread }
 
+claim before kitchen.tear_out(_) { dialog.confirm returned true }
+
 view Page() {
   <main class="light">
     if kitchen.open_entry is some(entry) {

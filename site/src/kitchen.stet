@@ -12,12 +12,13 @@ const no_joint = 0
 live saved = storage.slot("book", Book {}, area: :unsent)
 live bookmark = storage.slot("open-joint", no_joint, area: :session)
 
+pub live entries = @saved.value.entries
 pub live open_entry = @saved.value.find(@bookmark.value)
 
 // The time that the timers are drawn at. What's recorded always comes from the clock itself.
 pub var now = Clock.now()
 
-live timers = @saved.value.entries.filter_map(entry => entry.joint.timer)
+live timers = @entries.filter_map(entry => entry.joint.timer)
 
 task keep_time {
   run while not @timers.is_empty()
@@ -78,4 +79,8 @@ pub fn take_back_timer(id: Int) {
 
 pub fn set_term(id: Int, term: Term) {
   @saved.change(it => it.change(id, entry => entry.terms.set(term)))
+}
+
+pub fn tear_out(id: Int) {
+  @saved.change(it => it.entries.retain(entry => entry.id != id))
 }

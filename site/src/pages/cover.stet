@@ -1,6 +1,7 @@
 // The book's first opening: its title page, and the invoice of a new joint.
 import ../kitchen
 import ../parts/drawing { Drawing }
+import ./contents { Contents }
 import ./invoice { InvoiceForm }
 
 pub view Cover() {
@@ -50,4 +51,5 @@ pub view Cover() {
       />
     </section>
   </div>
+  if not kitchen.entries.is_empty() { <Contents/> }
 }

@@ -1,5 +1,6 @@
 // The book, open at one joint.
 import widgets/tabs
+import ../kitchen
 import ../rules/book { Entry }
 import ../rules/joint { Stage }
 import ./draft { Draft }
@@ -43,6 +44,7 @@ pub view Spread(entry: Entry) {
       view label(leaf) { {leaf.title()} }
     </tabs.Tabs>
     <h1>{entry.name}</h1>
+    <button class="link" on.click={kitchen.close()}>"Title page"</button>
   </header>
   <div class="book">
     <tabs.Panel id="leaves" class="leaf left" autofocus>

@@ -1,0 +1,51 @@
+import test_tabs { css, role }
+import ../steps { chapter, finished_topside, start_timer, trimmed_topside, write_weight }
+
+with test_tabs
+
+test "a finished joint is listed with its figures, and opens at its costing" {
+  tab = finished_topside()
+  tab.click("Title page")
+  expect tab.texts(css("tbody td"))[2..7]
+    == ["Final", "58%", "2 plates", "£4.18 for 200 g", "£15.68"]
+  tab.click(role(:button, "Topside"))
+  expect chapter(tab) == "The costing"
+}
+
+test "a provisional costing is listed as one" {
+  tab = trimmed_topside()
+  for kilos in ["3.5", "3.35", "2.9"] {
+    start_timer(tab, 30)
+    write_weight(tab, kilos)
+    tab.click("Cut it short")
+  }
+
+  tab.click("Title page")
+  expect tab.texts(css("tbody td"))[2] == "Provisional"
+}
+
+test "a new practice joint replaces the last, and leaves a real one's timer running" {
+  tab = trimmed_topside()
+  start_timer(tab, 90)
+  for _ in 0..2 {
+    tab.click("Title page")
+    tab.click("Try the practice joint")
+  }
+
+  tab.click("Title page")
+  expect tab.texts(css("tbody td:first-child")) == ["Practice topside", "Topside"]
+  tab.click(role(:button, "Topside"))
+  expect tab.texts(css(".digits")) == ["1:30:00"]
+}
+
+test "a joint is torn out only after a yes, and the others stay" {
+  tab = trimmed_topside()
+  tab.click("Title page")
+  tab.click("Try the practice joint")
+  tab.click("Title page")
+  tab.click("Tear out Topside")
+  tab.click("Keep it")
+  tab.click("Tear out Topside")
+  tab.click("Tear it out")
+  expect tab.texts(css("tbody td:first-child")) == ["Practice topside"]
+}
