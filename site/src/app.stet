@@ -1,13 +1,19 @@
 import widgets/dialog
 import widgets/toasts
+import ./bell
+import ./device { Device, RealDevice }
 import ./kitchen
 import ./pages/cover { Cover }
+import ./pages/reminders { Reminders }
 import ./pages/spread { Spread }
+
+with Device = RealDevice {}
 
 claim before kitchen.tear_out(_) { dialog.confirm returned true }
 
 view Page() {
-  <main class="light">
+  <main class="light" on.click={bell.get_ready()} on.keydown={bell.get_ready()}>
+    <Reminders/>
     if kitchen.open_entry is some(entry) {
       <Spread key={(entry.id, entry.joint.weighings.size)} entry={entry}/>
     } else {

@@ -18,7 +18,7 @@ pub live open_entry = @saved.value.find(@bookmark.value)
 // The time that the timers are drawn at. What's recorded always comes from the clock itself.
 pub var now = Clock.now()
 
-live timers = @entries.filter_map(entry => entry.joint.timer)
+pub live timers = @entries.filter_map(entry => entry.joint.timer)
 
 task keep_time {
   run while not @timers.is_empty()

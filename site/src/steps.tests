@@ -1,5 +1,15 @@
 // The steps that the page tests share. They enter the same joint as rules/samples.tests.
 import test_tabs { BrowserTab, css, open_tab, wait }
+import ./device { Device }
+
+// The real device needs Chromium, where a test takes far longer.
+pub data QuietDevice {}
+
+pub QuietDevice is Device {
+  fn allow_sound(self) {}
+  fn ring(self) {}
+  fn keep_awake(self, _is_wanted: Bool) {}
+}
 
 pub fn begin_topside() -> BrowserTab {
   tab = open_tab("/")

@@ -1,7 +1,10 @@
 import test_tabs { css, role }
-import ../steps { chapter, finished_topside, start_timer, trimmed_topside, write_weight }
+import ../device { Device }
+import ../steps {
+  QuietDevice, chapter, finished_topside, start_timer, trimmed_topside, write_weight,
+}
 
-with test_tabs
+with test_tabs, Device = QuietDevice {}
 
 test "a finished joint is listed with its figures, and opens at its costing" {
   tab = finished_topside()

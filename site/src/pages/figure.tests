@@ -1,7 +1,10 @@
 import test_tabs { css, wait }
-import ../steps { begin_topside, finished_topside, start_timer, trimmed_topside, write_weight }
+import ../device { Device }
+import ../steps {
+  QuietDevice, begin_topside, finished_topside, start_timer, trimmed_topside, write_weight,
+}
 
-with test_tabs
+with test_tabs, Device = QuietDevice {}
 
 test "the joint shrinks by its weight, and the cost climbs beside it" {
   tab = finished_topside()

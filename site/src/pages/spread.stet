@@ -6,6 +6,7 @@ import ../rules/joint { Stage }
 import ./draft { Draft }
 import ./figure { Figure }
 import ./invoice { InvoicePage }
+import ./reminders { Ribbon }
 import ./stage { StagePage }
 import ./verdict { CostingPage }
 import ./recipe
@@ -52,6 +53,9 @@ pub view Spread(entry: Entry) {
         :invoice => <InvoicePage entry={entry}/>
         :stage(which) => <StagePage key={which} entry={entry} stage={which} typed={edit @typed}/>
         :costing => <CostingPage entry={entry}/>
+      }
+      if @shown != @latest {
+        <Ribbon label="Back to your place" joint={entry.joint} on.follow={@shown = @latest}/>
       }
     </tabs.Panel>
     <section class="leaf right"><Figure entry={entry}/></section>

@@ -1,7 +1,8 @@
-import test_tabs { css, open_tab, role, wait }
-import ../steps { begin_topside, chapter, start_timer, trimmed_topside, write_weight }
+import test_tabs { css, role, wait }
+import ../device { Device }
+import ../steps { QuietDevice, begin_topside, chapter, start_timer, trimmed_topside, write_weight }
 
-with test_tabs
+with test_tabs, Device = QuietDevice {}
 
 test "earlier pages can be opened, and later ones can't" {
   tab = trimmed_topside()

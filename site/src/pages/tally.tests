@@ -1,7 +1,8 @@
 import test_tabs { css }
-import ../steps { begin_topside, finished_topside, trimmed_topside }
+import ../device { Device }
+import ../steps { QuietDevice, begin_topside, finished_topside, trimmed_topside }
 
-with test_tabs
+with test_tabs, Device = QuietDevice {}
 
 test "each plate is drawn, as served or against the stage that took it" {
   tab = finished_topside()

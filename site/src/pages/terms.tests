@@ -1,7 +1,8 @@
 import test_tabs { BrowserTab, css, role }
-import ../steps { finished_topside }
+import ../device { Device }
+import ../steps { QuietDevice, finished_topside }
 
-with test_tabs
+with test_tabs, Device = QuietDevice {}
 
 fn enter(tab: BrowserTab, label: Str, text: Str) {
   tab.type(label, text)

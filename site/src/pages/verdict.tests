@@ -1,7 +1,10 @@
 import test_tabs { css, wait }
-import ../steps { finished_topside, start_timer, trimmed_topside, wait_and_weigh, write_weight }
+import ../device { Device }
+import ../steps {
+  QuietDevice, finished_topside, start_timer, trimmed_topside, wait_and_weigh, write_weight,
+}
 
-with test_tabs
+with test_tabs, Device = QuietDevice {}
 
 test "the costing gives the cupboard's plates and the menu price" {
   tab = finished_topside()

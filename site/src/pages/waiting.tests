@@ -1,7 +1,8 @@
-import test_tabs { css, open_tab, role, wait }
-import ../steps { chapter, start_timer, trimmed_topside, write_weight }
+import test_tabs { css, role, wait }
+import ../device { Device }
+import ../steps { QuietDevice, chapter, start_timer, trimmed_topside, write_weight }
 
-with test_tabs
+with test_tabs, Device = QuietDevice {}
 
 test "the timer counts down, on its dial too, and a full wait needs no question" {
   tab = trimmed_topside()

@@ -1,7 +1,8 @@
 import test_tabs { role }
-import ../steps { begin_topside, chapter, write_weight }
+import ../device { Device }
+import ../steps { QuietDevice, begin_topside, chapter, write_weight }
 
-with test_tabs
+with test_tabs, Device = QuietDevice {}
 
 test "each weighing turns the page, and the stockpot may be left out" {
   tab = begin_topside()
