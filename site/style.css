@@ -126,3 +126,13 @@ button { font-family: inherit }
 button.primary, button.outlined { min-height: 2.8rem; padding-inline: 1.2rem; font-size: 1.05rem }
 button.outlined { border: 1px solid var(--red); background: none; box-shadow: none; color: var(--red) }
 button.outlined:hover { background: #8c231c14 }
+
+@media print {
+  :root { font-size: 11px }
+  body { min-height: 0; background: none }
+  main { padding: 0; print-color-adjust: exact }
+  .book { min-height: 0; padding: 0 }
+  .book, .leaf.left, .leaf.right, .loose-sheet { background: none; box-shadow: none }
+  .loose-sheet { --background: #fff; --card: #fff; margin-top: 0; break-inside: avoid }
+  .screen-only { display: none !important }
+}

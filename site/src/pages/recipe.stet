@@ -1,5 +1,6 @@
 // The book's words for each stage.
-import ../rules/joint { Stage }
+import ../rules/joint { Stage, Weighing }
+import ../rules/measures { duration_text, minutes_text }
 
 pub table title(stage: Stage) -> Str {
   :weigh => "Weigh"
@@ -73,5 +74,19 @@ pub fn method(stage: Stage) -> List<Text> {
       "Keep it whole in the warming cupboard, at your usual safe heat, from first orders to last.",
       "Drain it and weigh it. This is the joint that your last table is served from.",
     ]
+  }
+}
+
+// The practice clock stops at the bell, so only a real wait can run over.
+pub fn wait_text(weighed: Weighing) -> Text? {
+  wait = try weighed.timer
+  length = minutes_text(wait.minutes)
+  minutes_over = (weighed.at - wait.due) / 1m
+  if weighed.was_cut_short() {
+    "{length}, cut short by {duration_text(wait.left(weighed.at))}"
+  } else if wait.pace == :real and minutes_over > 0 {
+    "{length}, and {minutes_text(minutes_over)} over"
+  } else {
+    length
   }
 }

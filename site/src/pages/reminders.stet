@@ -14,7 +14,7 @@ pub view Reminders() {
 
   <title>{tab_title(kitchen.entries, kitchen.now)}</title>
   if not @others.is_empty() {
-    <nav class="ribbons" aria-label="Joints under way">
+    <nav class="ribbons screen-only" aria-label="Joints under way">
       for entry in @others {
         <Ribbon label={entry.name} joint={entry.joint} on.follow={kitchen.open(entry.id)}/>
       }

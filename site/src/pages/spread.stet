@@ -9,6 +9,7 @@ import ./invoice { InvoicePage }
 import ./reminders { Ribbon }
 import ./stage { StagePage }
 import ./verdict { CostingPage }
+import ./yield_sheet { YieldSheet }
 import ./recipe
 
 type Leaf = invoice | stage(Stage) | costing
@@ -35,7 +36,7 @@ pub view Spread(entry: Entry) {
   <header class="running-head">
     <tabs.Tabs
       id="leaves"
-      class="thumb-index"
+      class="thumb-index screen-only"
       aria-label="Pages"
       items={leaves}
       selected={@shown}
@@ -45,7 +46,7 @@ pub view Spread(entry: Entry) {
       view label(leaf) { {leaf.title()} }
     </tabs.Tabs>
     <h1>{entry.name}</h1>
-    <button class="link" on.click={kitchen.close()}>"Title page"</button>
+    <button class="link screen-only" on.click={kitchen.close()}>"Title page"</button>
   </header>
   <div class="book">
     <tabs.Panel id="leaves" class="leaf left" autofocus>
@@ -60,4 +61,5 @@ pub view Spread(entry: Entry) {
     </tabs.Panel>
     <section class="leaf right"><Figure entry={entry}/></section>
   </div>
+  if @shown == :costing { <YieldSheet entry={entry}/> }
 }

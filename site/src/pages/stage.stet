@@ -3,7 +3,6 @@ import ../kitchen
 import ../parts/practice_scale { PracticeScale }
 import ../rules/book { Entry }
 import ../rules/joint { Stage, Weighing }
-import ../rules/measures { duration_text, minutes_text }
 import ../rules/practice
 import ./draft { Draft }
 import ./recipe
@@ -40,18 +39,9 @@ pub view StagePage(entry: Entry, stage: Stage, edit typed: Draft) {
 view FinishedStage(entry: Entry, stage: Stage, weighed: Weighing) {
   var typed = Draft.of(weighed.grams, entry.joint.stockpot)
 
-  <p class="jotting">"Weighed at {locale.moment_time(weighed.at)}{timing(weighed)}."</p>
+  <p class="jotting">
+    "Weighed at {locale.moment_time(weighed.at)}."
+    if recipe.wait_text(weighed) is some(length) { " The wait was {length}." }
+  </p>
   <WeighingForm entry={entry} stage={stage} typed={edit @typed}/>
-}
-
-fn timing(weighed: Weighing) -> Text {
-  wait = weighed.timer else return ""
-  length = minutes_text(wait.minutes)
-  if weighed.was_cut_short() {
-    ", with {duration_text(wait.left(weighed.at))} of its {length} still to run"
-  } else if wait.pace == :real and weighed.at - wait.due >= 1m {
-    ", {duration_text(weighed.at - wait.due)} after its {length} was up"
-  } else {
-    ", after its full {length}"
-  }
 }

@@ -1,0 +1,62 @@
+// The whole test in one table, for the kitchen's files.
+import fields
+import locale
+import extra/data_table
+import ../rules/book { Entry }
+import ../rules/costing { Line }
+import ../rules/joint { Joint }
+import ../rules/measures { money_text, weight_text }
+import ./figure { cost_text }
+import ./recipe
+
+data Row { stage: Text, timer: Text, weight: Text, lost: Text, left: Text, plates: Int, cost: Text }
+Row is fields.Fields
+
+pub view YieldSheet(entry: Entry) {
+  live lines = costing.lines(entry.joint, entry.terms.portion)
+  live columns = [
+    data_table.column("stage", "Stage", sortable: false),
+    data_table.column("timer", "Timer", sortable: false),
+    figures("weight", "Weight"),
+    figures("lost", "Lost"),
+    figures("left", "Yield"),
+    figures("plates", "Plates"),
+    figures("cost", "A portion"),
+  ]
+  live table = data_table.table(rows(entry.joint, @lines), row => row.stage, @columns)
+
+  <section class="loose-sheet">
+    <header class="row">
+      <h2>
+        "Yield sheet, {locale.moment_date(entry.begun)}{if entry.joint.is_provisional() { " (provisional)" } else { "" }}"
+      </h2>
+      <button class="outlined end screen-only" on.click={Window.print()}>
+        "Print the costing"
+      </button>
+    </header>
+    <data_table.Table table={@table} label="Yield sheet"/>
+    if @lines.last() is some(last) and last.portion_cost is some(cost) {
+      <p class="aside">
+        "The working: {money_text(costing.account(entry.joint).meat)} of meat ÷ "
+        "{last.plates.with_noun("whole plate", "whole plates")} is {money_text(cost)}, rounded up to the penny. "
+        "That leaves {weight_text(last.grams % entry.terms.portion)} over for the cook."
+      </p>
+    }
+  </section>
+}
+
+fn figures(field: Str, label: Str) -> data_table.Column {
+  data_table.column(field, label, sortable: false, numeric: true)
+}
+
+fn rows(joint: Joint, lines: [Line]) -> List<Row> {
+  List.filled_by(lines.size, i => Row {
+    stage: recipe.condition(lines[i].stage),
+    timer: recipe.wait_text(joint.weighings[i]) else "—",
+    weight: weight_text(lines[i].grams),
+    lost: if i == 0 { "—" } else { weight_text(lines[i].grams_lost) },
+    left: "{costing.yield_percent(lines[..i + 1])}%",
+    plates: lines[i].plates,
+    cost: cost_text(lines[i].portion_cost),
+  })
+}
