@@ -72,6 +72,7 @@ main { max-width: 78rem; margin: 0 auto; padding: 1.25rem 1.5rem 2rem; backgroun
   --background: #fffaf0;
   --card: #fffaf0;
   --border: #d9cbae;
+  position: relative;
   display: grid;
   grid-template-columns: minmax(0, 1fr);
   gap: .8rem;
@@ -84,6 +85,7 @@ main { max-width: 78rem; margin: 0 auto; padding: 1.25rem 1.5rem 2rem; backgroun
 }
 
 .loose-sheet h2 { font-size: 1.7rem }
+.loose-sheet :is(table, tr, th, td) { background: var(--background) }
 
 /* The tabs stand up from the top of the book. */
 .thumb-index { display: flex; flex: none; align-items: end; gap: 3px; border: 0; box-shadow: none; overflow: visible }
@@ -126,6 +128,25 @@ button { font-family: inherit }
 button.primary, button.outlined { min-height: 2.8rem; padding-inline: 1.2rem; font-size: 1.05rem }
 button.outlined { border: 1px solid var(--red); background: none; box-shadow: none; color: var(--red) }
 button.outlined:hover { background: #8c231c14 }
+
+dialog, .toast { border: 1px solid var(--rule); background: var(--paper); color: var(--ink) }
+dialog h2 { margin-bottom: .4rem; font-size: 1.6rem; overflow-wrap: anywhere }
+
+/* On a narrow screen, the leaves follow one another down the page. */
+@media screen and (width < 56rem) {
+  main { max-width: 40rem; padding: .6rem .4rem 1.5rem }
+  .book { grid-template-columns: minmax(0, 1fr); min-height: 0; padding: 0; border: .4rem solid var(--cloth) }
+  .book { background: var(--paper); box-shadow: inset 0 0 2.5rem #a87a2e33 }
+  .leaf { padding: 1.4rem 1.1rem }
+  .leaf.left, .leaf.right { background: none; box-shadow: none }
+  .thumb-index { order: 1; width: 100%; gap: 2px }
+  .thumb-index [role=tab] { flex: auto; justify-content: center; padding: 0; font-size: .88rem }
+  .pair { column-gap: 1rem }
+}
+
+@media (prefers-reduced-motion: reduce), print {
+  * { animation: none !important }
+}
 
 @media print {
   :root { font-size: 11px }

@@ -12,7 +12,7 @@ with Device = RealDevice {}
 claim before kitchen.tear_out(_) { dialog.confirm returned true }
 
 view Page() {
-  <main class="light" on.click={bell.get_ready()} on.keydown={bell.get_ready()}>
+  <main class="light" on.pointerup={bell.get_ready()} on.keydown={bell.get_ready()}>
     <Reminders/>
     if kitchen.open_entry is some(entry) {
       <Spread key={(entry.id, entry.joint.weighings.size)} entry={entry}/>

@@ -1,6 +1,7 @@
-import test_tabs { open_tab, role }
+import test_tabs { css, open_tab, role }
+import ./steps { QuietDevice }
 
-with test_tabs
+with test_tabs, Device = QuietDevice {}
 
 test "a test begins with the invoice, and is still open after a reload" {
   tab = open_tab("/")
@@ -20,4 +21,24 @@ test "a test can't begin without a price and a portion" {
   tab.type("One portion", "6")
   tab.click("Begin the test")
   expect tab.texts(role(:alert)) == ["A portion is from 50 to 1000 whole grams."]
+}
+
+test "every page fits a phone, and a weighing brings the drawing into view" {
+  set_time_limit(120s)
+  tab = open_tab("/")
+  tab.resize(360, 640)
+  tab.click("Try the practice joint")
+  for stage in 0..5 {
+    if stage >= 2 { tab.click("Start the timer") }
+    tab.click("Copy the reading")
+    expect not tab.overflows_horizontally(css("html"))
+    tab.click("Write it down")
+    if stage >= 2 { tab.click("Cut it short") }
+    expect tab.bounding_box(css("figure")).y >= 0.0
+  }
+
+  for target in ["Invoice", "Costing", "Title page"] {
+    tab.click(target)
+    expect not tab.overflows_horizontally(css("html"))
+  }
 }

@@ -22,8 +22,14 @@ const seconds_between_strikes = 0.16
 var audio: AudioContext? = none
 var screen_lock: WakeLockSentinel? = none
 
-fn open_audio() {
+// A phone may suspend the sound while the page is hidden, so each press starts it again.
+action open_audio() {
+  restart if running
+
   if @audio is none and window.supports("AudioContext") { @audio = AudioContext() }
+  if @audio is some(context) {
+    await context.resume() catch _ { return }
+  }
 }
 
 fn play_strikes() {

@@ -28,7 +28,7 @@ pub fn write_weight(tab: BrowserTab, kilos: Str) {
 pub fn trimmed_topside() -> BrowserTab {
   tab = begin_topside()
   write_weight(tab, "5")
-  tab.type("Kept for the stockpot", "0.5")
+  tab.type("For the stockpot", "0.5")
   tab.type("Their worth", "3")
   write_weight(tab, "4.4")
   tab

@@ -49,6 +49,10 @@ pub view Cover() {
         button="Begin the test"
         on.save={kitchen.begin(value.name, value.paid, value.portion)}
       />
+      <p class="aside">
+        "Your entries are kept in this browser, and the timers keep time if you close it. Leave the "
+        "page open to hear the bell."
+      </p>
     </section>
   </div>
   if not kitchen.entries.is_empty() { <Contents/> }

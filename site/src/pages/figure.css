@@ -31,3 +31,10 @@ figcaption { grid-column: 1 / -1 }
 @keyframes climb {
   from { translate: 0 1.85rem; rotate: -2deg }
 }
+
+@media screen and (width < 30rem) {
+  figure { column-gap: .4rem }
+  .ladder { min-width: 7rem }
+  .ladder .ticket { font-size: .8rem }
+  .ticket strong { font-size: 1.9rem }
+}

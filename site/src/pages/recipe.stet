@@ -77,6 +77,15 @@ pub fn method(stage: Stage) -> List<Text> {
   }
 }
 
+// What some earlier owner of the book has pencilled at the foot of the page.
+pub table pencilled(stage: Stage) -> Str {
+  :weigh => "You paid for the blood in the bag, too."
+  :trim  => "Trim it as you would on a busy morning, not as if someone were watching."
+  :roast => "Try the next one lower and slower, and compare."
+  :rest  => "Leave it alone. Yes, you."
+  :hold  => "No picking at the end slice. It all counts."
+}
+
 // The practice clock stops at the bell, so only a real wait can run over.
 pub fn wait_text(weighed: Weighing) -> Text? {
   wait = try weighed.timer

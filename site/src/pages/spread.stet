@@ -33,7 +33,7 @@ pub view Spread(entry: Entry) {
   var shown = @latest
   var typed = Draft.fresh(entry.joint)
 
-  <header class="running-head">
+  <header id="running-head" class="running-head" on.mount={Window.scroll_into_view("running-head")}>
     <tabs.Tabs
       id="leaves"
       class="thumb-index screen-only"

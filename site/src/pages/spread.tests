@@ -9,7 +9,7 @@ test "earlier pages can be opened, and later ones can't" {
   expect tab.is_enabled("Roast") and tab.is_disabled("Rest") and tab.is_disabled("Costing")
   tab.click("Trim")
   expect tab.value("Weight once trimmed") == "4.400"
-  expect tab.value("Kept for the stockpot") == "0.500" and tab.value("Their worth") == "3.00"
+  expect tab.value("For the stockpot") == "0.500" and tab.value("Their worth") == "3.00"
 }
 
 test "a slip is corrected without losing the page that's half filled" {

@@ -34,6 +34,7 @@ pub view StagePage(entry: Entry, stage: Stage, edit typed: Draft) {
     }
     <WeighingForm entry={entry} stage={stage} typed={edit @typed}/>
   }
+  <p class="pencilled">{recipe.pencilled(stage)}</p>
 }
 
 view FinishedStage(entry: Entry, stage: Stage, weighed: Weighing) {

@@ -30,7 +30,7 @@ test "the money is split with the stockpot, and follows a correction" {
   expect tab.texts(css(".money dd")) == ["£58.50", "£1.50", "£60.00"]
   expect (tab.attribute(css(".bar .stock"), "style") else "").contains("flex-grow: 150")
   tab.click("Trim")
-  tab.type("Kept for the stockpot", "0")
+  tab.type("For the stockpot", "0")
   tab.click("Correct it")
   expect tab.texts(css(".money dd")) == ["£60.00", "£0.00", "£60.00"]
   expect tab.texts(css(".ticket strong")) == ["£2.73"]

@@ -6,7 +6,7 @@ import ../rules/pricing { Term, Terms }
 import ./invoice { portion_query }
 
 pub view TermsFields(id: Int, terms: Terms) {
-  <div class="terms">
+  <div class="pair">
     <div class="margin">
       <label for="margin">"Target margin"</label>
       <input
@@ -22,7 +22,7 @@ pub view TermsFields(id: Int, terms: Terms) {
     <TermField
       entry_id={id}
       id="portion"
-      label="Portion"
+      label="One portion"
       after="g"
       saved="{terms.portion}"
       parse={portion_term}
@@ -31,7 +31,7 @@ pub view TermsFields(id: Int, terms: Terms) {
     <TermField
       entry_id={id}
       id="sides"
-      label="Veg & gravy"
+      label="Rest of the plate"
       before="£"
       saved={plain_pounds(terms.sides)}
       parse={sides_term}
@@ -49,7 +49,7 @@ pub view TermsFields(id: Int, terms: Terms) {
     <TermField
       entry_id={id}
       id="charged"
-      label="You charge"
+      label="You charge now"
       before="£"
       saved={terms.charged.map(it => plain_pounds(it)) else ""}
       parse={charged_term}

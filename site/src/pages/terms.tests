@@ -12,11 +12,11 @@ fn enter(tab: BrowserTab, label: Str, text: Str) {
 test "the price follows each term, and the terms are kept" {
   tab = finished_topside()
   tab.type("Target margin", "70")
-  enter(tab, "Veg & gravy", "1.2")
+  enter(tab, "Rest of the plate", "1.2")
   expect tab.texts(css(".dish strong")) == ["£21.52"]
 
   // Now there are 18 plates at £3.25, and £4.45 ÷ 0.3 is £14.833.
-  enter(tab, "Portion", "160")
+  enter(tab, "One portion", "160")
   enter(tab, "VAT", "0")
   tab.reload()
   expect tab.texts(css(".dish strong")) == ["£14.84"]
@@ -34,10 +34,10 @@ test "a term that can't be read is queried, and the price stays" {
 
 test "her own price is judged against the target, to the penny" {
   tab = finished_topside()
-  enter(tab, "You charge", "15.67")
+  enter(tab, "You charge now", "15.67")
   expect tab.is_visible("Your £15.67 makes 67.9%, which misses the target.")
-  enter(tab, "You charge", "15.68")
+  enter(tab, "You charge now", "15.68")
   expect tab.is_visible("Your £15.68 makes 68.0%, which meets the target.")
-  enter(tab, "You charge", "")
+  enter(tab, "You charge now", "")
   expect not tab.screen().contains("the target.")
 }

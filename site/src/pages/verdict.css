@@ -32,3 +32,7 @@ header { position: relative }
 .dish { display: flex; flex-wrap: wrap; justify-content: space-between; align-items: baseline; gap: 0 1rem; font-size: 1.5rem }
 .dish strong { font-size: 2.9rem; font-weight: 400; line-height: 1.15; color: #f7e39a }
 .small-print { font-size: .95rem; line-height: 1.3 }
+
+@media screen and (width < 66rem) {
+  .stamp { top: 1.4rem; padding-inline: .4rem; font-size: .9rem }
+}

@@ -44,7 +44,7 @@ pub view WeighingForm(entry: Entry, stage: Stage, edit typed: Draft) {
 
 // A weight that will be refused is refused before she's asked about the timer. The weighing is
 // dated from before the question, so an early one stays early however long she takes to answer.
-fn record(take entry: Entry, take reading: Reading) {
+fn record(entry: Entry, reading: Reading) {
   moment = Clock.now()
   if entry.joint.objection_to(reading) is some(refusal) { fail refusal }
   if entry.joint.timer is some(wait) and wait.is_running(moment) {
@@ -72,7 +72,7 @@ view WeighingFields(stage: Stage, edit typed: Draft, query: Query?) {
     <div class="pair">
       <Field
         id="kept"
-        label="Kept for the stockpot"
+        label="For the stockpot"
         text={edit @typed.kept}
         query={query}
         after="kg"

@@ -37,7 +37,7 @@ test "trimmings that are half entered, too heavy or too dear are queried" {
     ("0.7", "3", "600 g was trimmed off"),
     ("0.5", "12.01", "dearer by the kilo"),
   ] {
-    tab.type("Kept for the stockpot", kept)
+    tab.type("For the stockpot", kept)
     tab.type("Their worth", worth)
     write_weight(tab, "4.4")
     expect tab.has_text(role(:alert), words) and chapter(tab) == "Trim and tie"

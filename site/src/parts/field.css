@@ -32,3 +32,7 @@ input::placeholder { color: #b3a385 }
   line-height: 1.35;
   color: var(--red);
 }
+
+@media screen and (width < 30rem) {
+  label { letter-spacing: .03em }
+}
