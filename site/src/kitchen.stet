@@ -12,6 +12,7 @@ const no_joint = 0
 live saved = storage.slot("book", Book {}, area: :unsent)
 live bookmark = storage.slot("open-joint", no_joint, area: :session)
 
+pub live is_damaged = @saved.is_unreadable
 pub live entries = @saved.value.entries
 pub live open_entry = @saved.value.find(@bookmark.value)
 

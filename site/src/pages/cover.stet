@@ -34,6 +34,11 @@ pub view Cover() {
         <p class="kicker">"To begin"</p>
         <h2 class="chapter">"Take one joint of beef"</h2>
       </header>
+      if kitchen.is_damaged {
+        <p class="alert danger" role="alert">
+          "The joints saved in this browser couldn’t be read, so the book starts empty."
+        </p>
+      }
       <div>
         <h3>"You will also need"</h3>
         <ul class="needs">

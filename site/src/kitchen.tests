@@ -1,0 +1,69 @@
+import test_tabs { css, open_tab, role, wait }
+import ./device { Device }
+import ./steps {
+  QuietDevice, begin_topside, chapter, finished_topside, trimmed_topside, write_weight,
+}
+
+with test_tabs, Device = QuietDevice {}
+
+test "a wait goes on while the page is closed" {
+  first = trimmed_topside()
+  steps.start_timer(first, 90)
+  first.close()
+  wait(2h)
+  tab = open_tab("/")
+  expect tab.texts(css(".ribbon")) == ["Topside Roast: time’s up"]
+  tab.click(css(".ribbon"))
+  write_weight(tab, "3.5")
+  expect tab.texts(css(".ticket > *")) == ["A 200 g portion", "£3.45", "Roasted"]
+}
+
+test "when two tabs weigh the same stage, the first to finish stands" {
+  slow = trimmed_topside()
+  steps.start_timer(slow, 90)
+  quick = open_tab("/")
+  quick.click(css(".ribbon"))
+  write_weight(slow, "3")
+  write_weight(quick, "3.5")
+  quick.click("Cut it short")
+  slow.click("Cut it short")
+  for tab in [slow, quick] {
+    expect chapter(tab) == "Leave it to rest" and tab.is_visible("3.500 kg of meat")
+  }
+}
+
+test "two tabs can each follow a joint, and one that's torn out closes" {
+  first = begin_topside()
+  second = open_tab("/")
+  second.click("Try the practice joint")
+  write_weight(first, "5")
+  write_weight(second, "4")
+  expect first.is_visible("5.000 kg of meat") and second.is_visible("4.000 kg of meat")
+  second.click("Title page")
+  second.click("Tear out Topside")
+  second.click("Tear it out")
+  expect chapter(first) == "Take one joint of beef"
+}
+
+test "a saved book that can't be read is reported, and a new test still works" {
+  tab = begin_topside()
+  tab.store(:unsent, "book", "not a book")
+  tab.reload()
+  expect tab.has_text(role(:alert), "couldn’t be read")
+  tab.click("Try the practice joint")
+  expect chapter(tab) == "Weigh it as it came"
+}
+
+test "when storage is full she's told, and can carry on" {
+  tab = begin_topside()
+  tab.set_storage_full(true)
+  write_weight(tab, "5")
+  write_weight(tab, "4.4")
+  expect chapter(tab) == "Into the oven" and tab.screen().contains("saved")
+}
+
+test "random presses never break the page, early or late in a test" {
+  set_time_limit(120s)
+  tab = if each(true, false) { trimmed_topside() } else { finished_topside() }
+  tab.run_random_steps(80)
+}
