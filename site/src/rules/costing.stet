@@ -37,10 +37,11 @@ pub fn lines(joint: Joint, portion: Portion) -> List<Line> {
 
 fn line_at(joint: Joint, portion: Portion, position: Int) -> Line {
   require 0 <= position < joint.weighings.size
-  claim result.grams == joint.weighings[position].grams
+  claim Int(result.stage) == position and result.grams == joint.weighings[position].grams
 
   // Only whole plates count, since nobody can be sold the end that's left over.
   claim result.plates * portion <= result.grams < (result.plates + 1) * portion
+  claim (result.portion_cost is none) == (result.plates == 0)
 
   grams: Int = joint.weighings[position].grams
   before: Int = joint.weighings[max(position - 1, 0)].grams

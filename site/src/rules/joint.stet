@@ -51,7 +51,11 @@ pub Stockpot is Json
 pub Weighing is Json
 pub Joint is Json
 
-pub fn Joint.new(paid: Price, pace: Pace) -> Joint { Joint { paid, pace } }
+pub fn Joint.new(paid: Price, pace: Pace) -> Joint {
+  claim not result.is_provisional()
+
+  Joint { paid, pace }
+}
 
 // The stage that's waiting for its weighing, or none once the test is over.
 pub fn Joint.stage(self) -> Stage? { Stage.all.get(@weighings.size) }
@@ -74,6 +78,8 @@ pub fn Joint.weigh(edit self, reading: Reading, now: Moment) {
 
   claim if succeeds { @is_provisional() == (old @is_provisional() or is_early) }
   claim @paid == old @paid
+  claim @stockpot
+    == if succeeds and reading.stage == :trim { reading.stockpot } else { old @stockpot }
 
   if @stage() != reading.stage { fail Refusal.out_of_turn }
   if reading.stage.has_wait() and @timer is none { fail Refusal.out_of_turn }
@@ -104,6 +110,8 @@ pub fn Joint.correct(edit self, reading: Reading) {
 
   claim @timer == old @timer and @paid == old @paid
   claim @is_provisional() == old @is_provisional()
+  claim @stockpot
+    == if succeeds and reading.stage == :trim { reading.stockpot } else { old @stockpot }
 
   if @weighing(reading.stage) is none { fail Refusal.out_of_turn }
   if @objection_to(reading) is some(refusal) { fail refusal }
