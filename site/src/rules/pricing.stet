@@ -62,15 +62,5 @@ pub proof fn a_sold_out_joint_makes_the_margin(joint: Joint, terms: Terms) {
 
   if lines(joint, terms.portion).last() is some(last) and last.portion_cost is some(cost) {
     costing.plates_cover_the_invoice(joint, terms.portion)
-    plates_add_up(terms, terms.menu_price(cost), cost, last.plates, account(joint).meat)
   }
-}
-
-proof fn plates_add_up(terms: Terms, price: Int, cost: Int, plates: Int, meat: Int) {
-  require terms.is_met(price, cost) and plates >= 0 and meat <= cost * plates
-  claim price * plates * (100 - terms.margin) >= (meat + terms.sides * plates) * (100 + terms.vat)
-
-  prove price * (100 - terms.margin) >= (cost + terms.sides) * (100 + terms.vat)
-  prove price * (100 - terms.margin) * plates >= (cost + terms.sides) * (100 + terms.vat) * plates
-  prove cost * plates * (100 + terms.vat) >= meat * (100 + terms.vat)
 }
