@@ -17,3 +17,11 @@ test "a timer stays in sight on another page, and leads back to its own" {
   tab.click(css(".ribbon"))
   expect chapter(tab) == "Into the oven"
 }
+
+test "with two joints on the go, the title has the sooner bell" {
+  start_timer(trimmed_topside(), 20)
+  tab = trimmed_topside()
+  start_timer(tab, 90)
+  expect tab.title() == "Roast: 0:20:00 · The Roast Yield Test"
+  expect tab.texts(css(".ribbon")) == ["Topside Roast: 0:20:00"]
+}

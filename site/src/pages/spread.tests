@@ -49,6 +49,10 @@ test "the invoice is corrected whole, or not at all" {
   tab.click("Correct it")
   expect tab.has_text(role(:alert), "dearer by the kilo") and tab.texts(css("h1")) == ["Topside"]
   tab.type("Invoice price", "90")
+  tab.type("One portion", "100")
   tab.click("Correct it")
   expect tab.count(role(:alert)) == 0 and tab.texts(css("h1")) == ["Sirloin"]
+
+  // £88.50 is now shared between 44 plates.
+  expect tab.texts(css(".ticket strong")) == ["£2.02"]
 }

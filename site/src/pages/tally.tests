@@ -29,6 +29,7 @@ test "the money is split with the stockpot, and follows a correction" {
     == ["4.400 kg of meat", "500 g for the stockpot, at £3.00 a kilo", "Paid to the butcher"]
   expect tab.texts(css(".money dd")) == ["£58.50", "£1.50", "£60.00"]
   expect (tab.attribute(css(".bar .stock"), "style") else "").contains("flex-grow: 150")
+  expect (tab.attribute(css(".bar .meat"), "style") else "").contains("flex-grow: 5850")
   tab.click("Trim")
   tab.type("For the stockpot", "0")
   tab.click("Correct it")

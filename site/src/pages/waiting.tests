@@ -11,6 +11,7 @@ test "the timer counts down, on its dial too, and a full wait needs no question"
   wait(1m)
   expect tab.texts(css(".digits")) == ["0:03:00"] and tab.is_visible("left of 4 min")
   expect tab.attribute(css(".knob"), "transform") == "rotate(270.0)"
+  expect tab.attribute(css(".wedge"), "stroke-dasharray") == "80.1 200"  // It's 106.8 all round.
   wait(3m)
   expect tab.is_visible("Time’s up. Weigh it when you’re ready.")
   write_weight(tab, "3.5")

@@ -1,5 +1,6 @@
 import test_tabs { BrowserTab, css, open_tab, wait }
 
+// These tests keep the real speaker and screen, so that their code is run too.
 with test_tabs
 
 fn copy_and_write(tab: BrowserTab) {
@@ -24,4 +25,17 @@ test "the practice joint goes from delivery to a firm costing in under a minute,
   expect tab.texts(css(".ticket strong")) == ["£3.41"]
   expect tab.texts(css(".headline strong")) == ["3 plates"]
   expect tab.texts(css(".dish > *")) == ["Menu price", "£17.29"]
+}
+
+test "a practice wait doesn't run over, however late she weighs" {
+  tab = open_tab("/")
+  tab.click("Try the practice joint")
+  copy_and_write(tab)
+  copy_and_write(tab)
+  tab.type("Set the timer for", "6")
+  tab.click("Start the timer")
+  wait(70s)
+  copy_and_write(tab)
+  tab.click("Roast")
+  expect tab.has_text(css(".left .jotting"), "The wait was 6 min.")
 }
