@@ -54,7 +54,8 @@ It's also proved, on Stet's experimental model of a page, that `tear_out` is cal
 
 - Reading what's typed, and passing it to the rules with the right time.
 - That a correction which fits is accepted.
-- Everything shown: each figure, table and drawing is read back against sums worked by hand.
+- What the page shows: its costs, weights, plates and drawings are read back against sums worked
+  by hand.
 - The countdown, the practice clock and its scale, and when the bell rings.
 - Saving, through a reload, a closed page, two tabs, full storage and a damaged save.
 - Fitting a phone's screen.
