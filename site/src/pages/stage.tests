@@ -1,0 +1,132 @@
+// How a finished wait is written down, on its own page and on the yield sheet.
+import test_tabs { BrowserTab, css, open_tab, wait }
+import ../device { Device }
+import ../steps { QuietDevice, begin_topside, start_timer, wait_and_weigh, write_weight }
+
+with test_tabs, Device = QuietDevice {}
+
+// Takes a joint with no stockpot to its costing. The times count from the start of the `timed`
+// stage's timer, and the other two waits run in full.
+fn topside_with(
+  timed: Stage,
+  set_for: Int,
+  added_at: [Duration],
+  weighed_at: Duration,
+) -> BrowserTab {
+  var tab = begin_topside()
+  for kilos in ["5", "4.4"] { write_weight(tab, kilos) }
+  for (stage, kilos) in [(Stage.roast, "3.5"), (Stage.rest, "3.35"), (Stage.hold, "2.9")] {
+    if stage != timed {
+      wait_and_weigh(tab, kilos)
+      continue
+    }
+
+    start_timer(tab, set_for)
+    var passed = 0s
+    for time in added_at {
+      tab = come_back_after(tab, time - passed)
+      tab.click("Add 10 minutes")
+      passed = time
+    }
+
+    tab = come_back_after(tab, weighed_at - passed)
+    write_weight(tab, kilos)
+    if tab.is_visible("Cut it short") { tab.click("Cut it short") }
+  }
+
+  expect tab.texts(css(".ticket strong")) == ["£4.29"]
+  expect tab.texts(css(".dish strong")) == ["£16.09"]
+  tab
+}
+
+// The page is closed meanwhile, since hours of its countdown would make a test slow.
+fn come_back_after(tab: BrowserTab, length: Duration) -> BrowserTab {
+  tab.close()
+  wait(length)
+  reopened = open_tab("/")
+  reopened.click(css(".ribbon"))
+  reopened
+}
+
+// This ends on the costing.
+fn expect_wait(tab: BrowserTab, stage: Stage, words: Str) {
+  tab.click(recipe.title(stage))
+  expect tab.has_text(css(".left .jotting"), "The wait was {words}.")
+  tab.click("Costing")
+  expect tab.texts(css("tbody td:nth-child(2)"))[Int(stage)] == words
+}
+
+test "the time between the bell and the extra minutes is part of the wait, after a reload too" {
+  tab = topside_with(:roast, set_for: 90, added_at: [110m], weighed_at: 120m)
+  expect_wait(tab, :roast, "2 hr in all, on a timer of 1 hr 40 min")
+  tab.reload()
+  expect_wait(tab, :roast, "2 hr in all, on a timer of 1 hr 40 min")
+  expect tab.texts(css("thead th"))[1] == "Wait"
+  expect tab.is_visible("Menu price")
+}
+
+test "a wait that runs past the bell is rounded down to a minute" {
+  tab = topside_with(:roast, set_for: 90, added_at: [], weighed_at: 120m + 59s)
+  expect_wait(tab, :roast, "2 hr in all, on a timer of 1 hr 30 min")
+  expect tab.is_visible("Menu price")
+}
+
+test "no time is lost when minutes are added after each of two bells" {
+  tab = topside_with(:roast, set_for: 90, added_at: [95m, 110m], weighed_at: 123m)
+  expect_wait(tab, :roast, "2 hr 3 min in all, on a timer of 1 hr 50 min")
+  expect tab.is_visible("Menu price")
+}
+
+test "a wait can be longer than its timer and still be cut short" {
+  tab = topside_with(:roast, set_for: 90, added_at: [110m], weighed_at: 114m)
+  expect_wait(tab, :roast, "1 hr 54 min in all, on a timer of 1 hr 40 min, cut short by 6 min")
+  expect tab.is_visible("Provisional price")
+  expect tab.is_visible("The roast was cut short by 6 min. A full wait may cost you more.")
+}
+
+test "a hold keeps the hour that passed after its bell" {
+  tab = topside_with(:hold, set_for: 180, added_at: [240m], weighed_at: 250m)
+  expect_wait(tab, :hold, "4 hr 10 min in all, on a timer of 3 hr 10 min")
+  expect tab.is_visible("Menu price")
+}
+
+test "a rest of twenty seconds is under a minute" {
+  tab = topside_with(:rest, set_for: 30, added_at: [], weighed_at: 20s)
+  expect_wait(tab, :rest, "under a minute in all, on a timer of 30 min, cut short by 30 min")
+  expect tab.is_visible("Provisional price")
+}
+
+test "lingering at the practice bell adds nothing, before or after the extra minutes" {
+  tab = open_tab("/")
+  tab.click("Try the practice joint")
+  for kilos in ["5", "4.4"] { write_weight(tab, kilos) }
+  start_timer(tab, 100)
+  wait(100m / 360 + 5s)
+  tab.click("Add 10 minutes")
+  wait(5s)
+  write_weight(tab, "3.5")
+  for kilos in ["3.35", "2.9"] { wait_and_weigh(tab, kilos) }
+  expect_wait(tab, :roast, "1 hr 50 min in all, on a timer of 1 hr 50 min")
+  expect tab.is_visible("Menu price")
+}
+
+// The page's first version saved this.
+const saved_book = `{"entries":[{"id":1,"name":"Topside","begun":"2027-03-01T09:00:00.000252Z",`
+  + `"joint":{"paid":6000,"pace":"real","weighings":[`
+  + `{"grams":5000,"at":"2027-03-01T09:00:00.000252Z"},`
+  + `{"grams":4400,"at":"2027-03-01T09:00:00.000252Z"},`
+  + `{"grams":3500,"at":"2027-03-01T11:00:00.000252Z","timer":{"pace":"real",`
+  + `"started":"2027-03-01T09:00:00.000252Z","due":"2027-03-01T11:00:00.000252Z","minutes":100}},`
+  + `{"grams":3350,"at":"2027-03-01T11:01:00.000252Z","timer":{"pace":"real",`
+  + `"started":"2027-03-01T11:00:00.000252Z","due":"2027-03-01T11:01:00.000252Z","minutes":1}},`
+  + `{"grams":2900,"at":"2027-03-01T11:02:00.000252Z","timer":{"pace":"real",`
+  + `"started":"2027-03-01T11:01:00.000252Z","due":"2027-03-01T11:02:00.000252Z","minutes":1}}],`
+  + `"stockpot":{"grams":0,"pence_per_kilo":0}},`
+  + `"terms":{"portion":200,"sides":0,"margin":68,"vat":20}}],"last_id":1}`
+
+test "a joint that's already saved shows its true wait" {
+  tab = begin_topside()
+  tab.store(:unsent, "book", saved_book)
+  tab.reload()
+  expect_wait(tab, :roast, "2 hr in all, on a timer of 1 hr 40 min")
+}
