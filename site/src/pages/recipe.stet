@@ -88,6 +88,17 @@ pub table pencilled(stage: Stage) -> Str {
 
 // The practice clock stops at the bell, so only a real wait can run over.
 pub fn wait_text(weighed: Weighing) -> Text? {
+  // A real joint's wait is given as the time that it took, whatever its timer was set for.
+  claim if weighed.timer is some(timed) and timed.pace == :real {
+    took = weighed.at - timed.started
+    result is some(words)
+      and if took < 1m {
+        words.starts_with("under a minute in all")
+      } else {
+        words.starts_with("{minutes_text(took / 1m)} in all")
+      }
+  }
+
   wait = try weighed.timer
   length = minutes_text(wait.minutes)
   minutes_over = (weighed.at - wait.due) / 1m

@@ -108,6 +108,8 @@ pub fn Joint.correct(edit self, reading: Reading) {
     other == reading.stage or @weighing(other) == old @weighing(other)
   }
 
+  claim @weighing(reading.stage)?.at == old @weighing(reading.stage)?.at
+  claim @weighing(reading.stage)?.timer == old @weighing(reading.stage)?.timer
   claim @timer == old @timer and @paid == old @paid
   claim @is_provisional() == old @is_provisional()
   claim @stockpot
@@ -165,6 +167,10 @@ fn Stockpot.is_dearer(self, paid: Price, delivered: Weight) -> Bool {
 // A second press, or one from a page that's out of date, leaves the timer as it is.
 pub fn Joint.start_timer(edit self, stage: Stage, minutes: Minutes, now: Moment) {
   claim if old @timer is not none { identical(self, old self) }
+  claim if old @timer is none and @stage() == stage and stage.has_wait() {
+    @timer is some(wait) and wait.started == now and wait.minutes == minutes and wait.pace == @pace
+  }
+
   claim identical(@weighings, old @weighings)
 
   if @stage() == stage and stage.has_wait() and @timer is none {
@@ -173,6 +179,14 @@ pub fn Joint.start_timer(edit self, stage: Stage, minutes: Minutes, now: Moment)
 }
 
 pub fn Joint.extend_timer(edit self, extra: Minutes, now: Moment) {
+  // Adding minutes never moves the start of the wait.
+  claim if old @timer is some(before) {
+    @timer is some(after)
+      and after.started == before.started
+      and after.pace == before.pace
+      and after.minutes == before.minutes + extra
+  }
+
   claim identical(@weighings, old @weighings)
 
   if edit @timer is some(wait) { wait.extend(extra, now) }

@@ -1,0 +1,69 @@
+import ../rules/joint { Joint, Reading }
+import ../rules/measures { Minutes }
+import ../rules/samples { noon }
+import ../rules/timer { Pace, Timer }
+
+type Count = Int where 0 <= it <= 1500
+type Pause = ms(Count) | seconds(Count) | minutes(Count)
+type Step = pause(Pause) | add(Minutes) | set_again(Minutes)
+
+fn Pause.length(self) -> Duration {
+  match self {
+    :ms(count) => 1ms * count
+    :seconds(count) => 1s * count
+    :minutes(count) => 1m * count
+  }
+}
+
+// The stopwatch counts up as time passes, where a Timer works back from the moments that it keeps.
+test "a wait is written as a stopwatch would have it, whatever is done to the timer" (
+  pace: Pace,
+  first: Minutes,
+  steps: List<Step>,
+) {
+  var sample = Joint(6000, pace), now = noon
+  for stage in [Stage.weigh, Stage.trim] { sample.weigh(Reading { stage, grams: 5000 }, now) }
+  sample.start_timer(:roast, first, now)
+  var stopwatch = 0s, since_start = 0s, left = 1m * first, asked_for = Int(first)
+
+  for step in steps {
+    match step {
+      :pause(pause) => {
+        now += pause.length()
+        passed = pause.length() * if pace == :practice { 360 } else { 1 }
+        stopwatch += if pace == :practice { min(passed, left) } else { passed }
+        since_start += passed
+        left = max(left - passed, 0s)
+      }
+      :add(minutes) => {
+        sample.extend_timer(minutes, now)
+        left += 1m * minutes
+        asked_for += minutes
+      }
+      :set_again(minutes) => {
+        sample.take_back_timer(now)
+        sample.start_timer(:roast, minutes, now)
+        if since_start < 1m {
+          (stopwatch, since_start, left, asked_for) = (0s, 0s, 1m * minutes, minutes)
+        }
+      }
+    }
+
+    in_all = if stopwatch < 1m { "under a minute" } else { minutes_text(stopwatch / 1m) }
+    ending = if left > 0s { ", cut short by {duration_text(left)}" } else { "" }
+    expect roast_if_weighed(sample, now)
+      == "{in_all} in all, on a timer of {minutes_text(asked_for)}{ending}"
+  }
+}
+
+test "a wait is under a minute if the clock is put back to before it began" {
+  (pace, short_by) = each((Pace.real, "1 hr 31 min"), (Pace.practice, "7 hr 30 min"))
+  weighed = Weighing { grams: 3500, at: noon - 1m, timer: Timer(90, pace, noon) }
+  expect wait_text(weighed)
+    == "under a minute in all, on a timer of 1 hr 30 min, cut short by {short_by}"
+}
+
+fn roast_if_weighed(take sample: Joint, now: Moment) -> Text? {
+  sample.weigh(Reading { stage: :roast, grams: 3500 }, now)
+  wait_text(try sample.weighing(:roast))
+}
