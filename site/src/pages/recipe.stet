@@ -86,7 +86,7 @@ pub table pencilled(stage: Stage) -> Str {
   :hold  => "No picking at the end slice. It all counts."
 }
 
-// The practice clock stops at the bell, so only a real wait can run over.
+// A finished wait, as its own page and the yield sheet both give it.
 pub fn wait_text(weighed: Weighing) -> Text? {
   // A real joint's wait is given as the time that it took, whatever its timer was set for.
   claim if weighed.timer is some(timed) and timed.pace == :real {
@@ -100,12 +100,11 @@ pub fn wait_text(weighed: Weighing) -> Text? {
   }
 
   wait = try weighed.timer
-  length = minutes_text(wait.minutes)
-  minutes_over = (weighed.at - wait.due) / 1m
+  minutes = wait.waited(weighed.at) / 1m
+  in_all = if minutes == 0 { "under a minute" } else { minutes_text(minutes) }
+  length = "{in_all} in all, on a timer of {minutes_text(wait.minutes)}"
   if weighed.was_cut_short() {
     "{length}, cut short by {duration_text(wait.left(weighed.at))}"
-  } else if wait.pace == :real and minutes_over > 0 {
-    "{length}, and {minutes_text(minutes_over)} over"
   } else {
     length
   }

@@ -9,14 +9,14 @@ import ../rules/measures { money_text, weight_text }
 import ./figure { cost_text }
 import ./recipe
 
-data Row { stage: Text, timer: Text, weight: Text, lost: Text, left: Text, plates: Int, cost: Text }
+data Row { stage: Text, wait: Text, weight: Text, lost: Text, left: Text, plates: Int, cost: Text }
 Row is fields.Fields
 
 pub view YieldSheet(entry: Entry) {
   live lines = costing.lines(entry.joint, entry.terms.portion)
   live columns = [
     data_table.column("stage", "Stage", sortable: false),
-    data_table.column("timer", "Timer", sortable: false),
+    data_table.column("wait", "Wait", sortable: false),
     figures("weight", "Weight"),
     figures("lost", "Lost"),
     figures("left", "Yield"),
@@ -52,7 +52,7 @@ fn figures(field: Str, label: Str) -> data_table.Column {
 fn rows(joint: Joint, lines: [Line]) -> List<Row> {
   List.filled_by(lines.size, i => Row {
     stage: recipe.condition(lines[i].stage),
-    timer: recipe.wait_text(joint.weighings[i]) else "—",
+    wait: recipe.wait_text(joint.weighings[i]) else "—",
     weight: weight_text(lines[i].grams),
     lost: if i == 0 { "—" } else { weight_text(lines[i].grams_lost) },
     left: "{costing.yield_percent(lines[..i + 1])}%",

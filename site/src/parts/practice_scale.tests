@@ -37,5 +37,5 @@ test "a practice wait doesn't run over, however late she weighs" {
   wait(70s)
   copy_and_write(tab)
   tab.click("Roast")
-  expect tab.has_text(css(".left .jotting"), "The wait was 6 min.")
+  expect tab.has_text(css(".left .jotting"), "The wait was 6 min in all, on a timer of 6 min.")
 }

@@ -27,7 +27,14 @@ pub fn Timer.is_running(self, now: Moment) -> Bool { now < @due }
 
 // These two are in the kitchen's time, which for a practice joint is faster than the wall clock's.
 pub fn Timer.left(self, now: Moment) -> Duration { max(@due - now, 0s) * @pace.speed }
-pub fn Timer.waited(self, now: Moment) -> Duration { max(now - @started, 0s) * @pace.speed }
+
+pub fn Timer.waited(self, now: Moment) -> Duration {
+  match @pace {
+    :real => max(now - @started, 0s)
+    // The practice clock stops at each bell, so only the time that was counted down has passed.
+    :practice => max(1m * @minutes - @left(now), 0s)
+  }
+}
 
 // How much of the wait is still to come, from 0 to 1.
 pub fn Timer.share_left(self, now: Moment) -> F64 {
@@ -44,4 +51,6 @@ pub fn Timer.extend(edit self, extra: Minutes, now: Moment) {
 
 // A timer that was set wrongly can be taken back in its first minute. Any later, and that would be
 // a way to cut a wait short without its showing.
-pub fn Timer.can_take_back(self, now: Moment) -> Bool { @waited(now) < time_to_take_back }
+pub fn Timer.can_take_back(self, now: Moment) -> Bool {
+  (now - @started) * @pace.speed < time_to_take_back
+}
