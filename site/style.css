@@ -86,6 +86,7 @@ main { max-width: 78rem; margin: 0 auto; padding: 1.25rem 1.5rem 2rem; backgroun
 
 .loose-sheet h2 { font-size: 1.7rem }
 .loose-sheet :is(table, tr, th, td) { background: var(--background) }
+.loose-sheet .sentence { white-space: normal }
 
 /* The tabs stand up from the top of the book. */
 .thumb-index { display: flex; flex: none; align-items: end; gap: 3px; border: 0; box-shadow: none; overflow: visible }

@@ -130,3 +130,15 @@ test "a joint that's already saved shows its true wait" {
   tab.reload()
   expect_wait(tab, :roast, "2 hr in all, on a timer of 1 hr 40 min")
 }
+
+test "a long wait doesn't push the figures off the sheet, on a tablet or on paper" {
+  set_time_limit(120s)
+  tab = topside_with(:roast, set_for: 1440, added_at: [110m], weighed_at: 754m)
+  for (width, is_printing) in [(820, false), (1024, false), (700, true)] {
+    tab.resize(width, 900)
+    tab.set_printing(is_printing)
+    sheet = tab.bounding_box(css(".loose-sheet"))
+    cost = tab.bounding_box(css("td", text: "£4.29"))
+    expect cost.x + cost.width <= sheet.x + sheet.width
+  }
+}

@@ -16,7 +16,7 @@ pub view YieldSheet(entry: Entry) {
   live lines = costing.lines(entry.joint, entry.terms.portion)
   live columns = [
     data_table.column("stage", "Stage", sortable: false),
-    data_table.column("wait", "Wait", sortable: false),
+    data_table.column("wait", "Wait", sortable: false, cell_class: "sentence"),
     figures("weight", "Weight"),
     figures("lost", "Lost"),
     figures("left", "Yield"),
