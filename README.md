@@ -19,6 +19,17 @@ has been pressed since it loaded. The page never says that the meat is cooked.
 
 It's written in Stet, whose pages are experimental, and has been tried only in Chromium.
 
+## How a wait is written down
+
+A finished wait reads "2 hr in all, on a timer of 1 hr 40 min", on its own page and on the sheet.
+
+- The first figure runs from the timer's start to the weighing, by the device's clock, and is
+  rounded down to a minute. Anything less reads "under a minute", even if the clock was put back.
+  A timer that was taken back doesn't count.
+- The second is the minutes first set, and all that were added.
+- If the timer was still running, ", cut short by 6 min" follows, rounded up.
+- The practice joint counts in its own fast time, which stops at each bell.
+
 ## Where the brief was silent
 
 - Money is in pounds and weights are in kilograms, up to £10,000 and 50 kg.
@@ -32,7 +43,7 @@ It's written in Stet, whose pages are experimental, and has been tried only in C
 
 ## What's proved
 
-These hold for every input to the rules in site/src/rules.
+These hold for every input to the rules in site/src/rules, and to `wait_text`, which words a wait.
 
 - **The money adds up.** The meat's share and the stockpot's credit always come to what was paid,
   and the meat is never free. The stockpot gets no more than was trimmed off, at no more by the
@@ -43,6 +54,8 @@ These hold for every input to the rules in site/src/rules.
   always taken. Correcting one weight leaves the others and the timer alone.
 - **A short wait makes the costing provisional.** A weighing marks the joint just when its timer is
   still running, and no later weighing or correction removes the mark.
+- **A real joint's wait is given as the time that it took,** in whole minutes from the timer's start
+  to the weighing. Neither adding minutes nor making a correction moves those two moments.
 - **Every plate is counted.** Each one that's lost is put down to the stage that took it. A portion's
   cost never falls from one stage to the next, except at a trim that earns a credit.
 - **The menu price is the lowest that meets the margin** on the plate's cost as it's shown. Selling
@@ -54,11 +67,13 @@ It's also proved, on Stet's experimental model of a page, that `tear_out` is cal
 
 - Reading what's typed, and passing it to the rules with the right time.
 - That a correction which fits is accepted.
-- What the page shows: its costs, weights, plates and drawings are read back against sums worked
-  by hand.
+- What the page shows: its costs, weights, plates, waits and drawings are read back against sums
+  worked by hand.
+- A practice wait's length, and the rest of any wait's sentence, which are compared with a
+  stopwatch on generated runs. Writing minutes as hours and minutes is tested by example.
 - The countdown, the practice clock and its scale, and when the bell rings.
 - Saving, through a reload, a closed page, two tabs, full storage and a damaged save.
-- Fitting a phone's screen.
+- Fitting a phone's screen, and fitting the yield sheet to a tablet and to the width of paper.
 
 No test hears the bell, sees the screen stay awake or looks at a printout.
 
