@@ -63,3 +63,12 @@ test "a timer can be set again only in its first minute" {
   wait(1m)
   expect tab.texts(css(".digits")) == ["1:29:00"] and not tab.is_visible("Set it again")
 }
+
+test "starting, adding to and taking back a timer leave the money as it was" {
+  tab = trimmed_topside()
+  tab.type("Set the timer for", "90")
+  for button in ["Start the timer", "Add 10 minutes", "Set it again"] {
+    tab.click(button)
+    expect tab.texts(css(".money dd")) == ["£58.50", "£1.50", "£60.00"]
+  }
+}

@@ -46,6 +46,16 @@ pub type Joint {
     @stockpot.grams <= @weighings[0].grams - @weighings[1].grams
       and @stockpot.pence_per_kilo * @weighings[0].grams <= @paid * 1000
   }
+  // These bind any method that's added later, too. Only her own entries move the money.
+  claim every method except [correct_price] { @paid == old @paid }
+  claim every method except [weigh, correct] {
+    @stockpot == old @stockpot and @weighings == old @weighings
+  }
+  claim every method { @pace == old @pace }
+  // Nothing removes the provisional mark.
+  claim every method {
+    if old @is_provisional() { @is_provisional() }
+  }
 
 pub Stockpot is Json
 pub Weighing is Json
@@ -171,7 +181,7 @@ pub fn Joint.start_timer(edit self, stage: Stage, minutes: Minutes, now: Moment)
     @timer is some(wait) and wait.started == now and wait.minutes == minutes and wait.pace == @pace
   }
 
-  claim identical(@weighings, old @weighings)
+  claim identical(self, Joint { ..old self, timer: @timer })
 
   if @stage() == stage and stage.has_wait() and @timer is none {
     @timer = Timer(minutes, @pace, now)
@@ -187,14 +197,14 @@ pub fn Joint.extend_timer(edit self, extra: Minutes, now: Moment) {
       and after.minutes == before.minutes + extra
   }
 
-  claim identical(@weighings, old @weighings)
+  claim identical(self, Joint { ..old self, timer: @timer })
 
   if edit @timer is some(wait) { wait.extend(extra, now) }
 }
 
 pub fn Joint.take_back_timer(edit self, now: Moment) {
   claim if old @timer is some(wait) and now - wait.started >= 1m { identical(self, old self) }
-  claim identical(@weighings, old @weighings)
+  claim identical(self, Joint { ..old self, timer: @timer })
 
   if @timer is some(wait) and wait.can_take_back(now) { @timer = none }
 }
