@@ -56,13 +56,33 @@ pub type Joint {
   claim every method {
     if old @is_provisional() { @is_provisional() }
   }
+  claim every method {
+    if old @hides_no_short_wait() { @hides_no_short_wait() }
+  }
+
+// Unless a real joint is marked provisional, each of its waits was timed, and lasted for all the
+// minutes that she asked for. A new joint starts out so, and every method keeps it so.
+spec fn Joint.hides_no_short_wait(self) -> Bool {
+  if @pace == :practice or @is_provisional() { return true }
+  if @timer is some(wait) and (wait.pace != :real or wait.due < wait.started + 1m * wait.minutes) {
+    return false
+  }
+
+  every position in Int(Stage.roast)..@weighings.size {
+    weighed = @weighings[position]
+    weighed.timer is some(wait) and weighed.at >= wait.started + 1m * wait.minutes
+  }
+}
 
 pub Stockpot is Json
 pub Weighing is Json
 pub Joint is Json
 
 pub fn Joint.new(paid: Price, pace: Pace) -> Joint {
+  claim result.paid == paid and result.pace == pace
+  claim result.weighings.is_empty() and result.timer is none
   claim not result.is_provisional()
+  claim result.hides_no_short_wait()
 
   Joint { paid, pace }
 }
@@ -87,6 +107,7 @@ pub fn Joint.weigh(edit self, reading: Reading, now: Moment) {
   }
 
   claim if succeeds { @is_provisional() == (old @is_provisional() or is_early) }
+  claim if succeeds { @timer is none }  // No wait runs on the timer of the one before.
   claim @paid == old @paid
   claim @stockpot
     == if succeeds and reading.stage == :trim { reading.stockpot } else { old @stockpot }
@@ -176,9 +197,10 @@ fn Stockpot.is_dearer(self, paid: Price, delivered: Weight) -> Bool {
 
 // A second press, or one from a page that's out of date, leaves the timer as it is.
 pub fn Joint.start_timer(edit self, stage: Stage, minutes: Minutes, now: Moment) {
-  claim if old @timer is not none { identical(self, old self) }
   claim if old @timer is none and @stage() == stage and stage.has_wait() {
-    @timer is some(wait) and wait.started == now and wait.minutes == minutes and wait.pace == @pace
+    @timer == Timer { pace: @pace, started: now, due: now + @pace.clock_time(minutes), minutes }
+  } else {
+    identical(self, old self)
   }
 
   claim identical(self, Joint { ..old self, timer: @timer })
@@ -189,12 +211,15 @@ pub fn Joint.start_timer(edit self, stage: Stage, minutes: Minutes, now: Moment)
 }
 
 pub fn Joint.extend_timer(edit self, extra: Minutes, now: Moment) {
-  // Adding minutes never moves the start of the wait.
+  // Adding minutes puts the bell off by all of them, and never moves the start of the wait.
   claim if old @timer is some(before) {
     @timer is some(after)
       and after.started == before.started
       and after.pace == before.pace
       and after.minutes == before.minutes + extra
+      and after.due == max(before.due, now) + before.pace.clock_time(extra)
+  } else {
+    @timer is none
   }
 
   claim identical(self, Joint { ..old self, timer: @timer })
@@ -203,6 +228,7 @@ pub fn Joint.extend_timer(edit self, extra: Minutes, now: Moment) {
 }
 
 pub fn Joint.take_back_timer(edit self, now: Moment) {
+  claim @timer == if old @timer?.can_take_back(now) == true { none } else { old @timer }
   claim if old @timer is some(wait) and now - wait.started >= 1m { identical(self, old self) }
   claim identical(self, Joint { ..old self, timer: @timer })
 

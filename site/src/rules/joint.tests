@@ -25,6 +25,16 @@ test "a wait that's cut by an instant leaves the joint provisional to the end" {
   expect joint.is_provisional()
 }
 
+test "added minutes have to be waited out too, whether they came before the bell or after" {
+  (added_at, bell) = each((5m, 40m), (30m, 40m), (1h, 70m))
+  (weighed_at, is_short) = each((bell - 1ms, true), (bell, false))
+  var joint = joint_after(3)
+  joint.start_timer(:rest, 30, noon)
+  joint.extend_timer(10, noon + added_at)
+  joint.weigh(Reading { stage: :rest, grams: 3400 }, noon + weighed_at)
+  expect joint.is_provisional() == is_short
+}
+
 test "a wait can't be skipped, and a stage can't be weighed twice" {
   var joint = joint_after(2)
   reading = Reading { stage: each(Stage.trim, Stage.roast, Stage.rest), grams: 3000 }

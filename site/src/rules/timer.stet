@@ -17,8 +17,13 @@ pub Timer is Json
 
 const time_to_take_back = 1m
 
+// How long some minutes take by the device's clock. It doesn't use `speed`, so that it checks it.
+pub spec fn Pace.clock_time(self, minutes: Minutes) -> Duration {
+  if self == :real { 1m * minutes } else { 10s * minutes / 60 }
+}
+
 pub fn Timer.new(minutes: Minutes, pace: Pace, now: Moment) -> Timer {
-  claim if pace == :real { result.due == now + 1m * minutes }
+  claim result == Timer { pace, started: now, due: now + pace.clock_time(minutes), minutes }
 
   Timer { pace, started: now, due: now + 1m * minutes / pace.speed, minutes }
 }
@@ -43,6 +48,8 @@ pub fn Timer.share_left(self, now: Moment) -> F64 {
 
 // After the bell, the extra minutes count from now, so that she gets all that she asked for.
 pub fn Timer.extend(edit self, extra: Minutes, now: Moment) {
+  spec counted_from = if now < old @due { old @due } else { now }
+  claim @due == counted_from + @pace.clock_time(extra)
   claim @due >= old @due
 
   @due = max(@due, now) + 1m * extra / @pace.speed
@@ -52,5 +59,7 @@ pub fn Timer.extend(edit self, extra: Minutes, now: Moment) {
 // A timer that was set wrongly can be taken back in its first minute. Any later, and that would be
 // a way to cut a wait short without its showing.
 pub fn Timer.can_take_back(self, now: Moment) -> Bool {
+  claim result == if @pace == :real { now - @started < 1m } else { (now - @started) * 60 < 10s }
+
   (now - @started) * @pace.speed < time_to_take_back
 }
