@@ -88,7 +88,11 @@ pub fn Joint.new(paid: Price, pace: Pace) -> Joint {
 }
 
 // The stage that's waiting for its weighing, or none once the test is over.
-pub fn Joint.stage(self) -> Stage? { Stage.all.get(@weighings.size) }
+pub fn Joint.stage(self) -> Stage? {
+  claim every stage: Stage { (result == stage) == (Int(stage) == @weighings.size) }
+
+  Stage.all.get(@weighings.size)
+}
 
 pub fn Joint.weighing(self, stage: Stage) -> Weighing? { @weighings.get(Int(stage)) }
 
@@ -121,14 +125,28 @@ pub fn Joint.weigh(edit self, reading: Reading, now: Moment) {
 }
 
 spec fn Joint.has_room_for_stockpot(self, reading: Reading) -> Bool {
+  if reading.stage == :weigh and @weighings.get(1) is some(trimmed) {
+    return @stockpot.fits(@paid, reading.grams, trimmed.grams)
+  }
+
   if reading.stage != :trim { return true }
   delivered = @weighings.first() else return false
-  reading.grams + reading.stockpot.grams <= delivered.grams
-    and reading.stockpot.pence_per_kilo * delivered.grams <= @paid * 1000
+  reading.stockpot.fits(@paid, delivered.grams, reading.grams)
+}
+
+spec fn Stockpot.fits(self, paid: Int, delivered: Int, trimmed: Int) -> Bool {
+  trimmed + @grams <= delivered and @pence_per_kilo * delivered <= paid * 1000
 }
 
 // Mends a slip in a stage that's over. No correction can make a short wait look like a full one.
 pub fn Joint.correct(edit self, reading: Reading) {
+  spec is_over = Int(reading.stage) < old @weighings.size
+  spec is_in_order = every position, other in old @weighings {
+    (position >= Int(reading.stage) or reading.grams <= other.grams)
+      and (position <= Int(reading.stage) or reading.grams >= other.grams)
+  }
+
+  claim succeeds == (is_over and is_in_order and (old self).has_room_for_stockpot(reading))
   claim if fails {
     identical(self, old self)
   } else {
@@ -154,6 +172,8 @@ pub fn Joint.correct(edit self, reading: Reading) {
 }
 
 pub fn Joint.correct_price(edit self, paid: Price) {
+  claim succeeds
+    == (@weighings.size < 2 or @stockpot.fits(paid, @weighings[0].grams, @weighings[1].grams))
   claim identical(self, if fails { old self } else { Joint { ..old self, paid } })
 
   if @weighing(:weigh) is some(delivered) and @stockpot.is_dearer(paid, delivered.grams) {
@@ -165,6 +185,15 @@ pub fn Joint.correct_price(edit self, paid: Price) {
 
 // Why this reading can't stand beside the other entries, if it can't.
 pub fn Joint.objection_to(self, reading: Reading) -> Refusal? {
+  // The weight that she's told of is that of the neighbour which stands in the way.
+  claim if result is some(:heavier_than_before(grams)) {
+    grams < reading.grams and @weighings.get(Int(reading.stage) - 1)?.grams == grams
+  }
+
+  claim if result is some(:lighter_than_after(grams)) {
+    grams > reading.grams and @weighings.get(Int(reading.stage) + 1)?.grams == grams
+  }
+
   position = Int(reading.stage)
   if @weighings.get(position - 1) is some(before) and reading.grams > before.grams {
     return :heavier_than_before(before.grams)
