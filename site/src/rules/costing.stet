@@ -1,7 +1,7 @@
 // What a joint's record comes to, in money and in plates. Nothing here is saved, so a corrected
 // entry changes every figure that follows from it.
 import ./joint { Joint, Stage }
-import ./measures { Portion }
+import ./measures { Portion, Weight }
 
 // Where the money that was paid has gone, in pence.
 pub data Account { meat: Int, stockpot: Int }
@@ -21,7 +21,7 @@ pub fn account(joint: Joint) -> Account {
 // How things stood at the end of one stage, and what that stage alone took.
 pub data Line {
   key stage: Stage,
-  grams: Int,
+  grams: Weight,
   grams_lost: Int,
   plates: Int,
   plates_lost: Int,
@@ -31,6 +31,7 @@ pub data Line {
 pub fn lines(joint: Joint, portion: Portion) -> List<Line> {
   claim result.size == joint.weighings.size
   claim every i in 0..result.size { result[i] == line_at(joint, portion, i) }
+  claim never panics
 
   List.filled_by(joint.weighings.size, position => line_at(joint, portion, position))
 }
@@ -43,7 +44,20 @@ fn line_at(joint: Joint, portion: Portion, position: Int) -> Line {
   claim result.plates * portion <= result.grams < (result.plates + 1) * portion
   claim (result.portion_cost is none) == (result.plates == 0)
 
-  grams: Int = joint.weighings[position].grams
+  // Weighing it takes nothing, and each later stage takes what has gone since the one before.
+  claim if position == 0 {
+    result.grams_lost == 0 and result.plates_lost == 0
+  } else {
+    result.grams + result.grams_lost == joint.weighings[position - 1].grams
+  }
+
+  // At every stage, the plates and any credit so far pay the invoice, to within a penny a plate.
+  claim if result.portion_cost is some(cost) {
+    credit = if result.stage == :weigh { 0 } else { account(joint).stockpot }
+    0 <= cost * result.plates + credit - joint.paid < result.plates
+  }
+
+  grams = joint.weighings[position].grams
   before: Int = joint.weighings[max(position - 1, 0)].grams
   plates = grams / portion
 
@@ -71,6 +85,14 @@ fn cost_each(pence: Int, plates: Int) -> Int? {
 
 // How much of the delivered weight is left at the last line, to the nearest percent.
 pub fn yield_percent(so_far: [Line]) -> Int {
+  // It's within half a percent of the truth, and an exact half goes up.
+  claim if so_far.last() is some(left) {
+    delivered = so_far[0].grams
+    (2 * result - 1) * delivered <= 200 * left.grams < (2 * result + 1) * delivered
+  }
+
+  claim if so_far.is_empty() { result == 100 }
+
   last = so_far.last() else return 100
   (last.grams * 100 + so_far[0].grams / 2) / so_far[0].grams
 }
@@ -88,6 +110,23 @@ pub proof fn every_plate_is_counted(joint: Joint, portion: Portion) {
   claim every i in 1..all.size {
     all[i].plates_lost >= 0 and all[i].plates + all[i].plates_lost == all[i - 1].plates
   }
+}
+
+// What's left and what each stage took come to the delivered weight.
+pub proof fn every_gram_is_counted(joint: Joint, portion: Portion) {
+  spec all = lines(joint, portion)
+  claim every line in all { line.grams_lost >= 0 }
+  claim if all.last() is some(last) {
+    last.grams + all.sum(line => line.grams_lost) == joint.weighings[0].grams
+  }
+}
+
+// The sheet gives the yield after each stage, and it never looks better than it did before.
+pub proof fn the_yield_never_rises(joint: Joint, portion: Portion, stages: Int) {
+  require 0 <= stages < joint.weighings.size
+
+  spec all = lines(joint, portion)
+  claim 0 <= yield_percent(all[..stages + 1]) <= yield_percent(all[..stages]) <= 100
 }
 
 // A credit at the trim can rightly bring the cost down, as when the trimmings come out of the end

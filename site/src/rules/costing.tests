@@ -1,4 +1,5 @@
 import ./joint { Reading, Stockpot }
+import ./measures { Weight }
 import ./samples { joint_after, noon }
 
 test "the sample joint, worked by hand at 200 g a portion" {
@@ -22,5 +23,13 @@ test "a trim that costs no whole plate still earns its credit, rounded down" {
   expect lines(trimmed, 300).filter_map(line => line.portion_cost) == [375, 372]
 }
 
+test "a yield is given to the nearest percent, and a half goes up" {
+  (grams, percent) = each((5000, 100), (4375, 88), (4374, 87), (25, 1), (24, 0))
+  var trimmed = joint_after(1)
+  trimmed.weigh(Reading { stage: :trim, grams: Weight(grams) }, noon)
+  expect yield_percent(lines(trimmed, 200)) == percent
+}
+
+expect yield_percent([]) == 100
 expect lines(joint_after(0), 200).is_empty()
 expect cost_each(6000, 0) is none
