@@ -1,7 +1,7 @@
 // What a joint's record comes to, in money and in plates. Nothing here is saved, so a corrected
 // entry changes every figure that follows from it.
 import ./joint { Joint, Stage }
-import ./measures { Portion, Weight }
+import ./measures { Portion, Price, Weight }
 
 // Where the money that was paid has gone, in pence.
 pub data Account { meat: Int, stockpot: Int }
@@ -25,7 +25,7 @@ pub data Line {
   grams_lost: Int,
   plates: Int,
   plates_lost: Int,
-  portion_cost: Int?,
+  portion_cost: Price?,
 }
 
 pub fn lines(joint: Joint, portion: Portion) -> List<Line> {
@@ -75,8 +75,8 @@ fn line_at(joint: Joint, portion: Portion, position: Int) -> Line {
 }
 
 // It's rounded up, so the plates always cover the money, and a penny less on each wouldn't.
-fn cost_each(pence: Int, plates: Int) -> Int? {
-  require pence > 0 and plates >= 0
+fn cost_each(pence: Price, plates: Int) -> Price? {
+  require plates >= 0
   claim (result is none) == (plates == 0)
   claim if result is some(cost) { (cost - 1) * plates < pence <= cost * plates }
 

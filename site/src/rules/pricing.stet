@@ -19,6 +19,13 @@ pub Terms is Json
 pub type Term = portion(Portion) | sides(Pence) | margin(Margin) | vat(Vat) | charged(Price?)
 
 pub fn Terms.set(edit self, term: Term) {
+  // Trying one term leaves all the others as they were.
+  claim @portion == if term is :portion(grams) { grams } else { old @portion }
+  claim @sides == if term is :sides(pence) { pence } else { old @sides }
+  claim @margin == if term is :margin(percent) { percent } else { old @margin }
+  claim @vat == if term is :vat(percent) { percent } else { old @vat }
+  claim @charged == if term is :charged(price) { price } else { old @charged }
+
   match term {
     :portion(grams) => @portion = grams
     :sides(pence) => @sides = pence
@@ -29,8 +36,7 @@ pub fn Terms.set(edit self, term: Term) {
 }
 
 // The lowest price, with VAT, that meets the margin.
-pub fn Terms.menu_price(self, portion_cost: Int) -> Int {
-  require portion_cost > 0
+pub fn Terms.menu_price(self, portion_cost: Price) -> Int {
   claim @is_met(result, portion_cost) and not @is_met(result - 1, portion_cost)
 
   ((portion_cost + @sides) * (100 + @vat)).ceil_div(100 - @margin)
@@ -47,6 +53,9 @@ spec fn Terms.is_met(self, price: Int, portion_cost: Int) -> Bool {
 // target never seems to reach it.
 pub fn Terms.margin_at(self, price: Int, portion_cost: Int) -> Int {
   require price > 0
+  spec net = price * 100  // These two are multiplied by 100 + vat, as in `is_met`.
+  spec profit = net - (portion_cost + @sides) * (100 + @vat)
+  claim result * net <= profit * 1000 < (result + 1) * net
   claim (result >= @margin * 10) == @is_met(price, portion_cost)
 
   1000 - ((portion_cost + @sides) * (100 + @vat) * 10).ceil_div(price)
