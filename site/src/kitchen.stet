@@ -83,5 +83,5 @@ pub fn set_term(id: Int, term: Term) {
 }
 
 pub fn tear_out(id: Int) {
-  @saved.change(it => it.entries.retain(entry => entry.id != id))
+  @saved.change(it => it.remove(id))
 }

@@ -11,16 +11,41 @@ pub Book is Json
 
 // An id is never used twice, so a tab that's out of date can't write in another joint's pages.
 pub fn Book.add(edit self, name: Str, take joint: Joint, terms: Terms, now: Moment) -> Int {
-  // There's one practice joint at most.
+  // Beginning a joint disturbs no other, except that a practice joint replaces the last one.
+  spec kept = if (old joint).pace == :real {
+    old @entries
+  } else {
+    old @entries.filter(entry => entry.joint.pace != :practice)
+  }
+
+  claim @entries == kept + [Entry { id: result, name, begun: now, joint: old joint, terms }]
+  claim result > old @last_id and @last_id == result
+
   if joint.pace == :practice { @entries.retain(entry => entry.joint.pace == :real) }
   @last_id += 1
   @entries.push(Entry { id: @last_id, name, begun: now, joint, terms })
   @last_id
 }
 
-pub fn Book.find(self, id: Int) -> Entry? { @entries.first_where(entry => entry.id == id) }
+pub fn Book.find(self, id: Int) -> Entry? {
+  claim (result is none) == (every entry in @entries { entry.id != id })
+  claim if result is some(found) { found.id == id and @entries.has(found) }
+
+  @entries.first_where(entry => entry.id == id)
+}
 
 pub fn Book.change<E>(edit self, id: Int, make_change: fn(edit Entry) fails E) fails E {
+  // Whatever the change is, it reaches no other joint.
+  claim @entries.size == old @entries.size and @last_id == old @last_id
+  claim every i, entry in old @entries { entry.id == id or @entries[i] == entry }
+
   position = @entries.find_where(entry => entry.id == id) else return
   make_change(edit @entries[position])
+}
+
+pub fn Book.remove(edit self, id: Int) {
+  claim @find(id) is none and @last_id == old @last_id
+  claim every entry in old @entries { entry.id == id or @entries.has(entry) }
+
+  @entries.retain(entry => entry.id != id)
 }

@@ -1,0 +1,12 @@
+import ./samples { joint_after, noon }
+
+test "a change that's meant for a torn-out joint doesn't land in the next one" {
+  var book = Book {}
+  torn_out = book.add("Topside", joint_after(2), Terms {}, noon)
+  book.remove(torn_out)
+  next = book.add("Sirloin", joint_after(2), Terms {}, noon)
+  book.change(torn_out, entry => entry.joint.correct_price(9000))
+  expect book.find(torn_out) is none and book.find(next)?.joint == joint_after(2)
+  book.change(next, entry => entry.joint.correct_price(9000))
+  expect book.find(next)?.joint.paid == 9000
+}
