@@ -6,12 +6,22 @@ import ./kitchen
 import ./pages/cover { Cover }
 import ./pages/reminders { Reminders }
 import ./pages/spread { Spread }
+import ./pages/weighing
 import ./rules/book { Book }
+import ./rules/joint { Joint }
 
 with Device = RealDevice {}
 
 claim before kitchen.tear_out(_) { dialog.confirm returned true }
 claim never uses Book.remove except [kitchen.tear_out]
+
+// A weighing that comes before the bell is written down only after a yes.
+claim before kitchen.weigh(id, _, at) {
+  dialog.confirm returned true
+    or any weighing.running_timer(entry, moment) returned none { entry.id == id and moment == at }
+}
+
+claim never uses Joint.weigh except [kitchen.weigh]
 
 view Page() {
   <main class="light" on.pointerup={bell.get_ready()} on.keydown={bell.get_ready()}>

@@ -82,6 +82,4 @@ pub fn set_term(id: Int, term: Term) {
   @saved.change(it => it.change(id, entry => entry.terms.set(term)))
 }
 
-pub fn tear_out(id: Int) {
-  @saved.change(it => it.remove(id))
-}
+pub fn tear_out(id: Int) { @saved.change(it => it.remove(id)) }

@@ -5,6 +5,7 @@ import ../parts/field { Field, Query }
 import ../rules/book { Entry }
 import ../rules/joint { Reading, Refusal, Stage }
 import ../rules/measures { duration_text }
+import ../rules/timer { Timer }
 import ./draft { Draft, query_for }
 import ./recipe
 
@@ -47,7 +48,7 @@ pub view WeighingForm(entry: Entry, stage: Stage, edit typed: Draft) {
 fn record(entry: Entry, reading: Reading) {
   moment = Clock.now()
   if entry.joint.objection_to(reading) is some(refusal) { fail refusal }
-  if entry.joint.timer is some(wait) and wait.is_running(moment) {
+  if running_timer(entry, moment) is some(wait) {
     is_sure = await dialog.confirm(
       "Cut the {reading.stage.name} short?",
       detail: "The timer has {duration_text(wait.left(moment))} to run. Weigh now, and the final costing will be marked provisional.",
@@ -58,6 +59,13 @@ fn record(entry: Entry, reading: Reading) {
   }
 
   kitchen.weigh(entry.id, reading, moment)
+}
+
+fn running_timer(entry: Entry, now: Moment) -> Timer? {
+  claim (result is not none) == (entry.joint.timer is some(timed) and now < timed.due)
+
+  wait = try entry.joint.timer
+  if wait.is_running(now) { wait } else { none }
 }
 
 view WeighingFields(stage: Stage, edit typed: Draft, query: Query?) {
