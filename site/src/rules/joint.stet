@@ -6,7 +6,11 @@ import ./timer { Pace, Timer }
 
 pub type Stage = weigh | trim | roast | rest | hold
 
-pub fn Stage.has_wait(self) -> Bool { self is :roast | :rest | :hold }
+pub fn Stage.has_wait(self) -> Bool {
+  claim result == (Int(self) > Int(Stage.trim))
+
+  self is :roast | :rest | :hold
+}
 
 // The trimmings that she keeps, and what she reckons they're worth.
 pub data Stockpot { grams: Grams = 0, pence_per_kilo: Pence = 0 }
