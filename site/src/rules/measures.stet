@@ -52,6 +52,9 @@ pub fn weight_text(grams: Int) -> Text {
   if grams < 1000 { "{grams} g" } else { "{plain_kilos(grams)} kg" }
 }
 
+// A correction starts from the saved weights as text, so one that she leaves alone mustn't change.
+pub proof fn a_weight_reads_back(grams: Grams) { claim read_grams(plain_kilos(grams)) == grams }
+
 pub fn money_text(pence: Int) -> Text {
   "£{(pence / 100).with_commas()}.{(pence % 100).zero_pad(2)}"
 }

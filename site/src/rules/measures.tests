@@ -34,6 +34,60 @@ test "what the page writes in a field reads back the same" (grams: Grams, pence:
   expect read_pence(plain_pounds(pence)) == pence
 }
 
+// These build each figure from its parts, where the code takes it apart.
+test "every weight is written to the gram" {
+  for grams in 0..1000 {
+    expect weight_text(grams) == "{grams} g"
+    for kilos in 1..=50 {
+      expect weight_text(kilos * 1000 + grams) == "{kilos}.{grams.zero_pad(3)} kg"
+    }
+  }
+}
+
+test "every sum up to £10,000 is written and read to the penny" {
+  for pounds in 0..10_000 {
+    for pennies in 0..100 {
+      pence = pounds * 100 + pennies
+      typed = "{pounds}.{pennies.zero_pad(2)}"
+      expect plain_pounds(pence) == typed and read_pence(typed) == pence
+      expect money_text(pence) == "£{pounds.with_commas()}.{pennies.zero_pad(2)}"
+    }
+  }
+
+  expect read_price("10000") == 1_000_000
+}
+
+test "every length of up to two days is written in hours and minutes" {
+  for minutes in 0..60 { expect minutes_text(minutes) == "{minutes} min" }
+  for hours in 1..=48 {
+    expect minutes_text(hours * 60) == "{hours} hr"
+    for minutes in 1..60 {
+      expect minutes_text(hours * 60 + minutes) == "{hours} hr {minutes} min"
+    }
+  }
+}
+
+test "a countdown is right at every second of the longest timer" {
+  for hours in 0..=24 {
+    for minutes in 0..60 {
+      for seconds in 0..60 {
+        expect countdown_text(1h * hours + 1m * minutes + 1s * seconds)
+          == "{hours}:{minutes.zero_pad(2)}:{seconds.zero_pad(2)}"
+      }
+    }
+  }
+}
+
+test "a loss has a minus sign, however small or large, and breaking even has none" {
+  for whole in 0..=1000 {
+    for tenth in 0..10 {
+      tenths = whole * 10 + tenth
+      expect percent_text(tenths) == "{whole}.{tenth}%"
+      if tenths > 0 { expect percent_text(-tenths) == "−{whole}.{tenth}%" }
+    }
+  }
+}
+
 expect weight_text(999) == "999 g"
 expect weight_text(4050) == "4.050 kg"
 expect money_text(5) == "£0.05"
