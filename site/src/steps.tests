@@ -51,4 +51,18 @@ pub fn finished_topside() -> BrowserTab {
   tab
 }
 
+// The page is closed meanwhile, since hours of its countdown would make a test slow.
+pub fn come_back_after(tab: BrowserTab, length: Duration) -> BrowserTab {
+  tab.close()
+  wait(length)
+  reopened = open_tab("/")
+  reopened.click(css(".ribbon"))
+  reopened
+}
+
+pub fn enter(tab: BrowserTab, label: Str, text: Str) {
+  tab.type(label, text)
+  tab.press("enter")
+}
+
 pub fn chapter(tab: BrowserTab) -> Text { tab.texts(css(".chapter")).join(", ") }

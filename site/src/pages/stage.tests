@@ -1,7 +1,9 @@
 // How a finished wait is written down, on its own page and on the yield sheet.
 import test_tabs { BrowserTab, css, open_tab, wait }
 import ../device { Device }
-import ../steps { QuietDevice, begin_topside, start_timer, wait_and_weigh, write_weight }
+import ../steps {
+  QuietDevice, begin_topside, come_back_after, start_timer, wait_and_weigh, write_weight,
+}
 
 with test_tabs, Device = QuietDevice {}
 
@@ -37,15 +39,6 @@ fn topside_with(
   expect tab.texts(css(".ticket strong")) == ["£4.29"]
   expect tab.texts(css(".dish strong")) == ["£16.09"]
   tab
-}
-
-// The page is closed meanwhile, since hours of its countdown would make a test slow.
-fn come_back_after(tab: BrowserTab, length: Duration) -> BrowserTab {
-  tab.close()
-  wait(length)
-  reopened = open_tab("/")
-  reopened.click(css(".ribbon"))
-  reopened
 }
 
 // This ends on the costing.

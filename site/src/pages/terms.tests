@@ -1,13 +1,8 @@
-import test_tabs { BrowserTab, css, role }
+import test_tabs { css, role }
 import ../device { Device }
-import ../steps { QuietDevice, finished_topside }
+import ../steps { QuietDevice, enter, finished_topside }
 
 with test_tabs, Device = QuietDevice {}
-
-fn enter(tab: BrowserTab, label: Str, text: Str) {
-  tab.type(label, text)
-  tab.press("enter")
-}
 
 test "the price follows each term, and the terms are kept" {
   tab = finished_topside()

@@ -1,0 +1,216 @@
+// The whole page against a chef who does the same sums in a notebook. The proofs stop at the rules,
+// so this checks what the page passes to them, and what it shows of their answers. The notebook
+// calls none of the page's code.
+import random
+import test_tabs { BrowserTab, css, role }
+import ./device { Device }
+import ./steps { QuietDevice, begin_topside, come_back_after, enter, start_timer, write_weight }
+
+with test_tabs, Device = QuietDevice {}
+
+const stages: List<Text> = ["Weigh", "Trim", "Roast", "Rest", "Hold"]
+
+data Notebook {
+  paid: Int = 6000,
+  portion: Int = 200,
+  weights: List<Int> = [],
+  kept: Int = 0,
+  worth: Int = 0,
+  minutes_left: Int? = none,
+  is_cut_short: Bool = false,
+  sides: Int = 0,
+  margin: Int = 68,
+  vat: Int = 20,
+}
+
+fn Notebook.makes_sense(self) -> Bool {
+  if @weights != @weights.sorted().reversed() { return false }
+  [delivered, trimmed, ..] = @weights else return true
+  trimmed + @kept <= delivered and @worth * delivered <= @paid * 1000
+}
+
+fn Notebook.credit(self) -> Int { @kept * @worth / 1000 }
+fn Notebook.plates(self, stage: Int) -> Int { @weights[stage] / @portion }
+
+// These two count up by pennies until there's enough.
+fn Notebook.cost(self, stage: Int) -> Int? {
+  if @plates(stage) == 0 { return none }
+  owed = if stage == 0 { @paid } else { @paid - @credit() }
+  var cost = 0
+  while cost * @plates(stage) < owed { cost += 1 }
+  cost
+}
+
+fn Notebook.menu_price(self) -> Int? {
+  plate = (try @cost(4)) + @sides
+  var price = 0
+  while price * (100 - @margin) < plate * (100 + @vat) { price += 1 }
+  price
+}
+
+fn Notebook.yield_text(self, stage: Int) -> Text {
+  "{(F64(@weights[stage] * 100) / F64(@weights[0])).round().to_fixed(0)}%"
+}
+
+fn pounds(pence: Int?) -> Text { pence.map(it => "£{(F64(it) / 100.0).to_fixed(2)}") else "—" }
+
+// Commas are left out, as the notebook has none.
+fn figures(tab: BrowserTab, selector: Str) -> List<Text> {
+  tab.texts(css(selector)).map(text => text.replace(",", ""))
+}
+
+data Chef { tab: BrowserTab, notes: Notebook, dice: random.Rng }
+
+test "the page agrees with a notebook, whatever is corrected along the way" {
+  set_time_limit(120s)
+  var chef = Chef { tab: begin_topside(), notes: Notebook {}, dice: random.new(each(0..10)) }
+  for stage in 0..5 {
+    if stage >= 2 { chef.set_timer() }
+    for _ in 0..3 { chef.do_something() }
+    chef.weigh()
+  }
+
+  chef.set_terms()
+  chef.correct_invoice()
+  chef.correct_weight()
+  chef.check_costing()
+}
+
+fn Chef.do_something(edit self) {
+  match (@dice.below(5), @notes.minutes_left) {
+    (0, some(left)) => {
+      @tab.click("Add 10 minutes")
+      @notes.minutes_left = left + 10
+    }
+    (1, some(_)) => @go_away(@dice.below(100))
+    (2 | 3, _) if not @notes.weights.is_empty() => @correct_weight()
+    else => @correct_invoice()
+  }
+
+  @check_page()
+}
+
+fn Chef.set_timer(edit self) {
+  start_timer(@tab, 900)
+  @tab.click("Set it again")
+  minutes = 1 + @dice.below(120)
+  start_timer(@tab, minutes)
+  @notes.minutes_left = minutes
+  @check_page()
+}
+
+fn Chef.go_away(edit self, minutes: Int) {
+  @tab = come_back_after(@tab, 1m * minutes)
+  @notes.minutes_left = @notes.minutes_left.map(left => max(left - minutes, 0))
+}
+
+// Her first try is a gram too heavy. She usually waits for the bell.
+fn Chef.weigh(edit self) {
+  if @notes.weights.last() is some(last) {
+    write_weight(@tab, "{last + 1} g")
+    expect @tab.has_text(role(:alert), "a joint can’t gain")
+    @check_page()
+  }
+
+  if @notes.minutes_left is some(left) and @dice.below(4) > 0 { @go_away(left) }
+  before = @notes.weights.last() else 9000
+  lost = @dice.below(before / 3 + 1)
+  @notes.weights.push(before - lost)
+  if @notes.weights.size == 2 {
+    @notes.kept = @dice.below(lost + 1)
+    @notes.worth = if @notes.kept == 0 { 0 } else { @dice.below(@notes.paid * 1000 / before + 1) }
+    @type_stockpot(@notes)
+  }
+
+  write_weight(@tab, "{before - lost} g")
+  if @notes.minutes_left.take() is some(left) and left > 0 {
+    @tab.click("Cut it short")
+    @notes.is_cut_short = true
+  }
+
+  @check_page()
+}
+
+fn Chef.type_stockpot(self, notes: Notebook) {
+  @tab.type("For the stockpot", "{notes.kept} g")
+  @tab.type("Their worth", pounds(notes.worth))
+}
+
+fn Chef.correct_weight(edit self) {
+  var wanted = copy @notes
+  stage = @dice.below(wanted.weights.size)
+  wanted.weights[stage] = wanted.weights[stage] * (80 + @dice.below(40)) / 100
+  @tab.click(stages[stage])
+  @tab.type(css("#weight"), "{wanted.weights[stage]} g")
+  if stage == 1 and @dice.below(2) == 0 {
+    (wanted.kept, wanted.worth) = (1 + @dice.below(600), @dice.below(500))
+    @type_stockpot(wanted)
+  }
+
+  @send_correction(wanted)
+}
+
+fn Chef.correct_invoice(edit self) {
+  paid = 1 + @dice.below(15_000)
+  portion = 50 + @dice.below(300)
+  @tab.click("Invoice")
+  @tab.type("Invoice price", pounds(paid))
+  @tab.type("One portion", "{portion}")
+  @send_correction(Notebook { ..@notes, paid, portion })
+}
+
+fn Chef.send_correction(edit self, wanted: Notebook) {
+  @tab.click("Correct it")
+  expect @tab.count(css(".query")) == if wanted.makes_sense() { 0 } else { 1 }
+  if wanted.makes_sense() { @notes = wanted }
+  @tab.click(css(".ribbon"))
+}
+
+fn Chef.set_terms(edit self) {
+  (@notes.margin, @notes.sides, @notes.vat) = (@dice.below(96), @dice.below(300), @dice.below(31))
+  @tab.type("Target margin", "{@notes.margin}")
+  enter(@tab, "Rest of the plate", pounds(@notes.sides))
+  enter(@tab, "VAT", "{@notes.vat}")
+}
+
+fn Chef.check_page(self) {
+  expect figures(@tab, ".money dd")
+    == [pounds(@notes.paid - @notes.credit()), pounds(@notes.credit()), pounds(@notes.paid)]
+  expect figures(@tab, ".digits").first()
+    == @notes.minutes_left.map(left => "{left / 60}:{(left % 60).zero_pad(2)}:00")
+  expect @tab.has_text(css(".ticket"), "Provisional") == @notes.is_cut_short
+  if @notes.weights.is_empty() { return }
+
+  latest = @notes.weights.size - 1
+  expect figures(@tab, ".rung s, .ticket strong")
+    == List.filled_by(latest + 1, stage => pounds(@notes.cost(stage)))
+  taken = List.filled_by(latest, stage => "{@notes.plates(stage) - @notes.plates(stage + 1)}")
+  expect figures(@tab, ".plates strong") == ["{@notes.plates(latest)}"] + taken
+}
+
+// The last page, the yield sheet and the list of joints each work out their own figures.
+fn Chef.check_costing(self) {
+  @check_page()
+  price = pounds(@notes.menu_price())
+  (heading, state) = if @notes.is_cut_short {
+    ("Provisional price", "Provisional")
+  } else {
+    ("Menu price", "Final")
+  }
+
+  expect figures(@tab, ".dish > *") == [heading, price]
+  expect @tab.has_text(css(".loose-sheet h2"), "(provisional)") == @notes.is_cut_short
+  for stage in 0..5 {
+    expect figures(@tab, "tbody tr:nth-child({stage + 1}) td")[4..]
+      == [@notes.yield_text(stage), "{@notes.plates(stage)}", pounds(@notes.cost(stage))]
+  }
+
+  @tab.click("Title page")
+  expect figures(@tab, "tbody td")[2..7] == [
+    state,
+    @notes.yield_text(4),
+    (@notes.plates(3) - @notes.plates(4)).with_noun("plate", "plates"),
+    "{pounds(@notes.cost(4))} for {@notes.portion} g",
+    price,
+  ]
+}
