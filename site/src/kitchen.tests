@@ -1,7 +1,7 @@
 import test_tabs { css, open_tab, role, wait }
 import ./device { Device }
 import ./steps {
-  QuietDevice, begin_topside, chapter, finished_topside, trimmed_topside, write_weight,
+  QuietDevice, begin_topside, chapter, enter, finished_topside, trimmed_topside, write_weight,
 }
 
 with test_tabs, Device = QuietDevice {}
@@ -43,6 +43,45 @@ test "two tabs can each follow a joint, and one that's torn out closes" {
   second.click("Tear out Topside")
   second.click("Tear it out")
   expect chapter(first) == "Take one joint of beef"
+}
+
+test "a form follows another tab's correction, so sending it doesn't undo that" {
+  (leaf, field, text, meat) =
+    each(("Invoice", "Invoice price", "90", "£88.50"), ("Trim", "Their worth", "4", "£58.00"))
+  first = trimmed_topside()
+  second = open_tab("/")
+  second.click(css(".ribbon"))
+  for tab in [first, second] { tab.click(leaf) }
+  second.type(field, text)
+  for tab in [second, first] { tab.click("Correct it") }
+  for tab in [first, second] { expect tab.texts(css(".money .meat dd")) == [meat] }
+}
+
+test "two tabs can each try a term, and both show both" {
+  first = finished_topside()
+  second = open_tab("/")
+  second.click(role(:button, "Topside"))
+  enter(first, "VAT", "0")
+  enter(second, "Rest of the plate", "0.62")
+  for tab in [first, second] {
+    expect tab.value("VAT") == "0" and tab.value("Rest of the plate") == "0.62"
+    expect tab.texts(css(".dish strong")) == ["£15.00"]  // It's £4.80 ÷ 0.32.
+  }
+}
+
+test "a weight is refused if another tab lightens the one before while she's being asked" {
+  slow = trimmed_topside()
+  steps.start_timer(slow, 90)
+  write_weight(slow, "4.2")
+  quick = open_tab("/")
+  quick.click(css(".ribbon"))
+  quick.click("Trim")
+  quick.type("Weight once trimmed", "4.1")
+  quick.click("Correct it")
+  slow.click("Cut it short")
+  expect slow.has_text(role(:alert), "It was only 4.100 kg")
+  expect slow.texts(css(".digits")) == ["1:30:00"]
+  expect slow.texts(css(".ticket > *")) == ["A 200 g portion", "£2.93", "Trimmed"]
 }
 
 test "a saved book that can't be read is reported, and a new test still works" {

@@ -135,3 +135,11 @@ test "a long wait doesn't push the figures off the sheet, on a tablet or on pape
     expect cost.x + cost.width <= sheet.x + sheet.width
   }
 }
+
+test "a weighing shows its own time, and the sheet the day that the test began" {
+  // A test's clock starts at 9:00 on 1 March 2027.
+  tab = topside_with(:roast, set_for: 90, added_at: [], weighed_at: 26h + 5m)
+  expect tab.texts(css(".loose-sheet h2")) == ["Yield sheet, 1 Mar 2027"]
+  tab.click("Roast")
+  expect tab.has_text(css(".left .jotting"), "Weighed at 11:05")
+}

@@ -36,3 +36,14 @@ test "her own price is judged against the target, to the penny" {
   enter(tab, "You charge now", "")
   expect not tab.screen().contains("the target.")
 }
+
+test "a price below the cost shows as a loss, and a blank rest of the plate costs nothing" {
+  tab = finished_topside()
+  enter(tab, "Rest of the plate", "1.2")
+
+  // £6.00 is £5.00 before VAT, against a plate of £5.38 and then of £4.18.
+  enter(tab, "You charge now", "6")
+  expect tab.is_visible("Your £6.00 makes −7.6%, which misses the target.")
+  enter(tab, "Rest of the plate", "")
+  expect tab.is_visible("Your £6.00 makes 16.4%, which misses the target.")
+}

@@ -61,3 +61,23 @@ test "a cupboard that takes little, nothing or nearly everything is described as
   for weight in ["3.5", "3.35", kilos] { wait_and_weigh(tab, weight) }
   expect tab.texts(css(".headline strong")) == [plates] and tab.is_visible(detail)
 }
+
+test "a cupboard that leaves no whole plate still has its loss given" {
+  tab = trimmed_topside()
+  for kilos in ["3.5", "3.35", "0.1"] { wait_and_weigh(tab, kilos) }
+  expect tab.is_visible("It took 3.250 kg.")
+}
+
+test "every wait that was cut short is named, and a full one isn't" {
+  tab = trimmed_topside()
+  start_timer(tab, 90)
+  write_weight(tab, "3.5")
+  tab.click("Cut it short")
+  wait_and_weigh(tab, "3.35")
+  start_timer(tab, 180)
+  write_weight(tab, "2.9")
+  tab.click("Cut it short")
+  expect tab.texts(css(".caveat")) == [
+    "The roast was cut short by 1 hr 30 min. The hold was cut short by 3 hr. A full wait may cost you more.",
+  ]
+}

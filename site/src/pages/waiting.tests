@@ -38,6 +38,9 @@ test "an early weighing asks first, and a no leaves the timer running" {
   tab = trimmed_topside()
   start_timer(tab, 90)
   write_weight(tab, "3.5")
+  expect tab.is_visible(
+    "The timer has 1 hr 30 min to run. Weigh now, and the final costing will be marked provisional."
+  )
   tab.click("Keep waiting")
   wait(10s)
   expect tab.texts(css(".digits")) == ["1:29:50"]
@@ -71,4 +74,17 @@ test "starting, adding to and taking back a timer leave the money as it was" {
     tab.click(button)
     expect tab.texts(css(".money dd")) == ["£58.50", "£1.50", "£60.00"]
   }
+}
+
+test "a press on “Set it again” is too late once the minute is up, even if the button lingers" {
+  tab = trimmed_topside()
+  start_timer(tab, 90)
+
+  // The reload puts the page's ticks out of step with the timer's minute.
+  wait(400ms)
+  tab.reload()
+  wait(59_700ms)
+  tab.click("Set it again")
+  wait(1s)
+  expect tab.texts(css(".digits")) == ["1:29:00"]
 }
