@@ -47,33 +47,64 @@ These hold for every input to the rules in site/src/rules, and to `wait_text`, w
 
 - **The money adds up.** The meat's share and the stockpot's credit always come to what was paid,
   and the meat is never free. The stockpot gets no more than was trimmed off, at no more by the
-  kilo than the joint cost. If there's a whole plate, the plates and the credit cover the invoice,
-  and overshoot it by less than a penny a plate.
+  kilo than the joint cost. At each stage that has a whole plate, the plates and any credit so far
+  cover the invoice, and overshoot it by less than a penny a plate.
+- **Only your entries move the money.** The price changes only when it's corrected, and the stockpot
+  only when the trim is written down or corrected.
 - **A joint never gains weight.** A heavier weighing is refused, and a refusal changes nothing,
   including the timer. A weighing that's in turn, no heavier and within the stockpot's limits is
-  always taken. Correcting one weight leaves the others and the timer alone.
+  always taken.
+- **A correction is taken just when it fits** between the other weights and within the stockpot's
+  limits. It leaves the other entries and the timer alone.
+- **A timer is due when it should be.** That's its minutes after it starts, with a practice hour in
+  ten seconds. Added minutes count in full, from the bell or, if that has rung, from the press. A
+  timer can be taken back in its first minute and no later. None of these changes anything else.
 - **A short wait makes the costing provisional.** A weighing marks the joint just when its timer is
-  still running, and no later weighing or correction removes the mark.
+  still running, and nothing removes the mark. If a real joint has no mark, each of its finished
+  waits was timed, and lasted at least the minutes that were set and added.
 - **A real joint's wait is given as the time that it took,** in whole minutes from the timer's start
   to the weighing. Neither adding minutes nor making a correction moves those two moments.
-- **Every plate is counted.** Each one that's lost is put down to the stage that took it. A portion's
-  cost never falls from one stage to the next, except at a trim that earns a credit.
+- **Every gram and every plate is counted.** Each one that's lost is put down to the stage that took
+  it. The yield is right to the nearest percent, and never rises. A portion's cost never falls from
+  one stage to the next, except at a trim that earns a credit.
 - **The menu price is the lowest that meets the margin** on the plate's cost as it's shown. Selling
-  every plate at that price makes the margin on what was really spent, less the credit.
+  every plate at that price makes the margin on what was really spent, less the credit. What any
+  other price makes is its true margin, rounded down to a tenth of a percent. Trying one term, such
+  as the VAT, leaves the others alone.
+- **Work on one joint disturbs no other,** whether it's begun, changed or torn out, except that a
+  practice joint replaces the last.
+- **A weight reads back unchanged** from the text that's put in its field.
 
-It's also proved, on Stet's experimental model of a page, that `tear_out` is called only after a yes.
+Two more are proved of every handler, on Stet's experimental model of a page. A joint is torn out
+only after a yes, and a weighing that comes before the bell is written down only after a yes.
+
+## Where the proofs stop
+
+- They don't cover what a view draws, or what kitchen.stet passes to the rules and saves. That file
+  could also edit the book's list directly, which would go around the claims about the book.
+- Time is whatever the device's clock says. Putting it forward can hide a short wait, and putting it
+  back can reopen a timer's first minute.
+- The question before an early weighing goes by the timer as that tab last drew it. The mark itself
+  goes by the saved one.
+- A saved book is checked at run time, as it's read, for the limits on weights and money, the order
+  of the weights and the stockpot's limits. Its timers and ids are taken on trust, so a save that
+  was edited by hand could hide a short wait.
+- A claim says nothing of a call that panics. Only working out each stage's weights, plates and cost
+  is proved never to panic. Elsewhere, a sum or an index that isn't proved is checked at run time.
 
 ## What's only tested
 
 - Reading what's typed, and passing it to the rules with the right time.
-- That a correction which fits is accepted.
 - What the page shows: its costs, weights, plates, waits and drawings are read back against sums
-  worked by hand.
+  worked by hand. Ten random sessions, with corrections, refusals, added minutes and a closed page,
+  are also compared with a plain notebook's sums, in site/src/notebook.tests.
+- Which reason a refusal gives, and that a refused invoice keeps its old name and portion too.
 - A practice wait's length, and the rest of any wait's sentence, which are compared with a
-  stopwatch on generated runs. Writing minutes as hours and minutes is tested by example.
-- The countdown, the practice clock and its scale, and when the bell rings.
+  stopwatch on generated runs.
+- Writing figures as text. Every weight, every sum under £10,000, every length up to two days and
+  every second of a day's countdown is tried.
+- The countdown, the practice scale, and when the bell rings.
 - Saving, through a reload, a closed page, two tabs, full storage and a damaged save.
-- Fitting a phone's screen, and fitting the yield sheet to a tablet and to the width of paper.
 
 No test hears the bell, sees the screen stay awake or looks at a printout.
 
