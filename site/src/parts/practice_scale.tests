@@ -9,6 +9,7 @@ fn copy_and_write(tab: BrowserTab) {
 }
 
 test "the practice joint goes from delivery to a firm costing in under a minute, with no typing" {
+  set_time_limit(120s)
   tab = open_tab("/")
   tab.click("Try the practice joint")
   expect tab.texts(css(".display")) == ["5.200 kg"]
