@@ -1,4 +1,4 @@
-import test_tabs { css, open_tab, role, wait }
+import test_tabs { BrowserTab, css, open_tab, role, wait }
 import ./device { Device }
 import ./steps {
   QuietDevice, begin_topside, chapter, enter, finished_topside, trimmed_topside, write_weight,
@@ -82,6 +82,31 @@ test "a weight is refused if another tab lightens the one before while she's bei
   expect slow.has_text(role(:alert), "It was only 4.100 kg")
   expect slow.texts(css(".digits")) == ["1:30:00"]
   expect slow.texts(css(".ticket > *")) == ["A 200 g portion", "£2.93", "Trimmed"]
+}
+
+// Another tab works on the same joint, and this one hears nothing of it, as if it were frozen.
+fn while_frozen(tab: BrowserTab, work: fn(BrowserTab)) {
+  other = open_tab("/", browser: "unheard")
+  other.store(:unsent, "book", tab.stored(:unsent, "book"))
+  other.click(css(".ribbon"))
+  work(other)
+  tab.store(:unsent, "book", other.stored(:unsent, "book"), is_heard: false)
+  other.close()
+}
+
+test "a tab that missed the extra minutes still asks before it cuts them short" {
+  tab = trimmed_topside()
+  steps.start_timer(tab, 1)
+  while_frozen(tab, other => other.click("Add 10 minutes"))
+  wait(1m)
+  write_weight(tab, "3.5")
+  expect not tab.has_text(css(".ticket"), "Provisional")
+  expect tab.has_text(css("dialog"), "The timer has 10 min to run.")
+  tab.click("Keep waiting")
+  expect tab.texts(css(".digits")) == ["0:10:00"]
+  tab.click("Write it down")
+  tab.click("Cut it short")
+  expect tab.has_text(css(".ticket"), "Provisional")
 }
 
 test "a saved book that can't be read is reported, and a new test still works" {
