@@ -23,6 +23,11 @@ claim before kitchen.weigh(id, _, at) {
 
 claim never uses Joint.weigh except [kitchen.weigh]
 
+// This goes by the very joint that's weighed, which may be newer than the one that was drawn.
+claim before Joint.weigh(weighed, _, at) {
+  dialog.confirm returned true or not (weighed.timer is some(wait) and at < wait.due)
+}
+
 view Page() {
   <main class="light" on.pointerup={bell.get_ready()} on.keydown={bell.get_ready()}>
     <Reminders/>
