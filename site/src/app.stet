@@ -16,13 +16,6 @@ claim before kitchen.tear_out(_) { dialog.confirm returned true }
 claim never uses Book.remove except [kitchen.tear_out]
 
 // A weighing that comes before the bell is written down only after a yes.
-claim before kitchen.weigh(id, _, at) {
-  dialog.confirm returned true
-    or any weighing.running_timer(entry, moment) returned none { entry.id == id and moment == at }
-}
-
-claim never uses Joint.weigh except [kitchen.weigh]
-
 // This goes by the very joint that's weighed, which may be newer than the one that was drawn.
 claim before Joint.weigh(weighed, _, at) {
   dialog.confirm returned true or not (weighed.timer is some(wait) and at < wait.due)

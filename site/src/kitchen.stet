@@ -47,7 +47,15 @@ pub fn begin_practice() {
   open(@saved.change(it => it.add(practice.name, sample, practice.terms, moment)))
 }
 
+// The timer is checked on the saved joint, since another tab may have changed it.
 pub fn weigh(id: Int, reading: Reading, moment: Moment) {
+  @saved.change(it => it.change(id, entry => {
+    entry.joint.check_wait_is_over(reading, moment)
+    entry.joint.weigh(reading, moment)
+  }))
+}
+
+pub fn weigh_early(id: Int, reading: Reading, moment: Moment) {
   @saved.change(it => it.change(id, entry => entry.joint.weigh(reading, moment)))
 }
 

@@ -3,9 +3,8 @@ import widgets/toasts
 import ../kitchen
 import ../parts/field { Field, Query }
 import ../rules/book { Entry }
-import ../rules/joint { Reading, Refusal, Stage }
+import ../rules/joint { Reading, Refusal, Stage, StillWaiting }
 import ../rules/measures { duration_text }
-import ../rules/timer { Timer }
 import ./draft { Draft, query_for }
 import ./recipe
 
@@ -16,7 +15,7 @@ pub view WeighingForm(entry: Entry, stage: Stage, edit typed: Draft) {
 
   fn save() {
     reading = @typed.reading(stage)
-    if not @is_over { return await record(entry, reading) }
+    if not @is_over { return await record(entry.id, reading) }
     kitchen.correct(entry.id, reading)
     toasts.show("Corrected.", kind: :success)
   }
@@ -43,29 +42,19 @@ pub view WeighingForm(entry: Entry, stage: Stage, edit typed: Draft) {
   </form>
 }
 
-// A weight that will be refused is refused before she's asked about the timer. The weighing is
-// dated from before the question, so an early one stays early however long she takes to answer.
-fn record(entry: Entry, reading: Reading) {
+// The weighing is dated from before the question, so an early one stays early however long she
+// takes to answer.
+fn record(id: Int, reading: Reading) {
   moment = Clock.now()
-  if entry.joint.objection_to(reading) is some(refusal) { fail refusal }
-  if running_timer(entry, moment) is some(wait) {
+  kitchen.weigh(id, reading, moment) catch StillWaiting(wait) {
     is_sure = await dialog.confirm(
       "Cut the {reading.stage.name} short?",
-      detail: "The timer has {duration_text(wait.left(moment))} to run. Weigh now, and the final costing will be marked provisional.",
+      detail: "The timer has {duration_text(wait.left)} to run. Weigh now, and the final costing will be marked provisional.",
       accept: "Cut it short",
       decline: "Keep waiting",
     )
-    if not is_sure { return }
+    if is_sure { kitchen.weigh_early(id, reading, moment) }
   }
-
-  kitchen.weigh(entry.id, reading, moment)
-}
-
-fn running_timer(entry: Entry, now: Moment) -> Timer? {
-  claim (result is not none) == (entry.joint.timer is some(timed) and now < timed.due)
-
-  wait = try entry.joint.timer
-  if wait.is_running(now) { wait } else { none }
 }
 
 view WeighingFields(stage: Stage, edit typed: Draft, query: Query?) {

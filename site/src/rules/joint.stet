@@ -30,6 +30,8 @@ pub type Refusal =
   | trimmings_dearer_than_joint
   | out_of_turn
 
+pub data StillWaiting { left: Duration }
+
 pub type Joint {
   pub readonly paid: Price,
   pub readonly pace: Pace,
@@ -101,6 +103,18 @@ pub fn Joint.stage(self) -> Stage? {
 pub fn Joint.weighing(self, stage: Stage) -> Weighing? { @weighings.get(Int(stage)) }
 
 pub fn Joint.is_provisional(self) -> Bool { @weighings.any(weighing => weighing.was_cut_short()) }
+
+// Fails if a weighing now would come before the bell. A reading that would be refused anyway is
+// refused here, so that she isn't asked about the timer for nothing.
+pub fn Joint.check_wait_is_over(self, reading: Reading, now: Moment) {
+  claim fails == (@timer is some(timed) and now < timed.due)
+
+  wait = @timer else return
+  if not wait.is_running(now) { return }
+  if @stage() != reading.stage { fail Refusal.out_of_turn }
+  if @objection_to(reading) is some(refusal) { fail refusal }
+  fail StillWaiting { left: wait.left(now) }
+}
 
 // Ends the current stage. If its timer is still running, that cuts the wait short.
 pub fn Joint.weigh(edit self, reading: Reading, now: Moment) {
