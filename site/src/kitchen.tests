@@ -109,6 +109,20 @@ test "a tab that missed the extra minutes still asks before it cuts them short" 
   expect tab.has_text(css(".ticket"), "Provisional")
 }
 
+test "minutes that were meant for the roast aren't added to the rest" {
+  tab = trimmed_topside()
+  steps.start_timer(tab, 1)
+  wait(1m)
+  while_frozen(tab, other => {
+    write_weight(other, "3.5")
+    steps.start_timer(other, 30)
+  })
+
+  tab.click("Add 10 minutes")
+  expect chapter(tab) == "Leave it to rest"
+  expect tab.texts(css(".digits")) == ["0:30:00"]
+}
+
 test "a saved book that can't be read is reported, and a new test still works" {
   tab = begin_topside()
   tab.store(:unsent, "book", "not a book")
