@@ -123,6 +123,31 @@ test "minutes that were meant for the roast aren't added to the rest" {
   expect tab.texts(css(".digits")) == ["0:30:00"]
 }
 
+test "no button on the page of a wait that's over elsewhere changes the next wait" {
+  set_time_limit(120s)
+  tab = trimmed_topside()
+  is_timed = each(false, true)
+  if is_timed { steps.start_timer(tab, 90) }
+  roasting = tab.stored(:unsent, "book")
+  buttons = tab.texts(css(".left button"))
+  expect not buttons.is_empty()
+
+  for button in buttons {
+    tab.store(:unsent, "book", roasting)
+    while_frozen(tab, other => {
+      if not is_timed { steps.start_timer(other, 90) }
+      write_weight(other, "3.5")
+      other.click("Cut it short")
+      if is_timed { steps.start_timer(other, 30) }
+    })
+
+    resting = tab.stored(:unsent, "book")
+    tab.type(css(".left input"), "3")
+    tab.click(button)
+    expect tab.stored(:unsent, "book") == resting and chapter(tab) == "Leave it to rest"
+  }
+}
+
 test "a saved book that can't be read is reported, and a new test still works" {
   tab = begin_topside()
   tab.store(:unsent, "book", "not a book")
