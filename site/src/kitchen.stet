@@ -76,14 +76,14 @@ pub fn start_timer(id: Int, stage: Stage, minutes: Minutes) {
   @saved.change(it => it.change(id, entry => entry.joint.start_timer(stage, minutes, moment)))
 }
 
-pub fn extend_timer(id: Int, extra: Minutes) {
+pub fn extend_timer(id: Int, stage: Stage, extra: Minutes) {
   moment = Clock.now()
-  @saved.change(it => it.change(id, entry => entry.joint.extend_timer(extra, moment)))
+  @saved.change(it => it.change(id, entry => entry.joint.extend_timer(stage, extra, moment)))
 }
 
-pub fn take_back_timer(id: Int) {
+pub fn take_back_timer(id: Int, stage: Stage) {
   moment = Clock.now()
-  @saved.change(it => it.change(id, entry => entry.joint.take_back_timer(moment)))
+  @saved.change(it => it.change(id, entry => entry.joint.take_back_timer(stage, moment)))
 }
 
 pub fn set_term(id: Int, term: Term) {

@@ -36,12 +36,12 @@ test "a wait is written as a stopwatch would have it, whatever is done to the ti
         left = max(left - passed, 0s)
       }
       :add(minutes) => {
-        sample.extend_timer(minutes, now)
+        sample.extend_timer(:roast, minutes, now)
         left += 1m * minutes
         asked_for += minutes
       }
       :set_again(minutes) => {
-        sample.take_back_timer(now)
+        sample.take_back_timer(:roast, now)
         sample.start_timer(:roast, minutes, now)
         if since_start < 1m {
           (stopwatch, since_start, left, asked_for) = (0s, 0s, 1m * minutes, minutes)

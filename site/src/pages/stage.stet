@@ -27,7 +27,7 @@ pub view StagePage(entry: Entry, stage: Stage, edit typed: Draft) {
   } else if stage.has_wait() and entry.joint.timer is none {
     <TimerForm id={entry.id} stage={stage} typed={edit @typed.minutes}/>
   } else {
-    if entry.joint.timer is some(wait) { <Countdown id={entry.id} wait={wait}/> }
+    if entry.joint.timer is some(wait) { <Countdown id={entry.id} stage={stage} wait={wait}/> }
     if entry.joint.pace == :practice
         and practice.scale_reading(entry.joint, kitchen.now) is some(shown) {
       <PracticeScale reading={shown} on.use={@typed = Draft.of(shown.grams, shown.stockpot)}/>

@@ -40,7 +40,7 @@ pub view TimerForm(id: Int, stage: Stage, edit typed: Text) {
   </form>
 }
 
-pub view Countdown(id: Int, wait: Timer) {
+pub view Countdown(id: Int, stage: Stage, wait: Timer) {
   <div class="countdown" tabindex="-1" autofocus>
     <Dial share_left={wait.share_left(kitchen.now)}/>
     <div>
@@ -53,11 +53,11 @@ pub view Countdown(id: Int, wait: Timer) {
         }
       </p>
       <div class="row">
-        <button class="link" on.click={kitchen.extend_timer(id, extra_minutes)}>
+        <button class="link" on.click={kitchen.extend_timer(id, stage, extra_minutes)}>
           "Add {extra_minutes} minutes"
         </button>
         if wait.can_take_back(kitchen.now) {
-          <button class="link" on.click={kitchen.take_back_timer(id)}>"Set it again"</button>
+          <button class="link" on.click={kitchen.take_back_timer(id, stage)}>"Set it again"</button>
         }
       </div>
     </div>

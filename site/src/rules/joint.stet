@@ -258,27 +258,29 @@ pub fn Joint.start_timer(edit self, stage: Stage, minutes: Minutes, now: Moment)
   }
 }
 
-pub fn Joint.extend_timer(edit self, extra: Minutes, now: Moment) {
+// These two also do nothing if `stage` is over, since the timer is then another wait's.
+pub fn Joint.extend_timer(edit self, stage: Stage, extra: Minutes, now: Moment) {
   // Adding minutes puts the bell off by all of them, and never moves the start of the wait.
-  claim if old @timer is some(before) {
+  claim if @stage() == stage and old @timer is some(before) {
     @timer is some(after)
       and after.started == before.started
       and after.pace == before.pace
       and after.minutes == before.minutes + extra
       and after.due == max(before.due, now) + before.pace.clock_time(extra)
   } else {
-    @timer is none
+    identical(self, old self)
   }
 
   claim identical(self, Joint { ..old self, timer: @timer })
 
-  if edit @timer is some(wait) { wait.extend(extra, now) }
+  if @stage() == stage and edit @timer is some(wait) { wait.extend(extra, now) }
 }
 
-pub fn Joint.take_back_timer(edit self, now: Moment) {
-  claim @timer == if old @timer?.can_take_back(now) == true { none } else { old @timer }
+pub fn Joint.take_back_timer(edit self, stage: Stage, now: Moment) {
+  spec is_allowed = old @stage() == stage and old @timer?.can_take_back(now) == true
+  claim @timer == if is_allowed { none } else { old @timer }
   claim if old @timer is some(wait) and now - wait.started >= 1m { identical(self, old self) }
   claim identical(self, Joint { ..old self, timer: @timer })
 
-  if @timer is some(wait) and wait.can_take_back(now) { @timer = none }
+  if @stage() == stage and @timer is some(wait) and wait.can_take_back(now) { @timer = none }
 }

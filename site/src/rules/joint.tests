@@ -30,7 +30,7 @@ test "added minutes have to be waited out too, whether they came before the bell
   (weighed_at, is_short) = each((bell - 1ms, true), (bell, false))
   var joint = joint_after(3)
   joint.start_timer(:rest, 30, noon)
-  joint.extend_timer(10, noon + added_at)
+  joint.extend_timer(:rest, 10, noon + added_at)
   joint.weigh(Reading { stage: :rest, grams: 3400 }, noon + weighed_at)
   expect joint.is_provisional() == is_short
 }
