@@ -165,6 +165,26 @@ test "when storage is full she's told, and can carry on" {
   expect chapter(tab) == "Into the oven" and tab.screen().contains("saved")
 }
 
+test "she's asked before she leaves, if a weighing couldn't be saved" {
+  is_full = each(true, false)
+  tab = begin_topside()
+  tab.set_storage_full(is_full)
+  write_weight(tab, "5")
+  tab.reload()
+  expect tab.browser_messages().has("Leave site?") == is_full
+}
+
+test "a weighing that couldn't be saved is saved once there's room" {
+  tab = begin_topside()
+  tab.set_storage_full(true)
+  write_weight(tab, "5")
+  wait(1m)
+  tab.set_storage_full(false)
+  wait(1m)
+  tab.reload()
+  expect chapter(tab) == "Trim and tie" and tab.browser_messages().is_empty()
+}
+
 test "random presses never break the page, early or late in a test" {
   set_time_limit(120s)
   tab = if each(true, false) { trimmed_topside() } else { finished_topside() }
