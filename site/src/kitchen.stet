@@ -1,4 +1,5 @@
 // The page's state: the book, which is saved in the browser, and the joint that's open in this tab.
+import router
 import storage
 import ./rules/book { Book }
 import ./rules/joint { Joint, Reading, Stage }
@@ -30,6 +31,22 @@ task keep_time {
     await sleep(
       if @timers.any(it => it.pace == :practice and it.is_running(@now)) { 70ms } else { 500ms }
     )
+  }
+}
+
+// After a save has failed, this tab has the only copy of her latest entries.
+task guard_unsaved_entries {
+  run while @saved.has_failed
+
+  await router.ask_before_leaving("Your latest entries aren’t saved. Leave anyway?")
+}
+
+task save_again {
+  run while @saved.has_failed
+
+  loop {
+    await sleep(30s)
+    @saved.change(_ => {})
   }
 }
 

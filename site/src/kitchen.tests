@@ -185,6 +185,17 @@ test "a weighing that couldn't be saved is saved once there's room" {
   expect chapter(tab) == "Trim and tie" and tab.browser_messages().is_empty()
 }
 
+test "saving again never overwrites what another tab has saved since" {
+  tab = begin_topside()
+  tab.set_storage_full(true)
+  write_weight(tab, "7")
+  tab.set_storage_full(false)
+  other = trimmed_topside()
+  wait(1m)
+  other.reload()
+  expect chapter(other) == "Into the oven" and tab.is_visible("7.000 kg of meat")
+}
+
 test "random presses never break the page, early or late in a test" {
   set_time_limit(120s)
   tab = if each(true, false) { trimmed_topside() } else { finished_topside() }
