@@ -1,4 +1,4 @@
-import test_tabs { css, role }
+import test_tabs { css, open_tab, role }
 import ../device { Device }
 import ../steps {
   QuietDevice, chapter, finished_topside, start_timer, trimmed_topside, write_weight,
@@ -39,6 +39,18 @@ test "a new practice joint replaces the last, and leaves a real one's timer runn
   expect tab.texts(css("tbody td:first-child")) == ["Practice topside", "Topside"]
   tab.click(role(:button, "Topside"))
   expect tab.texts(css(".digits")) == ["1:30:00"]
+}
+
+test "her work on a practice joint isn't replaced without a yes" {
+  tab = open_tab("/")
+  tab.click("Try the practice joint")
+  write_weight(tab, "7")
+  tab.click("Title page")
+  tab.click("Try the practice joint")
+  expect tab.is_visible("Replace Practice topside?")
+  tab.click("Keep it")
+  tab.click(role(:button, "Practice topside"))
+  expect tab.is_visible("7.000 kg of meat")
 }
 
 test "a joint is torn out only after a yes, and the others stay" {
