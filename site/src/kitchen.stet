@@ -10,7 +10,7 @@ import ./rules/pricing { Term, Terms }
 const no_joint = 0
 
 // A test takes hours and can't be repeated, so it's kept where it outlasts a browser's crash.
-live saved = storage.slot("book", Book {}, area: :unsent)
+live saved = storage.slot("book", Book(), area: :unsent)
 live bookmark = storage.slot("open-joint", no_joint, area: :session)
 
 pub live is_damaged = @saved.is_unreadable

@@ -4,10 +4,18 @@ import ./joint { Joint }
 import ./pricing { Terms }
 
 pub data Entry { key id: Int, name: Text, begun: Moment, joint: Joint, terms: Terms }
-pub data Book { entries: List<Entry> = [], last_id: Int = 0 }
+
+// Other files can read the list, but only the functions here can change it.
+pub type Book { pub readonly entries: List<Entry> = [], pub readonly last_id: Int = 0 }
+  // A joint leaves the book only by being torn out.
+  claim every method except [remove] {
+    every i, entry in old @entries { @entries.get(i)?.id == entry.id }
+  }
 
 pub Entry is Json
 pub Book is Json
+
+pub fn Book.new() -> Book { Book {} }
 
 // An id is never used twice, so a tab that's out of date can't write in another joint's pages.
 pub fn Book.add(edit self, name: Str, take joint: Joint, terms: Terms, now: Moment) -> Int {
