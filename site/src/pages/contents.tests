@@ -35,6 +35,7 @@ test "a new practice joint replaces the last, and leaves a real one's timer runn
     tab.click("Try the practice joint")
   }
 
+  tab.click("Replace it")
   tab.click("Title page")
   expect tab.texts(css("tbody td:first-child")) == ["Practice topside", "Topside"]
   tab.click(role(:button, "Topside"))

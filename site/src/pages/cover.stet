@@ -1,4 +1,5 @@
 // The book's first opening: its title page, and the invoice of a new joint.
+import widgets/dialog
 import ../kitchen
 import ../parts/drawing { Drawing }
 import ./contents { Contents }
@@ -23,7 +24,7 @@ pub view Cover() {
         "service, and find what a served portion really costs."
       </p>
       <div class="practice">
-        <button class="outlined" on.click={kitchen.begin_practice()}>
+        <button class="outlined" on.click={try_practice_joint()}>
           "Try the practice joint"
         </button>
         <p class="aside">"It brings its own scale, and an hour passes in ten seconds."</p>
@@ -61,4 +62,22 @@ pub view Cover() {
     </section>
   </div>
   if not kitchen.entries.is_empty() { <Contents/> }
+}
+
+action try_practice_joint() {
+  skip if running
+
+  if kitchen.entries.first_where(it => it.joint.pace == :practice) is some(last) {
+    is_sure = await dialog.confirm(
+      "Replace {last.name}?",
+      detail: "The book keeps one practice joint. This one’s weights and costing will be gone for good.",
+      accept: "Replace it",
+      decline: "Keep it",
+      is_destructive: true,
+    )
+    if not is_sure { return }
+    kitchen.tear_out(last.id)
+  }
+
+  kitchen.begin_practice()
 }

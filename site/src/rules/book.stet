@@ -19,17 +19,9 @@ pub fn Book.new() -> Book { Book {} }
 
 // An id is never used twice, so a tab that's out of date can't write in another joint's pages.
 pub fn Book.add(edit self, name: Str, take joint: Joint, terms: Terms, now: Moment) -> Int {
-  // Beginning a joint disturbs no other, except that a practice joint replaces the last one.
-  spec kept = if (old joint).pace == :real {
-    old @entries
-  } else {
-    old @entries.filter(entry => entry.joint.pace != :practice)
-  }
-
-  claim @entries == kept + [Entry { id: result, name, begun: now, joint: old joint, terms }]
+  claim @entries == old @entries + [Entry { id: result, name, begun: now, joint: old joint, terms }]
   claim result > old @last_id and @last_id == result
 
-  if joint.pace == :practice { @entries.retain(entry => entry.joint.pace == :real) }
   @last_id += 1
   @entries.push(Entry { id: @last_id, name, begun: now, joint, terms })
   @last_id
