@@ -56,3 +56,14 @@ test "the invoice is corrected whole, or not at all" {
   // £88.50 is now shared between 44 plates.
   expect tab.texts(css(".ticket strong")) == ["£2.02"]
 }
+
+test "the trimmings' weight is still there after she has answered another joint's bell" {
+  start_timer(trimmed_topside(), 1)
+  tab = begin_topside()
+  write_weight(tab, "5")
+  tab.type("For the stockpot", "0.45")
+  wait(1m)
+  tab.click(css(".ribbon.due"))
+  tab.click(css(".ribbon"))
+  expect tab.value("For the stockpot") == "0.45"
+}
