@@ -1,4 +1,4 @@
-import test_tabs { css, role, wait }
+import test_tabs { css, open_tab, role, wait }
 import ../device { Device }
 import ../steps { QuietDevice, begin_topside, chapter, start_timer, trimmed_topside, write_weight }
 
@@ -66,4 +66,46 @@ test "the trimmings' weight is still there after she has answered another joint'
   tab.click(css(".ribbon.due"))
   tab.click(css(".ribbon"))
   expect tab.value("For the stockpot") == "0.45"
+}
+
+test "a half-filled page is kept however she leaves it, and no other joint gets its figures" {
+  set_time_limit(120s)
+  open_tab("/").click("Try the practice joint")
+  weighed = each(0..3)
+  tab = begin_topside()
+  for kilos in ["5", "4.4"][..weighed] { write_weight(tab, kilos) }
+  labels = tab.texts(css("form label"))
+  for i, label in labels { tab.type(label, "{i + 1}") }
+
+  match each("reload", "title page", "other joint") {
+    "reload" => tab.reload()
+    "title page" => {
+      tab.click("Title page")
+      tab.click(role(:button, "Topside"))
+    }
+    else => {
+      tab.click(css(".ribbon"))
+      expect tab.value("Weight as delivered") == ""
+      tab.click(css(".ribbon"))
+    }
+  }
+
+  expect labels.map(label => tab.value(label)) == if weighed == 1 { ["1", "2", "3"] } else { ["1"] }
+}
+
+test "a half-filled invoice is kept however she leaves it, until its test begins" {
+  tab = begin_topside()
+  tab.click("Title page")
+  labels = tab.texts(css("form label"))
+  expect labels.map(label => tab.value(label)) == ["", "", "160"]
+  for i, label in labels { tab.type(label, "{i + 70}") }
+
+  if each(true, false) {
+    tab.reload()
+  } else {
+    tab.click(css(".ribbon"))
+    tab.click("Title page")
+  }
+
+  expect labels.map(label => tab.value(label)) == ["70", "71", "72"]
 }
