@@ -3,7 +3,7 @@ import widgets/dialog
 import ../kitchen
 import ../parts/drawing { Drawing }
 import ./contents { Contents }
-import ./invoice { InvoiceForm }
+import ./invoice { NewInvoice }
 
 pub view Cover() {
   <div class="book">
@@ -50,11 +50,7 @@ pub view Cover() {
           <li>"As long as a Sunday lunch lasts"</li>
         </ul>
       </div>
-      <InvoiceForm
-        written={none}
-        button="Begin the test"
-        on.save={kitchen.begin(value.name, value.paid, value.portion)}
-      />
+      <NewInvoice/>
       <p class="aside">
         "Your entries are kept in this browser, and the timers keep time if you close it. Leave the "
         "page open to hear the bell."

@@ -1,4 +1,5 @@
 // What she has typed on a stage's page, and the queries that it can raise.
+import json { Json }
 import ../parts/field { Query }
 import ../rules/joint { Joint, Reading, Refusal, Stage, Stockpot }
 import ../rules/measures {
@@ -7,6 +8,7 @@ import ../rules/measures {
 import ../rules/practice { usual_minutes }
 
 pub data Draft { weight: Text = "", kept: Text = "", worth: Text = "", minutes: Text = "" }
+pub Draft is Json
 
 const weight_query = Query {
   field: "weight",

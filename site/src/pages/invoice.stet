@@ -1,3 +1,5 @@
+import json { Json }
+import storage
 import widgets/toasts
 import ../kitchen
 import ../parts/field { Field, Query }
@@ -6,7 +8,17 @@ import ../rules/measures { Portion, Price, plain_pounds, read_portion, read_pric
 import ../rules/pricing { Terms }
 import ./draft { query_for }
 
-pub data Invoice { name: Text, paid: Price, portion: Portion }
+data Invoice { name: Text, paid: Price, portion: Portion }
+
+// An invoice as it's typed.
+pub data InvoiceDraft { name: Text, paid: Text, portion: Text }
+pub InvoiceDraft is Json
+
+const blank = InvoiceDraft { name: "", paid: "", portion: "{Terms {}.portion}" }
+
+pub fn InvoiceDraft.of(entry: Entry) -> InvoiceDraft {
+  InvoiceDraft { name: entry.name, paid: plain_pounds(entry.joint.paid), portion: "{entry.terms.portion}" }
+}
 
 pub const portion_query = Query {
   field: "portion",
@@ -20,8 +32,28 @@ const price_query = Query {
 
 const unnamed = "Joint of beef"
 
+// What's typed is kept in the tab's storage until its test begins.
+pub view NewInvoice() {
+  live kept = storage.slot("new-invoice", blank, area: :session, shows_notice: false)
+  var typed = @kept.value
+
+  task keep_typed {
+    restart on @typed
+
+    @kept.set(@typed)
+  }
+
+  fn begin(invoice: Invoice) {
+    kitchen.begin(invoice.name, invoice.paid, invoice.portion)
+    @kept.set(blank)
+  }
+
+  <InvoiceForm typed={edit @typed} button="Begin the test" on.save={begin(value)}/>
+}
+
+// This has to be given a new key whenever the invoice changes.
 pub view InvoicePage(entry: Entry) {
-  live written = Invoice { name: entry.name, paid: entry.joint.paid, portion: entry.terms.portion }
+  var typed = InvoiceDraft.of(entry)
   var objection: Query? = none
 
   fn correct(invoice: Invoice) {
@@ -42,8 +74,7 @@ pub view InvoicePage(entry: Entry) {
     "Correct any of these, and every figure will follow. Your weights and the timer stay as they are."
   </p>
   <InvoiceForm
-    key={@written}
-    written={@written}
+    typed={edit @typed}
     button="Correct it"
     objection={@objection}
     on.save={correct(value)}
@@ -51,17 +82,14 @@ pub view InvoicePage(entry: Entry) {
 }
 
 // `objection` is a query that comes from outside the form, after it has been sent.
-pub view InvoiceForm(written: Invoice?, button: Str, objection: Query? = none, on.save: Invoice) {
-  var name = written?.name else ""
-  var paid = written.map(it => plain_pounds(it.paid)) else ""
-  var portion = "{written?.portion else Terms {}.portion}"
+view InvoiceForm(edit typed: InvoiceDraft, button: Str, objection: Query? = none, on.save: Invoice) {
   var query: Query? = none
 
   fn read() -> Invoice {
     Invoice {
-      name: if @name.is_blank() { unnamed } else { @name.trim() },
-      paid: read_price(@paid) else fail price_query,
-      portion: read_portion(@portion) else fail portion_query,
+      name: if @typed.name.is_blank() { unnamed } else { @typed.name.trim() },
+      paid: read_price(@typed.paid) else fail price_query,
+      portion: read_portion(@typed.portion) else fail portion_query,
     }
   }
 
@@ -80,7 +108,7 @@ pub view InvoiceForm(written: Invoice?, button: Str, objection: Query? = none, o
     <Field
       id="name"
       label="The joint"
-      text={edit @name}
+      text={edit @typed.name}
       is_number={false}
       placeholder="Topside, sirloin, rib…"
       maxlength="60"
@@ -89,7 +117,7 @@ pub view InvoiceForm(written: Invoice?, button: Str, objection: Query? = none, o
       <Field
         id="paid"
         label="Invoice price"
-        text={edit @paid}
+        text={edit @typed.paid}
         query={if @query is none { objection } else { @query }}
         before="£"
         hint="For the whole joint."
@@ -97,7 +125,7 @@ pub view InvoiceForm(written: Invoice?, button: Str, objection: Query? = none, o
       <Field
         id="portion"
         label="One portion"
-        text={edit @portion}
+        text={edit @typed.portion}
         query={@query}
         after="g"
         hint="Carved, on the plate."

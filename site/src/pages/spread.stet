@@ -1,11 +1,12 @@
 // The book, open at one joint.
+import storage
 import widgets/tabs
 import ../kitchen
 import ../rules/book { Entry }
 import ../rules/joint { Stage }
 import ./draft { Draft }
 import ./figure { Figure }
-import ./invoice { InvoicePage }
+import ./invoice { InvoiceDraft, InvoicePage }
 import ./reminders { Ribbon }
 import ./stage { StagePage }
 import ./verdict { CostingPage }
@@ -24,14 +25,27 @@ fn Leaf.title(self) -> Text {
   }
 }
 
-// This has to be given a new key at each stage. What's typed is kept here, so that it's still
-// there when she comes back from an earlier page.
+// A book that couldn't be read starts its ids again, so the id alone won't do.
+fn draft_key(entry: Entry) -> Text {
+  "draft/{entry.id}/{entry.begun}/{entry.joint.weighings.size}"
+}
+
+// This has to be given a new key at each stage. What's typed for the stage is kept in the tab's
+// storage, so that it's still there when she comes back from another page or joint.
 pub view Spread(entry: Entry) {
   live latest = entry.joint.stage().map(it => Leaf.stage(it)) else Leaf.costing
   live unreached =
     List.filled_by(leaves.size, i => i).filter(i => i > entry.joint.weighings.size + 1)
   var shown = @latest
-  var typed = Draft.fresh(entry.joint)
+  live kept =
+    storage.slot(draft_key(entry), Draft.fresh(entry.joint), area: :session, shows_notice: false)
+  var typed = @kept.value
+
+  task keep_typed {
+    restart on @typed
+
+    @kept.set(@typed)
+  }
 
   <header id="running-head" class="running-head" on.mount={Window.scroll_into_view("running-head")}>
     <tabs.Tabs
@@ -51,7 +65,7 @@ pub view Spread(entry: Entry) {
   <div class="book">
     <tabs.Panel id="leaves" class="leaf left" autofocus>
       match @shown {
-        :invoice => <InvoicePage entry={entry}/>
+        :invoice => <InvoicePage key={InvoiceDraft.of(entry)} entry={entry}/>
         :stage(which) => <StagePage key={which} entry={entry} stage={which} typed={edit @typed}/>
         :costing => <CostingPage entry={entry}/>
       }
