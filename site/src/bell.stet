@@ -1,4 +1,5 @@
 // Rings when any joint's timer runs out, and keeps the screen awake until then.
+import widgets/toasts
 import ./device { Device }
 import ./kitchen
 
@@ -23,6 +24,26 @@ task stay_awake {
     if Window.is_visible() { Device.keep_awake(@is_waiting) }
     await Window.wait_for(["visibilitychange"])
   }
+}
+
+var is_silent = false
+
+// There's no sound on a page that has just loaded, and a phone may suspend it at any time.
+task check_sound {
+  restart on kitchen.now, @is_waiting
+
+  @is_silent = @is_waiting and not Device.can_ring()
+}
+
+task warn_of_silence {
+  run while @is_silent
+
+  _ = await toasts.show_with_button(
+    "The bell can’t ring until you press the page.",
+    "Let it ring",
+    kind: :warning,
+    duration: 0s,
+  )
 }
 
 pub fn get_ready() { Device.allow_sound() }

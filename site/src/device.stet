@@ -4,6 +4,7 @@ import browser
 pub port Device {
   // A browser allows sound only after a press, so every press calls this.
   allow_sound()
+  can_ring() -> Bool
   ring()
   keep_awake(is_wanted: Bool)
 }
@@ -12,6 +13,7 @@ pub data RealDevice {}
 
 pub RealDevice is Device {
   fn allow_sound(self) { open_audio() }
+  fn can_ring(self) -> Bool { is_audio_running() }
   fn ring(self) { play_strikes() }
   fn keep_awake(self, is_wanted: Bool) { lock_screen(is_wanted) }
 }
@@ -31,6 +33,8 @@ action open_audio() {
     await context.resume() catch _ { return }
   }
 }
+
+fn is_audio_running() -> Bool { @audio?.state == :running }
 
 fn play_strikes() {
   context = @audio else return

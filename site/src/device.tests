@@ -14,6 +14,6 @@ test "after a reload she's told that the bell is silent, until she presses the p
   tab.reload()
   wait(20s)
   expect tab.is_visible(warning)
-  tab.click("Let it ring")
+  tab.click(each("Let it ring", "Trim"))
   expect becomes_true(10s, () => not tab.is_visible(warning))
 }

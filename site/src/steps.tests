@@ -7,6 +7,7 @@ pub data QuietDevice {}
 
 pub QuietDevice is Device {
   fn allow_sound(self) {}
+  fn can_ring(self) -> Bool { true }
   fn ring(self) {}
   fn keep_awake(self, _is_wanted: Bool) {}
 }
