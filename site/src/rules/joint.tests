@@ -35,6 +35,13 @@ test "added minutes have to be waited out too, whether they came before the bell
   expect joint.is_provisional() == is_short
 }
 
+test "a timer can't be taken back after half an hour because the clock was put back" {
+  var joint = joint_after(2)
+  joint.start_timer(:roast, 90, noon)
+  joint.take_back_timer(:roast, noon + 30m - 1h)
+  expect joint.timer?.started == noon
+}
+
 test "a wait can't be skipped, and a stage can't be weighed twice" {
   var joint = joint_after(2)
   reading = Reading { stage: each(Stage.trim, Stage.roast, Stage.rest), grams: 3000 }
