@@ -24,9 +24,7 @@ pub view Cover() {
         "service, and find what a served portion really costs."
       </p>
       <div class="practice">
-        <button class="outlined" on.click={try_practice_joint()}>
-          "Try the practice joint"
-        </button>
+        <button class="outlined" on.click={try_practice_joint()}>"Try the practice joint"</button>
         <p class="aside">"It brings its own scale, and an hour passes in ten seconds."</p>
       </div>
     </section>

@@ -17,7 +17,11 @@ pub InvoiceDraft is Json
 const blank = InvoiceDraft { name: "", paid: "", portion: "{Terms {}.portion}" }
 
 pub fn InvoiceDraft.of(entry: Entry) -> InvoiceDraft {
-  InvoiceDraft { name: entry.name, paid: plain_pounds(entry.joint.paid), portion: "{entry.terms.portion}" }
+  InvoiceDraft {
+    name: entry.name,
+    paid: plain_pounds(entry.joint.paid),
+    portion: "{entry.terms.portion}",
+  }
 }
 
 pub const portion_query = Query {
@@ -82,7 +86,12 @@ pub view InvoicePage(entry: Entry) {
 }
 
 // `objection` is a query that comes from outside the form, after it has been sent.
-view InvoiceForm(edit typed: InvoiceDraft, button: Str, objection: Query? = none, on.save: Invoice) {
+view InvoiceForm(
+  edit typed: InvoiceDraft,
+  button: Str,
+  objection: Query? = none,
+  on.save: Invoice,
+) {
   var query: Query? = none
 
   fn read() -> Invoice {
