@@ -279,7 +279,10 @@ pub fn Joint.extend_timer(edit self, stage: Stage, extra: Minutes, now: Moment) 
 pub fn Joint.take_back_timer(edit self, stage: Stage, now: Moment) {
   spec is_allowed = old @stage() == stage and old @timer?.can_take_back(now) == true
   claim @timer == if is_allowed { none } else { old @timer }
-  claim if old @timer is some(wait) and now - wait.started >= 1m { identical(self, old self) }
+  claim if old @timer is some(wait) and not (wait.started <= now < wait.started + 1m) {
+    identical(self, old self)
+  }
+
   claim identical(self, Joint { ..old self, timer: @timer })
 
   if @stage() == stage and @timer is some(wait) and wait.can_take_back(now) { @timer = none }
