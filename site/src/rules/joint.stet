@@ -279,7 +279,7 @@ pub fn Joint.extend_timer(edit self, stage: Stage, extra: Minutes, now: Moment) 
 pub fn Joint.take_back_timer(edit self, stage: Stage, now: Moment) {
   spec is_allowed = old @stage() == stage and old @timer?.can_take_back(now) == true
   claim @timer == if is_allowed { none } else { old @timer }
-  claim if old @timer is some(wait) and not (wait.started <= now < wait.started + 1m) {
+  claim if old @timer is some(wait) and (now < wait.started or now - wait.started >= 1m) {
     identical(self, old self)
   }
 

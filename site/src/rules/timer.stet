@@ -57,9 +57,11 @@ pub fn Timer.extend(edit self, extra: Minutes, now: Moment) {
 }
 
 // A timer that was set wrongly can be taken back in its first minute. Any later, and that would be
-// a way to cut a wait short without its showing.
+// a way to cut a wait short without its showing. If the clock now reads earlier than the
+// start, it has been put back, and any time may have passed.
 pub fn Timer.can_take_back(self, now: Moment) -> Bool {
-  claim result == if @pace == :real { now - @started < 1m } else { (now - @started) * 60 < 10s }
+  spec passed = now - @started
+  claim result == if @pace == :real { 0s <= passed < 1m } else { 0s <= passed * 60 < 10s }
 
-  (now - @started) * @pace.speed < time_to_take_back
+  0s <= (now - @started) * @pace.speed < time_to_take_back
 }
