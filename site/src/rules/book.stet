@@ -39,6 +39,14 @@ pub fn Book.change<E>(edit self, id: Int, make_change: fn(edit Entry) fails E) f
   claim @entries.size == old @entries.size and @last_id == old @last_id
   claim every i, entry in old @entries { entry.id == id or @entries[i] == entry }
 
+  // No change gets round a Joint's own claims by putting another in its place.
+  claim every i, before in old @entries {
+    after = @entries[i].joint
+    after.pace == before.joint.pace
+      and after.weighings.size >= before.joint.weighings.size
+      and (after.is_provisional() or not before.joint.is_provisional())
+  }
+
   position = @entries.find_where(entry => entry.id == id) else return
   make_change(edit @entries[position])
 }
@@ -46,6 +54,7 @@ pub fn Book.change<E>(edit self, id: Int, make_change: fn(edit Entry) fails E) f
 pub fn Book.remove(edit self, id: Int) {
   claim @find(id) is none and @last_id == old @last_id
   claim every entry in old @entries { entry.id == id or @entries.has(entry) }
+  claim @entries == old @entries.filter(entry => entry.id != id)
 
   @entries.retain(entry => entry.id != id)
 }

@@ -168,7 +168,8 @@ pub fn Joint.correct(edit self, reading: Reading) {
   claim if fails {
     identical(self, old self)
   } else {
-    @weighing(reading.stage)?.grams == reading.grams
+    @weighing(reading.stage)
+      == Weighing { ..old @weighings[Int(reading.stage)], grams: reading.grams }
   }
 
   claim every other: Stage {
