@@ -10,7 +10,7 @@ yield sheet to print. **Try the practice joint** goes through it all in about a 
 
 The tabs turn back to correct an entry, and the title page lists your joints. They're kept in this
 browser alone. Timers keep time while the page is closed, but the bell rings only if it's open and
-has been pressed since it loaded. The page never says that the meat is cooked.
+has been pressed since it loaded, which it asks for. The page never says that the meat is cooked.
 
     stet run --watch    # serves the page
     stet prove          # proves the claims
@@ -18,6 +18,23 @@ has been pressed since it loaded. The page never says that the meat is cooked.
     stet release        # writes the site to site/dist
 
 It's written in Stet, whose pages are experimental, and has been tried only in Chromium.
+
+## Questions for the owner
+
+1. **Should a jump in the device's clock make the costing provisional?** Today, a clock that's put
+   forward can hide a short wait. One that's put back delays the bell, and passes through the
+   timer's first minute again. A page can't reliably tell a jump forward from a sleep, so marking
+   those would mark honest waits too.
+2. **Should one damaged joint be set aside, and the rest kept?** Today the whole book starts empty,
+   with a warning. Its text stays in the browser's storage, as "book.unread", but the page can't
+   bring it back. For that reason a saved book's timers and ids aren't checked.
+3. **Should there be a backup to download?** Today, if the browser's data is cleared, only what was
+   printed is left.
+4. **Should a practice joint always say that it's one?** Today only its name does. Once renamed,
+   it's listed as "Final", and its sheet gives hours of waiting that took seconds.
+5. **Should a slip on the timer be easier to undo?** Today, ten minutes that are added after the
+   first minute have to be waited out, or the costing is provisional. And on the practice joint,
+   "Set it again" lasts one fast minute, which is too short to press.
 
 ## How a wait is written down
 
@@ -39,7 +56,11 @@ A finished wait reads "2 hr in all, on a timer of 1 hr 40 min", on its own page 
 - Any weighing before the bell cuts its wait short, even if the meat was done early or the minutes
   were added later. So set the roast for the least it could need, and add more. A timer that was
   set wrongly can be taken back, but only in its first minute.
-- There's one practice joint at a time, and starting another replaces it.
+- There's one practice joint at a time, and starting another replaces it, after a yes.
+- A half-filled stage or new invoice is kept until its browser tab is closed. A correction that
+  isn't sent is dropped, so an earlier page always opens at what's really written.
+- If a save fails, the page says so, tries again every half minute, and has the browser ask before
+  it's left. If another tab has saved meanwhile, that tab's work stands, and this one's stays unsaved.
 
 ## What's proved
 
@@ -58,7 +79,8 @@ These hold for every input to the rules in site/src/rules, and to `wait_text`, w
   limits. It leaves the other entries and the timer alone.
 - **A timer is due when it should be.** That's its minutes after it starts, with a practice hour in
   ten seconds. Added minutes count in full, from the bell or, if that has rung, from the press. A
-  timer can be taken back in its first minute and no later. None of these changes anything else.
+  timer can be taken back just while the clock is in its first minute. None of these changes
+  anything else, or touches the timer of another stage than the one named.
 - **A short wait makes the costing provisional.** A weighing marks the joint just when its timer is
   still running, and nothing removes the mark. If a real joint has no mark, each of its finished
   waits was timed, and lasted at least the minutes that were set and added.
@@ -71,30 +93,29 @@ These hold for every input to the rules in site/src/rules, and to `wait_text`, w
   every plate at that price makes the margin on what was really spent, less the credit. What any
   other price makes is its true margin, rounded down to a tenth of a percent. Trying one term, such
   as the VAT, leaves the others alone.
-- **Work on one joint disturbs no other,** whether it's begun, changed or torn out, except that a
-  practice joint replaces the last.
+- **Work on one joint disturbs no other,** whether it's begun, changed or torn out. Of those, only
+  tearing out takes away a joint, a weighing or a provisional mark.
 - **A weight reads back unchanged** from the text that's put in its field.
 
 Two more are proved of every handler, on Stet's experimental model of a page. A joint is torn out
-only after a yes, and a weighing that comes before the bell is written down only after a yes.
+only after a yes, and a weighing that comes before the saved timer's bell is written down only after
+a yes. What the question says is only tested.
 
 ## Where the proofs stop
 
 - They don't cover what a view draws, or what kitchen.stet passes to the rules and saves. That file
-  could also edit the book's list directly, which would go around the claims about the book.
-- Time is whatever the device's clock says. Putting it forward can hide a short wait, and putting it
-  back can reopen a timer's first minute.
-- The question before an early weighing goes by the timer as that tab last drew it. The mark itself
-  goes by the saved one.
+  could also save a whole new book, which would go around the claims about the old one.
+- Time is whatever the device's clock says (question 1).
 - A saved book is checked at run time, as it's read, for the limits on weights and money, the order
   of the weights and the stockpot's limits. Its timers and ids are taken on trust, so a save that
-  was edited by hand could hide a short wait.
+  was edited by hand could hide a short wait, or give two joints one id (question 2).
 - A claim says nothing of a call that panics. Only working out each stage's weights, plates and cost
   is proved never to panic. Elsewhere, a sum or an index that isn't proved is checked at run time.
 
 ## What's only tested
 
-- Reading what's typed, and passing it to the rules with the right time.
+- Reading what's typed, passing it to the rules with the right time, and that the book then makes
+  the change to its joint.
 - What the page shows: its costs, weights, plates, waits and drawings are read back against sums
   worked by hand. Ten random sessions, with corrections, refusals, added minutes and a closed page,
   are also compared with a plain notebook's sums, in site/src/notebook.tests.
@@ -103,8 +124,9 @@ only after a yes, and a weighing that comes before the bell is written down only
   stopwatch on generated runs.
 - Writing figures as text. Every weight, every sum under £10,000, every length up to two days and
   every second of a day's countdown is tried.
-- The countdown, the practice scale, and when the bell rings.
-- Saving, through a reload, a closed page, two tabs, full storage and a damaged save.
+- The countdown, the practice scale, when the bell rings, and the warning when it can't.
+- Saving, through a reload, a closed page, two tabs, a tab that has missed another's work, full
+  storage and a damaged save. Keeping a half-filled page.
 
 No test hears the bell, sees the screen stay awake or looks at a printout.
 
