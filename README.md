@@ -19,22 +19,30 @@ has been pressed since it loaded, which it asks for. The page never says that th
 
 It's written in Stet, whose pages are experimental, and has been tried only in Chromium.
 
-## Questions for the owner
+## Limits
 
-1. **Should a jump in the device's clock make the costing provisional?** Today, a clock that's put
-   forward can hide a short wait. One that's put back delays the bell, and passes through the
-   timer's first minute again. A page can't reliably tell a jump forward from a sleep, so marking
-   those would mark honest waits too.
-2. **Should one damaged joint be set aside, and the rest kept?** Today the whole book starts empty,
-   with a warning. Its text stays in the browser's storage, as "book.unread", but the page can't
-   bring it back. For that reason a saved book's timers and ids aren't checked.
-3. **Should there be a backup to download?** Today, if the browser's data is cleared, only what was
-   printed is left.
-4. **Should a practice joint always say that it's one?** Today only its name does. Once renamed,
-   it's listed as "Final", and its sheet gives hours of waiting that took seconds.
-5. **Should a slip on the timer be easier to undo?** Today, ten minutes that are added after the
-   first minute have to be waited out, or the costing is provisional. And on the practice joint,
-   "Set it again" lasts one fast minute, which is too short to press.
+- **Waits go by the device's clock.** A jump in that clock doesn't make a costing provisional, so
+  one that's put forward can hide a short wait. One that's put back delays the bell, and passes
+  again through the minute in which a slip can be undone. An early weighing is dated from "Write it
+  down", however long the question takes to answer.
+- **A damaged book starts empty,** with a warning, even if only one joint is at fault. A save that
+  was edited by hand may not be caught.
+- **There's no backup to download.** The printed sheet is the kitchen's lasting record.
+
+## The practice joint
+
+It says that it's practice, whatever its name: on each of its pages, wherever else it's named, and
+on the printed sheet, which also says that its waits ran on a fast clock. It's listed as "Practice",
+"Practice, provisional" or "Practice, under way". A real joint is never marked as practice.
+
+## Undoing a slip on the timer
+
+- **Set it again** takes back the whole timer, in its first minute.
+- **Take 10 minutes off** undoes the latest press of "Add 10 minutes" that still stands, in that
+  press's own first minute, even after a reload. The timer is then as if the press had never been
+  made. It never takes off the minutes first set, or touches another wait or one that's been weighed.
+- Both minutes are real ones, by the device's clock, on the practice joint too.
+- A weighing before the bell, as the timer then stands, makes the costing provisional.
 
 ## How a wait is written down
 
@@ -50,12 +58,12 @@ A finished wait reads "2 hr in all, on a timer of 1 hr 40 min", on its own page 
 ## Where the brief was silent
 
 - Money is in pounds and weights are in kilograms, up to £10,000 and 50 kg.
+- A line never breaks between a figure and its unit, on the screen or in print.
 - Only whole plates count. The end that's left over can't be sold, so the plates carry its cost.
 - The stockpot's credit is rounded down to a penny, and a portion's cost is rounded up.
 - The margin is gross profit on the price before VAT. The rest of the plate can be costed in.
 - Any weighing before the bell cuts its wait short, even if the meat was done early or the minutes
-  were added later. So set the roast for the least it could need, and add more. A timer that was
-  set wrongly can be taken back, but only in its first minute.
+  were added later. So set the roast for the least it could need, and add more.
 - There's one practice joint at a time, and starting another replaces it, after a yes.
 - A half-filled stage or new invoice is kept until its browser tab is closed. A correction that
   isn't sent is dropped, so an earlier page always opens at what's really written.
@@ -105,10 +113,10 @@ a yes. What the question says is only tested.
 
 - They don't cover what a view draws, or what kitchen.stet passes to the rules and saves. That file
   could also save a whole new book, which would go around the claims about the old one.
-- Time is whatever the device's clock says (question 1).
+- Time is whatever the device's clock says.
 - A saved book is checked at run time, as it's read, for the limits on weights and money, the order
   of the weights and the stockpot's limits. Its timers and ids are taken on trust, so a save that
-  was edited by hand could hide a short wait, or give two joints one id (question 2).
+  was edited by hand could hide a short wait, or give two joints one id.
 - A claim says nothing of a call that panics. Only working out each stage's weights, plates and cost
   is proved never to panic. Elsewhere, a sum or an index that isn't proved is checked at run time.
 
