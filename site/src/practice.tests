@@ -65,3 +65,55 @@ test "a real joint that's named like the practice one is final" {
   expect listed_as(tab, "Practice topside") == "Final"
   expect not tab.is_visible(mark) and not tab.is_visible(fast_clock)
 }
+
+// This reads the whole screen, so it covers any new place that names a joint.
+fn expect_wherever_named(tab: BrowserTab, is_practice: Bool) {
+  screen = tab.screen()
+  named =
+    screen.lines().filter(line => line.contains("Sirloin") and not line.contains("<The joint"))
+  expect not named.is_empty()
+  for line in named {
+    expect line.lower_ascii().contains("practice") == is_practice
+  }
+}
+
+fn expect_everywhere(tab: BrowserTab, is_practice: Bool) {
+  for leaf in tab.texts(role(:tab)).filter(it => tab.is_enabled(it)) {
+    tab.click(leaf)
+    for is_printing in [true, false] {
+      tab.set_printing(is_printing)
+      expect_wherever_named(tab, is_practice)
+      expect tab.is_visible(fast_clock) == (is_practice and leaf == "Costing")
+      expect tab.screen().lower_ascii().contains("practice") == is_practice
+    }
+  }
+
+  tab.click("Title page")
+  expect_wherever_named(tab, is_practice)
+  tab.click("Tear out Sirloin")
+  expect_wherever_named(tab, is_practice)
+  tab.click("Keep it")
+  if is_practice {
+    tab.click("Try the practice joint")
+    expect tab.has_text(css("dialog"), "The book keeps one practice joint. This one’s")
+    tab.click("Keep it")
+  }
+
+  tab.click(role(:button, "Sirloin"))
+}
+
+test "at every stage, each page and printout says practice just if the joint is" {
+  set_time_limit(120s)
+  is_practice = each(true, false)
+  tab = if is_practice { begin_practice() } else { begin_topside() }
+  correct_invoice(tab, "Sirloin")
+  for stage in 0..5 {
+    if stage >= 2 { start_timer(tab, 900) }
+    expect_everywhere(tab, is_practice)
+    write_weight(tab, "5")
+    if stage >= 2 { tab.click("Cut it short") }
+  }
+
+  tab.reload()
+  expect_everywhere(tab, is_practice)
+}

@@ -24,6 +24,13 @@ data Summary {
 Summary is fields.Fields
 
 fn summarise(entry: Entry) -> Summary {
+  // Whatever a joint is named, it's listed as practice just if it is, and then never as final.
+  claim result.state.starts_with("Practice") == (entry.joint.pace == :practice)
+  claim (result.state == "Final")
+    == (entry.joint.pace == :real
+      and entry.joint.stage() is none
+      and not entry.joint.is_provisional())
+
   unfinished = Summary {
     id: entry.id,
     name: entry.name,
