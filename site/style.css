@@ -116,6 +116,7 @@ h3, .kicker { font: var(--label); letter-spacing: .18em; text-transform: upperca
 .chapter { font-size: clamp(2rem, 3.4vw, 2.7rem); line-height: 1.1 }
 .lede { font-size: 1.2rem; font-style: italic; line-height: 1.4; color: var(--faded) }
 .aside { font-size: .95rem; font-style: italic; line-height: 1.35; color: var(--faded) }
+.caveat { font-style: italic; line-height: 1.35; color: var(--red) }
 .jotting { font-size: 1.15rem; font-style: italic; line-height: 1.35; color: var(--pen); rotate: -.6deg }
 .leaf > header { padding-bottom: .7rem; border-bottom: 4px double var(--rule) }
 

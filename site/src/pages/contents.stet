@@ -6,12 +6,15 @@ import widgets/dialog
 import ../kitchen
 import ../rules/book { Entry }
 import ../rules/costing
+import ../rules/timer { Pace }
 import ./figure { cost_text }
+import ./recipe
 
 // The figures are none until the test is over.
 data Summary {
   id: Int,
   name: Text,
+  pace: Pace,
   begun: Moment,
   state: Text,
   portion: Int,
@@ -31,24 +34,34 @@ fn summarise(entry: Entry) -> Summary {
       and entry.joint.stage() is none
       and not entry.joint.is_provisional())
 
+  joint = entry.joint
   unfinished = Summary {
     id: entry.id,
     name: entry.name,
+    pace: joint.pace,
     begun: entry.begun,
-    state: "Under way",
+    state: state_text(joint.pace, joint.stage() is none, joint.is_provisional()),
     portion: entry.terms.portion,
   }
 
-  lines = costing.lines(entry.joint, entry.terms.portion)
+  lines = costing.lines(joint, entry.terms.portion)
   held = lines.first_where(line => line.stage == :hold) else return unfinished
   Summary {
     ..unfinished,
-    state: if entry.joint.is_provisional() { "Provisional" } else { "Final" },
     yield_percent: costing.yield_percent(lines),
     cupboard_plates: held.plates_lost,
     portion_cost: held.portion_cost,
     menu_price: held.portion_cost.map(cost => entry.terms.menu_price(cost)),
   }
+}
+
+table state_text(pace: Pace, is_over: Bool, is_provisional: Bool) -> Str {
+  :real     | false | _     => "Under way"
+  :real     | true  | true  => "Provisional"
+  :real     | true  | false => "Final"
+  :practice | false | _     => "Practice, under way"
+  :practice | true  | true  => "Practice, provisional"
+  :practice | true  | false => "Practice"
 }
 
 fn Summary.text(self, field: Str) -> Text {
@@ -85,7 +98,7 @@ pub view Contents() {
           "actions" => <button
             class="link"
             aria-label="Tear out {row.name}"
-            on.click={ask_to_tear_out(row.id, row.name)}
+            on.click={ask_to_tear_out(row.id, recipe.marked_name(row.name, row.pace))}
           >
             "Tear out"
           </button>

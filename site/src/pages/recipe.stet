@@ -1,6 +1,7 @@
 // The book's words for each stage.
 import ../rules/joint { Stage, Weighing }
 import ../rules/measures { duration_text, minutes_text }
+import ../rules/timer { Pace }
 
 pub table title(stage: Stage) -> Str {
   :weigh => "Weigh"
@@ -84,6 +85,11 @@ pub table pencilled(stage: Stage) -> Str {
   :roast => "Try the next one lower and slower, and compare."
   :rest  => "Leave it alone. Yes, you."
   :hold  => "No picking at the end slice. It all counts."
+}
+
+// A joint's name, for where nothing beside it says whether it's the practice joint.
+pub fn marked_name(name: Str, pace: Pace) -> Text {
+  if pace == :practice { "{name} (practice)" } else { name }
 }
 
 // A finished wait, as its own page and the yield sheet both give it.

@@ -16,7 +16,11 @@ pub view Reminders() {
   if not @others.is_empty() {
     <nav class="ribbons screen-only" aria-label="Joints under way">
       for entry in @others {
-        <Ribbon label={entry.name} joint={entry.joint} on.follow={kitchen.open(entry.id)}/>
+        <Ribbon
+          label={recipe.marked_name(entry.name, entry.joint.pace)}
+          joint={entry.joint}
+          on.follow={kitchen.open(entry.id)}
+        />
       }
     </nav>
   }

@@ -10,6 +10,19 @@
 h1 { min-width: 0; margin-left: auto; padding-bottom: .45rem; font-size: 1.25rem; font-style: italic; overflow-wrap: anywhere }
 .running-head .link { flex: none; min-height: 2.5rem; font-size: 1rem; text-decoration: underline; color: #d8c7a2 }
 
+.practice-mark {
+  flex: none;
+  margin-bottom: .5rem;
+  padding: .15rem .5rem;
+  border: 1px solid;
+  border-radius: 3px;
+  background: #b9c8b3;
+  font: var(--label);
+  letter-spacing: .08em;
+  text-transform: uppercase;
+  color: var(--ink);
+}
+
 @media screen and (width < 56rem) {
   .running-head { flex-wrap: wrap; padding-inline: .5rem }
   h1 { flex: 1 }

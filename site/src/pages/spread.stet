@@ -60,6 +60,7 @@ pub view Spread(entry: Entry) {
       view label(leaf) { {leaf.title()} }
     </tabs.Tabs>
     <h1>{entry.name}</h1>
+    if entry.joint.pace == :practice { <strong class="practice-mark">"Practice joint"</strong> }
     <button class="link screen-only" on.click={kitchen.close()}>"Title page"</button>
   </header>
   <div class="book">

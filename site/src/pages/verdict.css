@@ -14,7 +14,6 @@ header { position: relative }
   rotate: -8deg;
 }
 
-.caveat { font-style: italic; line-height: 1.35; color: var(--red) }
 .finding { display: grid; gap: .3rem; line-height: 1.35 }
 .headline { font-size: 1.4rem; line-height: 1.2 }
 .headline strong { color: var(--red); white-space: nowrap }

@@ -34,6 +34,11 @@ pub view YieldSheet(entry: Entry) {
         "Print the costing"
       </button>
     </header>
+    if entry.joint.pace == :practice {
+      <p class="caveat">
+        "This is a practice joint. Its waits ran on a fast clock, so don’t price a menu from it."
+      </p>
+    }
     <data_table.Table table={@table} label="Yield sheet"/>
     if @lines.last() is some(last) and last.portion_cost is some(cost) {
       <p class="aside">
