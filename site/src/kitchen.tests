@@ -1,5 +1,6 @@
 import test_tabs { BrowserTab, css, open_tab, role, wait }
 import ./device { Device }
+import ./rules/samples { tied }
 import ./steps {
   QuietDevice, begin_topside, chapter, enter, finished_topside, trimmed_topside, write_weight,
 }
@@ -28,7 +29,7 @@ test "when two tabs weigh the same stage, the first to finish stands" {
   quick.click("Cut it short")
   slow.click("Cut it short")
   for tab in [slow, quick] {
-    expect chapter(tab) == "Leave it to rest" and tab.is_visible("3.500 kg of meat")
+    expect chapter(tab) == "Leave it to rest" and tab.is_visible(tied("3.500~kg of meat"))
   }
 }
 
@@ -38,7 +39,7 @@ test "two tabs can each follow a joint, and one that's torn out closes" {
   second.click("Try the practice joint")
   write_weight(first, "5")
   write_weight(second, "4")
-  expect first.is_visible("5.000 kg of meat") and second.is_visible("4.000 kg of meat")
+  expect first.is_visible(tied("5.000~kg of meat")) and second.is_visible(tied("4.000~kg of meat"))
   second.click("Title page")
   second.click("Tear out Topside")
   second.click("Tear it out")
@@ -79,7 +80,7 @@ test "a weight is refused if another tab lightens the one before while she's bei
   quick.type("Weight once trimmed", "4.1")
   quick.click("Correct it")
   slow.click("Cut it short")
-  expect slow.has_text(role(:alert), "It was only 4.100 kg")
+  expect slow.has_text(role(:alert), tied("It was only 4.100~kg"))
   expect slow.texts(css(".digits")) == ["1:30:00"]
   expect slow.texts(css(".ticket > *")) == ["A 200 g portion", "£2.93", "Trimmed"]
 }
@@ -101,7 +102,7 @@ test "a tab that missed the extra minutes still asks before it cuts them short" 
   wait(1m)
   write_weight(tab, "3.5")
   expect not tab.has_text(css(".ticket"), "Provisional")
-  expect tab.has_text(css("dialog"), "The timer has 10 min to run.")
+  expect tab.has_text(css("dialog"), tied("The timer has 10~min to run."))
   tab.click("Keep waiting")
   expect tab.texts(css(".digits")) == ["0:10:00"]
   tab.click("Write it down")
@@ -193,7 +194,7 @@ test "saving again never overwrites what another tab has saved since" {
   other = trimmed_topside()
   wait(1m)
   other.reload()
-  expect chapter(other) == "Into the oven" and tab.is_visible("7.000 kg of meat")
+  expect chapter(other) == "Into the oven" and tab.is_visible(tied("7.000~kg of meat"))
 }
 
 test "random presses never break the page, early or late in a test" {

@@ -6,6 +6,7 @@ import widgets/dialog
 import ../kitchen
 import ../rules/book { Entry }
 import ../rules/costing
+import ../rules/measures { count_text, tie }
 import ../rules/timer { Pace }
 import ./figure { cost_text }
 import ./recipe
@@ -68,8 +69,8 @@ fn Summary.text(self, field: Str) -> Text {
   match field {
     "begun" => locale.moment_date(@begun)
     "yield_percent" => @yield_percent.map(it => "{it}%") else "—"
-    "cupboard_plates" => @cupboard_plates?.with_noun("plate", "plates") else "—"
-    "portion_cost" => @portion_cost.map(it => "{cost_text(it)} for {@portion} g") else "—"
+    "cupboard_plates" => @cupboard_plates.map(it => count_text(it, "plate")) else "—"
+    "portion_cost" => @portion_cost.map(it => "{cost_text(it)} for {@portion}{tie}g") else "—"
     "menu_price" => cost_text(@menu_price)
     else => @state
   }

@@ -1,5 +1,6 @@
 import test_tabs { css, open_tab, role }
 import ../device { Device }
+import ../rules/samples { tied }
 import ../steps {
   QuietDevice, chapter, finished_topside, start_timer, trimmed_topside, write_weight,
 }
@@ -51,7 +52,7 @@ test "her work on a practice joint isn't replaced without a yes" {
   expect tab.is_visible("Replace Practice topside?")
   tab.click("Keep it")
   tab.click(role(:button, "Practice topside"))
-  expect tab.is_visible("7.000 kg of meat")
+  expect tab.is_visible(tied("7.000~kg of meat"))
 }
 
 test "a joint is torn out only after a yes, and the others stay" {

@@ -4,7 +4,7 @@ import ../parts/drawing { Drawing }
 import ../rules/book { Entry }
 import ../rules/costing { Line }
 import ../rules/joint { Joint }
-import ../rules/measures { money_text, weight_text }
+import ../rules/measures { count_text, money_text, tie, weight_text }
 import ./recipe
 import ./tally { Money, Plates }
 
@@ -60,7 +60,7 @@ view CostLadder(lines: [Line], portion: Int, is_provisional: Bool) {
       </li>
     }
     <li class="ticket">
-      <span>"A {portion} g portion"</span>
+      <span>"A {portion}{tie}g portion"</span>
       <strong>{lines.last().map(line => cost_text(line.portion_cost)) else "£ ?"}</strong>
       <em>{lines.last().map(line => Text(recipe.condition(line.stage))) else "Not yet weighed"}</em>
       if is_provisional { <b>"Provisional"</b> }
@@ -74,7 +74,7 @@ fn caption(lines: [Line]) -> Text {
   line = lines.last() else return "On to the scale with it."
   weight = weight_text(line.grams)
   if line.stage == :weigh {
-    return "At {weight}, it looks like {line.plates.with_noun("plate", "plates")}."
+    return "At {weight}, it looks like {count_text(line.plates, "plate")}."
   }
 
   taken = if line.grams_lost == 0 { "nothing" } else { weight_text(line.grams_lost) }

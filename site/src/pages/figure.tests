@@ -1,5 +1,6 @@
 import test_tabs { css, wait }
 import ../device { Device }
+import ../rules/samples { tied }
 import ../steps {
   QuietDevice, begin_topside, finished_topside, start_timer, trimmed_topside, write_weight,
 }
@@ -11,7 +12,7 @@ test "the joint shrinks by its weight, and the cost climbs beside it" {
   expect tab.texts(css(".rung"))
     == ["Delivered £2.40", "Trimmed £2.66", "Roasted £3.45", "Rested £3.66"]
   expect tab.texts(css(".ticket > *")) == ["A 200 g portion", "£4.18", "Held"]
-  expect tab.is_visible("The cupboard took 450 g. That leaves 2.900 kg, or 58%.")
+  expect tab.is_visible(tied("The cupboard took 450~g. That leaves 2.900~kg, or 58%."))
 
   // These are the square roots of 58% and 67%.
   style = tab.attribute(css(".joint"), "style") else ""
@@ -23,7 +24,7 @@ test "there's no cost before the first weighing, or for less than a portion" {
   expect tab.texts(css(".ticket strong")) == ["£ ?"]
   write_weight(tab, "0.199")
   expect tab.texts(css(".ticket strong")) == ["—"]
-  expect tab.is_visible("At 199 g, it looks like 0 plates.")
+  expect tab.is_visible(tied("At 199~g, it looks like 0~plates."))
 }
 
 test "the joint browns as the roast's timer runs" {

@@ -4,7 +4,7 @@ import widgets/toasts
 import ../kitchen
 import ../parts/field { Field, Query }
 import ../rules/book { Entry }
-import ../rules/measures { Portion, Price, plain_pounds, read_portion, read_price }
+import ../rules/measures { Portion, Price, plain_pounds, read_portion, read_price, tie }
 import ../rules/pricing { Terms }
 import ./draft { query_for }
 
@@ -26,7 +26,7 @@ pub fn InvoiceDraft.of(entry: Entry) -> InvoiceDraft {
 
 pub const portion_query = Query {
   field: "portion",
-  words: "A portion is from 50 to 1000 whole grams.",
+  words: "A portion is from 50 to 1000{tie}whole{tie}grams.",
 }
 
 const price_query = Query {

@@ -1,6 +1,6 @@
 import ../rules/joint { Joint, Reading }
 import ../rules/measures { Minutes }
-import ../rules/samples { noon }
+import ../rules/samples { noon, tied }
 import ../rules/timer { Pace, Timer }
 
 type Count = Int where 0 <= it <= 1500
@@ -57,10 +57,10 @@ test "a wait is written as a stopwatch would have it, whatever is done to the ti
 }
 
 test "a wait is under a minute if the clock is put back to before it began" {
-  (pace, short_by) = each((Pace.real, "1 hr 31 min"), (Pace.practice, "7 hr 30 min"))
+  (pace, short_by) = each((Pace.real, tied("1~hr 31~min")), (Pace.practice, tied("7~hr 30~min")))
   weighed = Weighing { grams: 3500, at: noon - 1m, timer: Timer(90, pace, noon) }
   expect wait_text(weighed)
-    == "under a minute in all, on a timer of 1 hr 30 min, cut short by {short_by}"
+    == tied("under a minute in all, on a timer of 1~hr 30~min, cut short by {short_by}")
 }
 
 fn roast_if_weighed(take sample: Joint, now: Moment) -> Text? {

@@ -1,5 +1,6 @@
 import test_tabs { css, open_tab, role, wait }
 import ../device { Device }
+import ../rules/samples { tied }
 import ../steps { QuietDevice, begin_topside, chapter, start_timer, trimmed_topside, write_weight }
 
 with test_tabs, Device = QuietDevice {}
@@ -31,11 +32,12 @@ test "a correction that's refused disturbs neither the entry nor the timer" {
   tab.click("Trim")
   tab.type("Weight once trimmed", "5.2")
   tab.click("Correct it")
-  expect tab.has_text(role(:alert), "It was only 5.000 kg")
+  expect tab.has_text(role(:alert), tied("It was only 5.000~kg"))
   tab.click("Weigh")
   tab.type("Weight as delivered", "4")
   tab.click("Correct it")
-  expect tab.has_text(role(:alert), "It was still 4.400 kg") and not tab.is_visible("Corrected.")
+  expect tab.has_text(role(:alert), tied("It was still 4.400~kg"))
+    and not tab.is_visible("Corrected.")
   wait(20s)
   tab.click("Roast")
   expect tab.texts(css(".digits")) == ["1:29:40"]

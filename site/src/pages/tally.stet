@@ -1,7 +1,7 @@
 // Where the plates and the money have gone.
 import ../rules/costing { Line, account }
 import ../rules/joint { Joint }
-import ../rules/measures { money_text, weight_text }
+import ../rules/measures { money_text, tie, weight_text }
 import ./recipe
 
 // More plates than this are drawn small, so that they all fit.
@@ -55,5 +55,5 @@ pub view Money(joint: Joint) {
 fn stockpot_text(joint: Joint) -> Text {
   kept = joint.stockpot
   if kept.grams == 0 { return "Nothing for the stockpot" }
-  "{weight_text(kept.grams)} for the stockpot, at {money_text(kept.pence_per_kilo)} a kilo"
+  "{weight_text(kept.grams)} for the stockpot, at {money_text(kept.pence_per_kilo)}{tie}a{tie}kilo"
 }

@@ -2,7 +2,7 @@
 import ../rules/book { Entry }
 import ../rules/costing { Line }
 import ../rules/joint { Joint, Stage }
-import ../rules/measures { duration_text, money_text, percent_text, weight_text }
+import ../rules/measures { count_text, duration_text, money_text, percent_text, weight_text }
 import ../rules/pricing { Terms }
 import ./terms { TermsFields }
 
@@ -26,7 +26,7 @@ pub view CostingPage(entry: Entry) {
         if held.plates_lost == 0 {
           "no whole plate"
         } else {
-          {held.plates_lost.with_noun("plate", "plates")}
+          {count_text(held.plates_lost, "plate")}
         }
       </strong>
       "."

@@ -1,5 +1,6 @@
 import test_tabs { css, wait }
 import ../device { Device }
+import ../rules/samples { tied }
 import ../steps {
   QuietDevice, finished_topside, start_timer, trimmed_topside, wait_and_weigh, write_weight,
 }
@@ -39,7 +40,7 @@ test "any wait that's cut short marks the costing, even after a correction and a
   tab.reload()
   expect tab.texts(css(".stamp")) == ["Provisional"] and tab.is_visible("Provisional price")
   expect tab.has_text(css(".ticket"), "Provisional")
-  expect tab.is_visible("The {short} was cut short by 30 min. A full wait may cost you more.")
+  expect tab.is_visible(tied("The {short} was cut short by 30~min. A full wait may cost you more."))
 }
 
 test "an early weighing stays early if the bell rings while she's being asked" {
@@ -54,7 +55,7 @@ test "an early weighing stays early if the bell rings while she's being asked" {
 test "a cupboard that takes little, nothing or nearly everything is described as it is" {
   (kilos, plates, detail) = each(
     ("3.35", "no whole plate", "The joint came out as heavy as it went in."),
-    ("3.2", "no whole plate", "It took 150 g, all from the end that was left over."),
+    ("3.2", "no whole plate", tied("It took 150~g, all from the end that was left over.")),
     ("0.1", "16 plates", "There isn’t one whole portion left to price. Try a smaller one."),
   )
   tab = trimmed_topside()
@@ -65,7 +66,7 @@ test "a cupboard that takes little, nothing or nearly everything is described as
 test "a cupboard that leaves no whole plate still has its loss given" {
   tab = trimmed_topside()
   for kilos in ["3.5", "3.35", "0.1"] { wait_and_weigh(tab, kilos) }
-  expect tab.is_visible("It took 3.250 kg.")
+  expect tab.is_visible(tied("It took 3.250~kg."))
 }
 
 test "every wait that was cut short is named, and a full one isn't" {

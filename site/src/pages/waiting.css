@@ -3,4 +3,4 @@
 .state { font-style: italic; line-height: 1.3; color: var(--faded) }
 .state strong { color: var(--red) }
 .row { gap: 0 1.2rem }
-.link { min-height: 2.4rem; font-size: 1rem; text-decoration: underline }
+.link { min-height: 2.4rem; font-size: 1rem; text-decoration: underline; white-space: nowrap }

@@ -1,5 +1,6 @@
 import test_tabs { css, role, wait }
 import ../device { Device }
+import ../rules/samples { tied }
 import ../steps { QuietDevice, chapter, start_timer, trimmed_topside, write_weight }
 
 with test_tabs, Device = QuietDevice {}
@@ -9,7 +10,7 @@ test "the timer counts down, on its dial too, and a full wait needs no question"
   start_timer(tab, 4)
   expect tab.texts(css(".digits")) == ["0:04:00"]
   wait(1m)
-  expect tab.texts(css(".digits")) == ["0:03:00"] and tab.is_visible("left of 4 min")
+  expect tab.texts(css(".digits")) == ["0:03:00"] and tab.is_visible(tied("left of 4~min"))
   expect tab.attribute(css(".knob"), "transform") == "rotate(270.0)"
   expect tab.attribute(css(".wedge"), "stroke-dasharray") == "80.1 200"  // It's 106.8 all round.
   wait(3m)
@@ -29,7 +30,8 @@ test "a heavier weight is refused while the timer runs on" {
   start_timer(tab, 90)
   wait(1m)
   write_weight(tab, "4.5")
-  expect tab.has_text(role(:alert), "It was only 4.400 kg") and not tab.is_visible("Cut it short")
+  expect tab.has_text(role(:alert), tied("It was only 4.400~kg"))
+    and not tab.is_visible("Cut it short")
   wait(1m)
   expect tab.texts(css(".digits")) == ["1:28:00"]
 }
@@ -39,7 +41,9 @@ test "an early weighing asks first, and a no leaves the timer running" {
   start_timer(tab, 90)
   write_weight(tab, "3.5")
   expect tab.is_visible(
-    "The timer has 1 hr 30 min to run. Weigh now, and the final costing will be marked provisional."
+    tied(
+      "The timer has 1~hr 30~min to run. Weigh now, and the final costing will be marked provisional."
+    )
   )
   tab.click("Keep waiting")
   wait(10s)
@@ -55,7 +59,7 @@ test "the timer keeps its time through a reload, and takes extra minutes" {
   wait(30s)
   tab.reload()
   tab.click("Add 10 minutes")
-  expect tab.texts(css(".digits")) == ["1:39:30"] and tab.is_visible("left of 1 hr 40 min")
+  expect tab.texts(css(".digits")) == ["1:39:30"] and tab.is_visible(tied("left of 1~hr 40~min"))
 }
 
 test "a timer can be set again only in its first minute" {

@@ -1,5 +1,6 @@
 import test_tabs { role }
 import ../device { Device }
+import ../rules/samples { tied }
 import ../steps { QuietDevice, begin_topside, chapter, write_weight }
 
 with test_tabs, Device = QuietDevice {}
@@ -24,7 +25,7 @@ test "a heavier weight is queried, and stays in its field to be mended" {
   tab = begin_topside()
   write_weight(tab, "5")
   write_weight(tab, "5.001")
-  expect tab.has_text(role(:alert), "It was only 5.000 kg at the weighing before")
+  expect tab.has_text(role(:alert), tied("It was only 5.000~kg at the weighing before"))
   expect tab.value("Weight once trimmed") == "5.001" and tab.is_focused("Weight once trimmed")
 }
 
@@ -34,7 +35,7 @@ test "trimmings that are half entered, too heavy or too dear are queried" {
   for (kept, worth, words) in [
     ("0.5", "", "Write their worth"),
     ("", "3", "Write their weight"),
-    ("0.7", "3", "600 g was trimmed off"),
+    ("0.7", "3", tied("600~g was trimmed off")),
     ("0.5", "12.01", "dearer by the kilo"),
   ] {
     tab.type("For the stockpot", kept)

@@ -5,7 +5,7 @@ import extra/data_table
 import ../rules/book { Entry }
 import ../rules/costing { Line }
 import ../rules/joint { Joint }
-import ../rules/measures { money_text, weight_text }
+import ../rules/measures { count_text, money_text, weight_text }
 import ./figure { cost_text }
 import ./recipe
 
@@ -43,7 +43,7 @@ pub view YieldSheet(entry: Entry) {
     if @lines.last() is some(last) and last.portion_cost is some(cost) {
       <p class="aside">
         "The working: {money_text(costing.account(entry.joint).meat)} of meat ÷ "
-        "{last.plates.with_noun("whole plate", "whole plates")} is {money_text(cost)}, rounded up to the penny. "
+        "{count_text(last.plates, "whole plate")} is {money_text(cost)}, rounded up to the penny. "
         "That leaves {weight_text(last.grams % entry.terms.portion)} over for the cook."
       </p>
     }

@@ -1,5 +1,6 @@
 import test_tabs { css, wait }
 import ../device { Device }
+import ../rules/samples { tied }
 import ../steps { QuietDevice, start_timer, trimmed_topside, wait_and_weigh, write_weight }
 
 with test_tabs, Device = QuietDevice {}
@@ -23,9 +24,12 @@ test "the sheet has every stage, with waits that were full, long and short" {
     "Held | 1 min in all, on a timer of 3 hr, cut short by 2 hr 59 min | 2.900 kg | 450 g | 58% | 14 | £4.18",
   ]
   expect tab.has_text(css(".loose-sheet h2"), "(provisional)")
-  expect tab.has_text(css(".loose-sheet .aside"), "£58.50 of meat ÷ 14 whole plates is £4.18")
-  expect tab.has_text(css(".loose-sheet .aside"), "leaves 100 g over")
+  expect tab.has_text(css(".loose-sheet .aside"), tied("£58.50 of meat ÷ 14~whole~plates is £4.18"))
+  expect tab.has_text(css(".loose-sheet .aside"), tied("leaves 100~g over"))
 
   tab.click("Rest")
-  expect tab.has_text(css(".left .jotting"), "The wait was 3 min in all, on a timer of 1 min.")
+  expect tab.has_text(
+    css(".left .jotting"),
+    tied("The wait was 3~min in all, on a timer of 1~min."),
+  )
 }

@@ -1,4 +1,5 @@
 import test_tabs { BrowserTab, css, open_tab, wait }
+import ../rules/samples { tied }
 
 // These tests keep the real speaker and screen, so that their code is run too.
 with test_tabs
@@ -38,5 +39,8 @@ test "a practice wait doesn't run over, however late she weighs" {
   wait(70s)
   copy_and_write(tab)
   tab.click("Roast")
-  expect tab.has_text(css(".left .jotting"), "The wait was 6 min in all, on a timer of 6 min.")
+  expect tab.has_text(
+    css(".left .jotting"),
+    tied("The wait was 6~min in all, on a timer of 6~min."),
+  )
 }

@@ -11,6 +11,9 @@ pub type Minutes = Int where 1 <= it <= 1440
 pub type Margin = Int where 0 <= it <= 95
 pub type Vat = Int where 0 <= it <= 30
 
+// This space goes between a figure and its unit, so that a line never breaks there.
+pub const tie = "\u{a0}"
+
 // Reads kilograms, as in "4.85" or "4,85 kg", or grams that say so, as in "850 g".
 pub fn read_grams(typed: Str) -> Grams? {
   text = typed.trim().lower_ascii()
@@ -38,7 +41,7 @@ fn read_whole(typed: Str, unit: Str) -> Int? {
 
 // Reads a number of at most `places` decimals, counted in units of the last place.
 fn read_fixed(typed: Str, places: Size) -> Int? {
-  text = typed.trim().replace(",", ".")
+  text = typed.replace(tie, " ").trim().replace(",", ".")
   (whole, after_point) = text.cut('.')
   fraction = after_point else ""
   if fraction.size > places or (whole.is_empty() and fraction.is_empty()) { return none }
@@ -49,8 +52,10 @@ pub fn plain_kilos(grams: Int) -> Text { "{grams / 1000}.{(grams % 1000).zero_pa
 pub fn plain_pounds(pence: Int) -> Text { "{pence / 100}.{(pence % 100).zero_pad(2)}" }
 
 pub fn weight_text(grams: Int) -> Text {
-  if grams < 1000 { "{grams} g" } else { "{plain_kilos(grams)} kg" }
+  if grams < 1000 { "{grams}{tie}g" } else { "{plain_kilos(grams)}{tie}kg" }
 }
+
+pub fn count_text(count: Int, noun: Str) -> Text { count.with_noun(noun).replace(" ", tie) }
 
 // A correction starts from the saved weights as text, so one that she leaves alone mustn't change.
 pub proof fn a_weight_reads_back(grams: Grams) { claim read_grams(plain_kilos(grams)) == grams }
@@ -64,8 +69,12 @@ pub fn percent_text(tenths: Int) -> Text {
 }
 
 pub fn minutes_text(minutes: Int) -> Text {
-  if minutes < 60 { return "{minutes} min" }
-  if minutes % 60 == 0 { "{minutes / 60} hr" } else { "{minutes / 60} hr {minutes % 60} min" }
+  if minutes < 60 { return "{minutes}{tie}min" }
+  if minutes % 60 == 0 {
+    "{minutes / 60}{tie}hr"
+  } else {
+    "{minutes / 60}{tie}hr {minutes % 60}{tie}min"
+  }
 }
 
 pub fn duration_text(length: Duration) -> Text { minutes_text(length.round_up(1m) / 1m) }

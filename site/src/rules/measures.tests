@@ -22,6 +22,12 @@ test "portions and minutes are whole numbers" {
   expect read_minutes(each("", "0", "1.5", "1441")) is none
 }
 
+test "a figure that's copied from the page can be pasted into a field" {
+  expect read_weight(weight_text(2900)) == 2900
+  expect read_portion(weight_text(160)) == 160
+  expect read_minutes(minutes_text(30)) == 30
+}
+
 test "VAT is a whole percentage" {
   expect read_vat(each("20", "20 %")) == 20
   expect read_vat(each("31", "100", "-5")) is none
@@ -37,9 +43,9 @@ test "what the page writes in a field reads back the same" (grams: Grams, pence:
 // These build each figure from its parts, where the code takes it apart.
 test "every weight is written to the gram" {
   for grams in 0..1000 {
-    expect weight_text(grams) == "{grams} g"
+    expect weight_text(grams) == "{grams}\u{a0}g"
     for kilos in 1..=50 {
-      expect weight_text(kilos * 1000 + grams) == "{kilos}.{grams.zero_pad(3)} kg"
+      expect weight_text(kilos * 1000 + grams) == "{kilos}.{grams.zero_pad(3)}\u{a0}kg"
     }
   }
 }
@@ -58,11 +64,11 @@ test "every sum up to £10,000 is written and read to the penny" {
 }
 
 test "every length of up to two days is written in hours and minutes" {
-  for minutes in 0..60 { expect minutes_text(minutes) == "{minutes} min" }
+  for minutes in 0..60 { expect minutes_text(minutes) == "{minutes}\u{a0}min" }
   for hours in 1..=48 {
-    expect minutes_text(hours * 60) == "{hours} hr"
+    expect minutes_text(hours * 60) == "{hours}\u{a0}hr"
     for minutes in 1..60 {
-      expect minutes_text(hours * 60 + minutes) == "{hours} hr {minutes} min"
+      expect minutes_text(hours * 60 + minutes) == "{hours}\u{a0}hr {minutes}\u{a0}min"
     }
   }
 }
@@ -88,11 +94,11 @@ test "a loss has a minus sign, however small or large, and breaking even has non
   }
 }
 
-expect weight_text(999) == "999 g"
-expect weight_text(4050) == "4.050 kg"
+expect weight_text(999) == "999\u{a0}g"
+expect weight_text(4050) == "4.050\u{a0}kg"
 expect money_text(5) == "£0.05"
 expect money_text(123_450) == "£1,234.50"
-expect [45, 60, 100].map(minutes_text) == ["45 min", "1 hr", "1 hr 40 min"]
+expect [45, 60, 100].map(minutes_text) == ["45\u{a0}min", "1\u{a0}hr", "1\u{a0}hr 40\u{a0}min"]
 expect [0s, 1ms, 3725s].map(countdown_text) == ["0:00:00", "0:00:01", "1:02:05"]
-expect [1s, 60s, 61s].map(duration_text) == ["1 min", "1 min", "2 min"]
+expect [1s, 60s, 61s].map(duration_text) == ["1\u{a0}min", "1\u{a0}min", "2\u{a0}min"]
 expect [680, -5].map(percent_text) == ["68.0%", "−0.5%"]

@@ -21,3 +21,6 @@ pub fn joint_after(stages: Size) -> Joint {
 
   sample
 }
+
+// The tests write ~ for a no-break space. A tab's `texts` gives that as a plain one.
+pub fn tied(text: Str) -> Text { text.replace("~", "\u{a0}") }
