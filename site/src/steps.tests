@@ -35,6 +35,13 @@ pub fn trimmed_topside() -> BrowserTab {
   tab
 }
 
+pub fn trimmed_practice_joint() -> BrowserTab {
+  tab = open_tab("/")
+  tab.click("Try the practice joint")
+  for kilos in ["5", "4.4"] { write_weight(tab, kilos) }
+  tab
+}
+
 pub fn start_timer(tab: BrowserTab, minutes: Int) {
   tab.type("Set the timer for", "{minutes}")
   tab.click("Start the timer")

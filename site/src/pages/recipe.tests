@@ -32,7 +32,7 @@ test "a wait is written as a stopwatch would have it, whatever is done to the ti
         now += pause.length()
         passed = pause.length() * if pace == :practice { 360 } else { 1 }
         stopwatch += if pace == :practice { min(passed, left) } else { passed }
-        since_start += passed
+        since_start += pause.length()
         left = max(left - passed, 0s)
       }
       :add(minutes) => {

@@ -1,7 +1,9 @@
 import test_tabs { css, role, wait }
 import ../device { Device }
 import ../rules/samples { tied }
-import ../steps { QuietDevice, chapter, start_timer, trimmed_topside, write_weight }
+import ../steps {
+  QuietDevice, chapter, start_timer, trimmed_practice_joint, trimmed_topside, write_weight,
+}
 
 with test_tabs, Device = QuietDevice {}
 
@@ -69,6 +71,17 @@ test "a timer can be set again only in its first minute" {
   start_timer(tab, 90)
   wait(1m)
   expect tab.texts(css(".digits")) == ["1:29:00"] and not tab.is_visible("Set it again")
+}
+
+test "“Set it again” lasts a real minute, on the practice joint too" {
+  is_practice = each(false, true)
+  tab = if is_practice { trimmed_practice_joint() } else { trimmed_topside() }
+  start_timer(tab, 900)
+  wait(59s)
+  expect tab.texts(css(".countdown button")) == ["Add 10 minutes", "Set it again"]
+  wait(1s)
+  if is_practice { wait(70ms) }  // Its page is drawn this often, which doesn't divide a minute.
+  expect tab.texts(css(".countdown button")) == ["Add 10 minutes"]
 }
 
 test "starting, adding to and taking back a timer leave the money as it was" {

@@ -15,6 +15,7 @@ pub Pace is Json
 pub data Timer { pace: Pace, started: Moment, due: Moment, minutes: Int }
 pub Timer is Json
 
+// This is by the device's clock at either pace, so that there's time to press.
 const time_to_take_back = 1m
 
 // How long some minutes take by the device's clock. It doesn't use `speed`, so that it checks it.
@@ -60,8 +61,7 @@ pub fn Timer.extend(edit self, extra: Minutes, now: Moment) {
 // a way to cut a wait short without its showing. If the clock now reads earlier than the
 // start, it has been put back, and any time may have passed.
 pub fn Timer.can_take_back(self, now: Moment) -> Bool {
-  spec passed = now - @started
-  claim result == if @pace == :real { 0s <= passed < 1m } else { 0s <= passed * 60 < 10s }
+  claim result == (0s <= now - @started < 1m)
 
-  0s <= (now - @started) * @pace.speed < time_to_take_back
+  0s <= now - @started < time_to_take_back
 }

@@ -23,10 +23,10 @@ test "extra minutes follow on from the bell, or from now if it has rung" {
   expect timer.due == noon + 70m and timer.minutes == 50
 }
 
-test "a timer can be taken back only in its first minute" {
-  expect Timer(90, :real, noon).can_take_back(noon + 59s)
-  expect not Timer(90, :real, noon).can_take_back(noon + 1m)
-  expect not Timer(90, :practice, noon).can_take_back(noon + 1s)
+test "a timer can be taken back only in its first real minute" {
+  timer = Timer(90, each(Pace.real, Pace.practice), noon)
+  expect timer.can_take_back(noon + 59s)
+  expect not timer.can_take_back(noon + 1m)
 }
 
 test "a clock that's put back doesn't overfill the dial" {
