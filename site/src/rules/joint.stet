@@ -259,7 +259,7 @@ pub fn Joint.start_timer(edit self, stage: Stage, minutes: Minutes, now: Moment)
   }
 }
 
-// These two also do nothing if `stage` is over, since the timer is then another wait's.
+// These three also do nothing if `stage` is over, since the timer is then another wait's.
 pub fn Joint.extend_timer(edit self, stage: Stage, extra: Minutes, now: Moment) {
   // Adding minutes puts the bell off by all of them, and never moves the start of the wait.
   claim if @stage() == stage and old @timer is some(before) {
@@ -275,6 +275,14 @@ pub fn Joint.extend_timer(edit self, stage: Stage, extra: Minutes, now: Moment) 
   claim identical(self, Joint { ..old self, timer: @timer })
 
   if @stage() == stage and edit @timer is some(wait) { wait.extend(extra, now) }
+}
+
+pub fn Joint.undo_extension(edit self, stage: Stage, now: Moment) {
+  spec is_allowed = old @stage() == stage and old @timer?.can_undo_extension(now) == true
+  claim is_allowed or identical(self, old self)
+  claim identical(self, Joint { ..old self, timer: @timer })
+
+  if @stage() == stage and edit @timer is some(wait) { wait.undo_extension(now) }
 }
 
 pub fn Joint.take_back_timer(edit self, stage: Stage, now: Moment) {

@@ -35,6 +35,41 @@ test "added minutes have to be waited out too, whether they came before the bell
   expect joint.is_provisional() == is_short
 }
 
+test "a press is undone just in its own first minute, whether it came before the bell or after" {
+  (passed, is_undone) = each((-1ms, false), (0s, true), (1m - 1ms, true), (1m, false))
+  pressed = noon + each(5m, 30m, 1h)
+  var joint = joint_after(3)
+  joint.start_timer(:rest, 30, noon)
+  before = copy joint
+  joint.extend_timer(:rest, 10, pressed)
+  extended = copy joint
+  for _ in 0..2 { joint.undo_extension(:rest, pressed + passed) }
+  expect joint == if is_undone { before } else { extended }
+}
+
+test "once minutes are taken off, a wait is short just if it ends before the old bell" {
+  (weighed_at, is_short) = each((30m - 1ms, true), (30m, false))
+  var joint = joint_after(3)
+  joint.start_timer(:rest, 30, noon)
+  joint.extend_timer(:rest, 10, noon + 29m)
+  joint.undo_extension(:rest, noon + 29m + 30s)
+  joint.weigh(Reading { stage: :rest, grams: 3400 }, noon + weighed_at)
+  expect joint.is_provisional() == is_short
+}
+
+test "no minutes come off a wait that's been weighed, or off the next one in its place" {
+  var joint = joint_after(2)
+  joint.start_timer(:roast, 90, noon - 90m)
+  joint.extend_timer(:roast, 10, noon)
+  joint.weigh(Reading { stage: :roast, grams: 3500 }, noon)
+  joint.start_timer(:rest, 30, noon)
+  stage = each(Stage.roast, Stage.rest)
+  if stage == :roast { joint.extend_timer(:rest, 10, noon) }
+  before = copy joint
+  joint.undo_extension(stage, noon + 1s)
+  expect joint == before and joint.is_provisional()
+}
+
 test "a timer can't be taken back after half an hour because the clock was put back" {
   var joint = joint_after(2)
   joint.start_timer(:roast, 90, noon)

@@ -11,8 +11,18 @@ pub table Pace | speed: Int {
 
 pub Pace is Json
 
-// `minutes` is the whole wait that was asked for, with any that were added later.
-pub data Timer { pace: Pace, started: Moment, due: Moment, minutes: Int }
+// One press that added minutes, and how the timer stood before it.
+pub data Extension { at: Moment, due_before: Moment, minutes_before: Int }
+
+pub data Timer {
+  pace: Pace,
+  started: Moment,
+  due: Moment,
+  minutes: Int,  // The whole wait that was asked for, with any that were added later.
+  extensions: List<Extension> = [],  // Those that still stand, in their order.
+}
+
+pub Extension is Json
 pub Timer is Json
 
 // This is by the device's clock at either pace, so that there's time to press.
@@ -53,8 +63,22 @@ pub fn Timer.extend(edit self, extra: Minutes, now: Moment) {
   claim @due == counted_from + @pace.clock_time(extra)
   claim @due >= old @due
 
+  @extensions.push(Extension { at: now, due_before: @due, minutes_before: @minutes })
   @due = max(@due, now) + 1m * extra / @pace.speed
   @minutes += extra
+}
+
+pub fn Timer.can_undo_extension(self, now: Moment) -> Bool {
+  claim result == (@extensions.last() is some(latest) and 0s <= now - latest.at < 1m)
+
+  @extensions.last() is some(latest) and 0s <= now - latest.at < time_to_take_back
+}
+
+pub fn Timer.undo_extension(edit self, now: Moment) {
+  if @can_undo_extension(now) and @extensions.pop() is some(latest) {
+    @due = latest.due_before
+    @minutes = latest.minutes_before
+  }
 }
 
 // A timer that was set wrongly can be taken back in its first minute. Any later, and that would be
