@@ -98,6 +98,11 @@ pub fn extend_timer(id: Int, stage: Stage, extra: Minutes) {
   @saved.change(it => it.change(id, entry => entry.joint.extend_timer(stage, extra, moment)))
 }
 
+pub fn undo_extension(id: Int, stage: Stage) {
+  moment = Clock.now()
+  @saved.change(it => it.change(id, entry => entry.joint.undo_extension(stage, moment)))
+}
+
 pub fn take_back_timer(id: Int, stage: Stage) {
   moment = Clock.now()
   @saved.change(it => it.change(id, entry => entry.joint.take_back_timer(stage, moment)))

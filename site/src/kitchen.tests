@@ -124,11 +124,24 @@ test "minutes that were meant for the roast aren't added to the rest" {
   expect tab.texts(css(".digits")) == ["0:30:00"]
 }
 
+fn start_and_extend(tab: BrowserTab, minutes: Int) {
+  steps.start_timer(tab, minutes)
+  tab.click("Add 10 minutes")
+}
+
+test "a press that two tabs both take off is undone once" {
+  tab = trimmed_topside()
+  start_and_extend(tab, 90)
+  while_frozen(tab, other => other.click("Take 10 minutes off"))
+  tab.click("Take 10 minutes off")
+  expect tab.texts(css(".digits")) == ["1:30:00"] and not tab.is_visible("Take 10 minutes off")
+}
+
 test "no button on the page of a wait that's over elsewhere changes the next wait" {
   set_time_limit(120s)
   tab = trimmed_topside()
   is_timed = each(false, true)
-  if is_timed { steps.start_timer(tab, 90) }
+  if is_timed { start_and_extend(tab, 90) }
   roasting = tab.stored(:unsent, "book")
   buttons = tab.texts(css(".left button"))
   expect not buttons.is_empty()
@@ -139,7 +152,7 @@ test "no button on the page of a wait that's over elsewhere changes the next wai
       if not is_timed { steps.start_timer(other, 90) }
       write_weight(other, "3.5")
       other.click("Cut it short")
-      if is_timed { steps.start_timer(other, 30) }
+      if is_timed { start_and_extend(other, 30) }
     })
 
     resting = tab.stored(:unsent, "book")

@@ -59,6 +59,12 @@ pub view Countdown(id: Int, stage: Stage, wait: Timer) {
         if wait.can_take_back(kitchen.now) {
           <button class="link" on.click={kitchen.take_back_timer(id, stage)}>"Set it again"</button>
         }
+        // This comes last, so that no other button slides under her finger when it goes.
+        if wait.can_undo_extension(kitchen.now) {
+          <button class="link" on.click={kitchen.undo_extension(id, stage)}>
+            "Take {extra_minutes} minutes off"
+          </button>
+        }
       </div>
     </div>
   </div>
