@@ -11,7 +11,10 @@ task ring_when_due {
   restart on @run_out
 
   if @run_out.any(due => not @already_rung.has(due)) { Device.ring() }
-  @already_rung = @run_out
+
+  // Taking minutes off can bring back a bell that has rung, and it mustn't ring twice.
+  put_off = kitchen.timers.flat_map(it => it.extensions).map(it => it.due_before)
+  @already_rung = @run_out + put_off.filter(due => due <= kitchen.now)
 }
 
 live is_waiting = kitchen.timers.any(it => it.is_running(kitchen.now))

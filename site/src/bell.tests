@@ -16,6 +16,30 @@ test "the bell rings once when the time is up, and again after extra minutes" {
   expect Device.ring.calls.size == 2
 }
 
+test "taking minutes off rings a bell that's past, unless it rang before they were added" {
+  (added_at, rings_then) = each((50s, 1), (70s, 0))
+  tab = trimmed_topside()
+  start_timer(tab, 1)
+  wait(added_at)
+  tab.click("Add 10 minutes")
+  if each(false, true) { tab.reload() }
+  wait(30s)
+  expect Device.ring.calls.size == 1 - rings_then
+  tab.click("Take 10 minutes off")
+  wait(1s)
+  expect Device.ring.calls.size == 1
+}
+
+test "after minutes are taken off, the bell rings at its old time" {
+  tab = trimmed_topside()
+  start_timer(tab, 1)
+  for button in ["Add 10 minutes", "Take 10 minutes off"] { tab.click(button) }
+  wait(59s)
+  expect Device.ring.calls.size == 0
+  wait(1s)
+  expect Device.ring.calls.size == 1
+}
+
 test "the screen is kept awake only while a timer runs" {
   tab = trimmed_topside()
   start_timer(tab, 1)
