@@ -17,8 +17,8 @@ pub const tie = "\u{a0}"
 // Reads kilograms, as in "4.85" or "4,85 kg", or grams that say so, as in "850 g".
 pub fn read_grams(typed: Str) -> Grams? {
   text = typed.trim().lower_ascii()
-  if text.strip_suffix("kg") is some(number) { return Grams.of(try read_fixed(number, 3)) }
-  if text.strip_suffix("g") is some(number) { return Grams.of(try read_fixed(number, 0)) }
+  if without_unit(text, "kg") is some(number) { return Grams.of(try read_fixed(number, 3)) }
+  if without_unit(text, "g") is some(number) { return Grams.of(try read_fixed(number, 0)) }
   Grams.of(try read_fixed(text, 3))
 }
 
@@ -36,12 +36,18 @@ pub fn read_portion(typed: Str) -> Portion? { Portion.of(try read_whole(typed, "
 
 fn read_whole(typed: Str, unit: Str) -> Int? {
   text = typed.trim()
-  read_fixed(text.strip_suffix(unit) else text, 0)
+  read_fixed(without_unit(text, unit) else text, 0)
+}
+
+// A figure that was copied from the page is tied to its unit.
+fn without_unit(text: Str, unit: Str) -> Str? {
+  number = try text.strip_suffix(unit)
+  number.strip_suffix(tie) else number
 }
 
 // Reads a number of at most `places` decimals, counted in units of the last place.
 fn read_fixed(typed: Str, places: Size) -> Int? {
-  text = typed.replace(tie, " ").trim().replace(",", ".")
+  text = typed.trim().replace(",", ".")
   (whole, after_point) = text.cut('.')
   fraction = after_point else ""
   if fraction.size > places or (whole.is_empty() and fraction.is_empty()) { return none }
