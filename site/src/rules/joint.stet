@@ -65,14 +65,22 @@ pub type Joint {
   claim every method {
     if old @hides_no_short_wait() { @hides_no_short_wait() }
   }
+  // A timer starts with no presses, so it never has fewer minutes or an earlier bell than at first.
+  claim every method {
+    if old @timer is some(before) and @timer is some(after) {
+      every minutes: Int {
+        every bell: Moment {
+          after.keeps(minutes, bell) or not before.keeps(minutes, bell)
+        }
+      }
+    }
+  }
 
 // Unless a real joint is marked provisional, each of its waits was timed, and lasted for all the
 // minutes that she asked for. A new joint starts out so, and every method keeps it so.
 spec fn Joint.hides_no_short_wait(self) -> Bool {
   if @pace == :practice or @is_provisional() { return true }
-  if @timer is some(wait) and (wait.pace != :real or wait.due < wait.started + 1m * wait.minutes) {
-    return false
-  }
+  if @timer is some(wait) and not wait.runs_its_real_minutes() { return false }
 
   every position in Int(Stage.roast)..@weighings.size {
     weighed = @weighings[position]
@@ -268,6 +276,8 @@ pub fn Joint.extend_timer(edit self, stage: Stage, extra: Minutes, now: Moment) 
       and after.pace == before.pace
       and after.minutes == before.minutes + extra
       and after.due == max(before.due, now) + before.pace.clock_time(extra)
+      and after.extensions.last()?.at == now
+      and after.before_latest_press() == before
   } else {
     identical(self, old self)
   }
@@ -278,8 +288,13 @@ pub fn Joint.extend_timer(edit self, stage: Stage, extra: Minutes, now: Moment) 
 }
 
 pub fn Joint.undo_extension(edit self, stage: Stage, now: Moment) {
-  spec is_allowed = old @stage() == stage and old @timer?.can_undo_extension(now) == true
-  claim is_allowed or identical(self, old self)
+  // `extend_timer` claims that this is the very timer that the press found.
+  claim if @stage() == stage and old @timer is some(pressed) and pressed.can_undo_extension(now) {
+    @timer == pressed.before_latest_press()
+  } else {
+    identical(self, old self)
+  }
+
   claim identical(self, Joint { ..old self, timer: @timer })
 
   if @stage() == stage and edit @timer is some(wait) { wait.undo_extension(now) }

@@ -33,6 +33,29 @@ pub spec fn Pace.clock_time(self, minutes: Minutes) -> Duration {
   if self == :real { 1m * minutes } else { 10s * minutes / 60 }
 }
 
+// These two hold of the timer as it stands, and however many of its presses were undone.
+pub spec fn Timer.runs_its_real_minutes(self) -> Bool {
+  @pace == :real
+    and @due >= @started + 1m * @minutes
+    and every it in @extensions { it.due_before >= @started + 1m * it.minutes_before }
+}
+
+pub spec fn Timer.keeps(self, minutes: Int, bell: Moment) -> Bool {
+  @minutes >= minutes
+    and @due >= bell
+    and every it in @extensions { it.minutes_before >= minutes and it.due_before >= bell }
+}
+
+pub spec fn Timer.before_latest_press(self) -> Timer {
+  latest = @extensions.last() else return self
+  Timer {
+    ..self,
+    due: latest.due_before,
+    minutes: latest.minutes_before,
+    extensions: @extensions[..@extensions.size - 1],
+  }
+}
+
 pub fn Timer.new(minutes: Minutes, pace: Pace, now: Moment) -> Timer {
   claim result == Timer { pace, started: now, due: now + pace.clock_time(minutes), minutes }
 
