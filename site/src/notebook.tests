@@ -17,6 +17,7 @@ data Notebook {
   kept: Int = 0,
   worth: Int = 0,
   minutes_left: Int? = none,
+  fresh_presses: Int = 0,
   is_cut_short: Bool = false,
   sides: Int = 0,
   margin: Int = 68,
@@ -81,6 +82,12 @@ fn Chef.do_something(edit self) {
     (0, some(left)) => {
       @tab.click("Add 10 minutes")
       @notes.minutes_left = left + 10
+      @notes.fresh_presses += 1
+    }
+    (3 | 4, some(left)) if @notes.fresh_presses > 0 => {
+      @tab.click("Take 10 minutes off")
+      @notes.minutes_left = left - 10
+      @notes.fresh_presses -= 1
     }
     (1, some(_)) => @go_away(@dice.below(100))
     (2 | 3, _) if not @notes.weights.is_empty() => @correct_weight()
@@ -102,6 +109,7 @@ fn Chef.set_timer(edit self) {
 fn Chef.go_away(edit self, minutes: Int) {
   @tab = come_back_after(@tab, 1m * minutes)
   @notes.minutes_left = @notes.minutes_left.map(left => max(left - minutes, 0))
+  if minutes > 0 { @notes.fresh_presses = 0 }
 }
 
 // Her first try is a gram too heavy. She usually waits for the bell.
@@ -123,6 +131,7 @@ fn Chef.weigh(edit self) {
   }
 
   write_weight(@tab, "{before - lost} g")
+  @notes.fresh_presses = 0
   if @notes.minutes_left.take() is some(left) and left > 0 {
     @tab.click("Cut it short")
     @notes.is_cut_short = true
@@ -179,6 +188,7 @@ fn Chef.check_page(self) {
   expect figures(@tab, ".digits").first()
     == @notes.minutes_left.map(left => "{left / 60}:{(left % 60).zero_pad(2)}:00")
   expect @tab.has_text(css(".ticket"), "Provisional") == @notes.is_cut_short
+  expect @tab.is_visible("Take 10 minutes off") == (@notes.fresh_presses > 0)
   if @notes.weights.is_empty() { return }
 
   latest = @notes.weights.size - 1
