@@ -80,7 +80,7 @@ pub view Contents() {
   live columns = [
     data_table.column("name", "Joint", cell_class: "wrap"),
     data_table.column("begun", "Begun"),
-    data_table.column("state", "Costing"),
+    data_table.column("state", "Costing", cell_class: "sentence"),
     data_table.column("yield_percent", "Yield"),
     data_table.column("cupboard_plates", "Cupboard took"),
     data_table.column("portion_cost", "A portion"),

@@ -66,3 +66,19 @@ test "a joint is torn out only after a yes, and the others stay" {
   tab.click("Tear it out")
   expect tab.texts(css("tbody td:first-child")) == ["Practice topside"]
 }
+
+test "the longest state doesn't push “Tear out” off the list" {
+  set_time_limit(120s)
+  tab = steps.trimmed_practice_joint()
+  for kilos in ["3.5", "3.35", "2.9"] {
+    start_timer(tab, 30)
+    write_weight(tab, kilos)
+    tab.click("Cut it short")
+  }
+
+  tab.click("Title page")
+  tab.resize(1280, 900)
+  heading = tab.bounding_box(css(".loose-sheet h2"))
+  button = tab.bounding_box("Tear out Practice topside")
+  expect button.x + button.width <= heading.x + heading.width
+}
