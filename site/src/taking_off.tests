@@ -123,6 +123,18 @@ test "on the practice joint there's time to undo either slip" {
   expect_wait(tab, "Roast", "1~hr 40~min in all, on a timer of 1~hr 40~min")
 }
 
+test "a press at the bell leaves its button where it was, so a second doesn't undo it" {
+  set_time_limit(120s)
+  tab = roast_after(90, 90m)
+  for width in [320, 360, 900, 1280] {
+    tab.resize(width, 1100)
+    before = tab.bounding_box(add)
+    tab.click(add)
+    expect tab.bounding_box(add) == before and not tab.overflows_horizontally(css("html"))
+    tab.click(take_off)
+  }
+}
+
 // This was saved before timers kept their presses. Its roast was set for 90 minutes, and 10 added.
 const saved_book = `{"entries":[{"id":1,"name":"Topside","begun":"2027-03-01T09:00:00.000252Z",`
   + `"joint":{"paid":6000,"pace":"real","weighings":[`

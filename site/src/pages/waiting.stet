@@ -52,20 +52,20 @@ pub view Countdown(id: Int, stage: Stage, wait: Timer) {
           <strong>"Time’s up. Weigh it when you’re ready."</strong>
         }
       </p>
-      <div class="row">
-        <button class="link" on.click={kitchen.extend_timer(id, stage, extra_minutes)}>
-          "Add {extra_minutes} minutes"
+    </div>
+    // These go under the dial, the newest last, so that a press slides no other under her finger.
+    <div class="row">
+      <button class="link" on.click={kitchen.extend_timer(id, stage, extra_minutes)}>
+        "Add {extra_minutes} minutes"
+      </button>
+      if wait.can_take_back(kitchen.now) {
+        <button class="link" on.click={kitchen.take_back_timer(id, stage)}>"Set it again"</button>
+      }
+      if wait.can_undo_extension(kitchen.now) {
+        <button class="link" on.click={kitchen.undo_extension(id, stage)}>
+          "Take {extra_minutes} minutes off"
         </button>
-        if wait.can_take_back(kitchen.now) {
-          <button class="link" on.click={kitchen.take_back_timer(id, stage)}>"Set it again"</button>
-        }
-        // This comes last, so that no other button slides under her finger when it goes.
-        if wait.can_undo_extension(kitchen.now) {
-          <button class="link" on.click={kitchen.undo_extension(id, stage)}>
-            "Take {extra_minutes} minutes off"
-          </button>
-        }
-      </div>
+      }
     </div>
   </div>
 }
