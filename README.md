@@ -41,6 +41,7 @@ on the printed sheet, which also says that its waits ran on a fast clock. It's l
 - **Take 10 minutes off** undoes the latest press of "Add 10 minutes" that still stands, in that
   press's own first minute, even after a reload. The timer is then as if the press had never been
   made. It never takes off the minutes first set, or touches another wait or one that's been weighed.
+  If the bell that comes back is already past, it rings then, unless it rang before the press.
 - Both minutes are real ones, by the device's clock, on the practice joint too.
 - A weighing before the bell, as the timer then stands, makes the costing provisional.
 
@@ -72,7 +73,8 @@ A finished wait reads "2 hr in all, on a timer of 1 hr 40 min", on its own page 
 
 ## What's proved
 
-These hold for every input to the rules in site/src/rules, and to `wait_text`, which words a wait.
+These hold for every input to the rules in site/src/rules, to `wait_text`, which words a wait, and to
+`summarise`, which makes a row of the list of joints.
 
 - **The money adds up.** The meat's share and the stockpot's credit always come to what was paid,
   and the meat is never free. The stockpot gets no more than was trimmed off, at no more by the
@@ -89,6 +91,11 @@ These hold for every input to the rules in site/src/rules, and to `wait_text`, w
   ten seconds. Added minutes count in full, from the bell or, if that has rung, from the press. A
   timer can be taken back just while the clock is in its first minute. None of these changes
   anything else, or touches the timer of another stage than the one named.
+- **Taking minutes off undoes exactly one press,** the latest that stands, just while the clock is in
+  that press's first minute. The timer is then the very one that the press found, and nothing else
+  changes. A timer never has fewer minutes, or an earlier bell, than it was first set for.
+- **A joint is listed as practice just if it is,** whatever its name. It's "Final" just if it's real,
+  finished and not provisional. The marks on its pages and its sheet are only tested.
 - **A short wait makes the costing provisional.** A weighing marks the joint just when its timer is
   still running, and nothing removes the mark. If a real joint has no mark, each of its finished
   waits was timed, and lasted at least the minutes that were set and added.
@@ -125,8 +132,10 @@ a yes. What the question says is only tested.
 - Reading what's typed, passing it to the rules with the right time, and that the book then makes
   the change to its joint.
 - What the page shows: its costs, weights, plates, waits and drawings are read back against sums
-  worked by hand. Ten random sessions, with corrections, refusals, added minutes and a closed page,
-  are also compared with a plain notebook's sums, in site/src/notebook.tests.
+  worked by hand. Ten random sessions, with corrections, refusals, minutes added and taken off, and a
+  closed page, are also compared with a plain notebook's sums, in site/src/notebook.tests.
+- The practice mark, on every page at every stage, on the screen and with the print styles.
+- That each figure is tied to its unit by a no-break space, and can still be pasted into a field.
 - Which reason a refusal gives, and that a refused invoice keeps its old name and portion too.
 - A practice wait's length, and the rest of any wait's sentence, which are compared with a
   stopwatch on generated runs.
@@ -134,7 +143,7 @@ a yes. What the question says is only tested.
   every second of a day's countdown is tried.
 - The countdown, the practice scale, when the bell rings, and the warning when it can't.
 - Saving, through a reload, a closed page, two tabs, a tab that has missed another's work, full
-  storage and a damaged save. Keeping a half-filled page.
+  storage, a damaged save and an older page's save. Keeping a half-filled page.
 
 No test hears the bell, sees the screen stay awake or looks at a printout.
 
