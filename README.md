@@ -29,11 +29,34 @@ It's written in Stet, whose pages are experimental, and has been tried only in C
   was edited by hand may not be caught.
 - **There's no backup to download.** The printed sheet is the kitchen's lasting record.
 
+## Carving
+
+Once the rest is weighed, the Hold page takes any number of carvings, with or without its timer.
+One that's **served** is some plates and their weight in all, from 50 g to 1000 g a plate. **Waste**
+is bone, string or dry ends, and earns no credit. The last weighing is of what's left, and may be 0.
+
+- The carvings and the last weighing never come to more than the rested weight, and some meat is
+  always served or left. So even before the last weighing, the whole joint can't be waste.
+- An entry, a correction or a striking out that would break either rule is refused, with the nearest
+  weight that fits, if there is one. That includes correcting the rested weight.
+- A carving can be added, corrected, changed to the other kind or struck out at any time. That
+  changes no other entry, no timer and no provisional mark.
+- The costs wait for the last weighing. **Held** is then served + waste + left, and the cupboard took
+  only the rest. If there's waste, a **Carved** step follows, at served + left, and its lost plates go
+  down to "Carving". The last step gives the plates, yield, portion cost and menu price, and the
+  price of the lunches that the cupboard took.
+- The costing gives the plates that went out, their average rounded down to a gram, and what a
+  portion would cost at that size. That changes no other figure.
+- The sheet gives the totals served, wasted and left, and doesn't list the carvings.
+- The drawing is of the meat that's still there: the most that can be left, and then what was.
+
 ## The practice joint
 
 It says that it's practice, whatever its name: on each of its pages, wherever else it's named, and
 on the printed sheet, which also says that its waits ran on a fast clock. It's listed as "Practice",
 "Practice, provisional" or "Practice, under way". A real joint is never marked as practice.
+
+It can be carved. Its scale weighs only what's left, and its cupboard takes a share of just that.
 
 ## Undoing a slip on the timer
 
