@@ -1,9 +1,10 @@
 // What she has typed on a stage's page, and the queries that it can raise.
 import json { Json }
 import ../parts/field { Query }
+import ../rules/carving { Fit, heaviest_plate, lightest_plate }
 import ../rules/joint { Joint, Reading, Refusal, Stage, Stockpot }
 import ../rules/measures {
-  plain_kilos, plain_pounds, read_grams, read_pence, read_weight, weight_text,
+  plain_kilos, plain_pounds, read_grams, read_pence, read_weight, tie, weight_text,
 }
 import ../rules/practice { usual_minutes }
 
@@ -53,9 +54,22 @@ fn reason(refusal: Refusal) -> Text {
       + "Look for a tray on the scale, or turn back and correct that weight."
     :lighter_than_after(grams) =>
       "It was still {weight_text(grams)} at the weighing after, and a joint can’t gain."
+    :more_than_rested(fit) =>
+      "The carvings and what’s left can’t come to more than the rested weight. {advice(fit)}"
+    :no_meat(fit) => "Some meat must be either served or left. {advice(fit)}"
+    :not_plate_sized(fit) =>
+      "A plate is from {lightest_plate}{tie}g to {heaviest_plate}{tie}g of meat. {advice(fit)}"
     :more_than_came_off(grams) => "That means {weight_text(grams)} was trimmed off, which is less than was kept for the stockpot."
     :trimmings_dearer_than_joint =>
       "That would make the trimmings dearer by the kilo than the joint itself."
     :out_of_turn => "This stage isn’t waiting to be weighed."
+  }
+}
+
+fn advice(fit: Fit) -> Text {
+  match fit {
+    :at_most(grams) => "The most that fits is {weight_text(grams)}."
+    :at_least(grams) => "The least that fits is {weight_text(grams)}."
+    :no_weight => "The joint has too little left for any weight to fit."
   }
 }

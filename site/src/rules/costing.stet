@@ -38,7 +38,10 @@ pub fn lines(joint: Joint, portion: Portion) -> List<Line> {
 
 fn line_at(joint: Joint, portion: Portion, position: Int) -> Line {
   require 0 <= position < joint.weighings.size
-  claim Int(result.stage) == position and result.grams == joint.weighings[position].grams
+  claim Int(result.stage) == position
+  claim result.grams
+    == joint.weighings[position].grams
+      + if result.stage == :hold { joint.served_grams() + joint.waste_grams() } else { 0 }
 
   // Only whole plates count, since nobody can be sold the end that's left over.
   claim result.plates * portion <= result.grams < (result.plates + 1) * portion
@@ -57,8 +60,8 @@ fn line_at(joint: Joint, portion: Portion, position: Int) -> Line {
     0 <= cost * result.plates + credit - joint.paid < result.plates
   }
 
-  grams = joint.weighings[position].grams
-  before: Int = joint.weighings[max(position - 1, 0)].grams
+  grams = weight_at(joint, position)
+  before: Int = weight_at(joint, max(position - 1, 0))
   plates = grams / portion
 
   // Until it's trimmed, the joint carries the whole invoice.
@@ -72,6 +75,13 @@ fn line_at(joint: Joint, portion: Portion, position: Int) -> Line {
     plates_lost: before / portion - plates,
     portion_cost: cost_each(carried, plates),
   }
+}
+
+// What was carved had been held too, so the cupboard is never blamed for it.
+fn weight_at(joint: Joint, position: Int) -> Weight {
+  weighed = joint.weighings[position].grams
+  if position < Int(Stage.hold) { return Weight(weighed) }
+  Weight(joint.served_grams() + joint.waste_grams() + weighed)
 }
 
 // It's rounded up, so the plates always cover the money, and a penny less on each wouldn't.

@@ -1,6 +1,6 @@
 import ./joint { Reading, Stockpot }
 import ./measures { Weight }
-import ./samples { joint_after, noon }
+import ./samples { carved_joint, joint_after, noon }
 
 test "the sample joint, worked by hand at 200 g a portion" {
   found = lines(joint_after(5), 200)
@@ -33,3 +33,18 @@ test "a yield is given to the nearest percent, and a half goes up" {
 expect yield_percent([]) == 100
 expect lines(joint_after(0), 200).is_empty()
 expect cost_each(6000, 0) is none
+
+test "the cupboard takes the same, however the rest is split between served, waste and left" {
+  joint = each(
+    carved_joint([], left: 2900),
+    carved_joint([:served(15, 2900)], left: 0),
+    carved_joint([:waste(2899)], left: 1),
+    carved_joint([:served(5, 900), :waste(300), :served(6, 1100)], left: 600),
+  )
+  held = lines(joint, 200)[4]
+  expect (held.grams, held.grams_lost, held.plates_lost) == (2900, 450, 2)
+}
+
+test "the costs wait for the last weighing" {
+  expect lines(carved_joint([:served(5, 900), :waste(300)]), 200) == lines(joint_after(4), 200)
+}

@@ -1,7 +1,9 @@
-// The record of one joint: what was paid, what it weighed after each stage, and the timer that's
-// set for it. Other files can read a Joint, but only the functions here can change one.
+// The record of one joint: what was paid, what it weighed after each stage, what was carved from it
+// and the timer that's set for it. Other files can read a Joint, but only the functions here can
+// change one.
 import json { Json }
-import ./measures { Grams, Minutes, Pence, Price, Weight }
+import ./carving { Carving, Cut, Fit, heaviest_plate, lightest_plate, nearest_fit }
+import ./measures { Grams, Minutes, Pence, Price }
 import ./timer { Pace, Timer }
 
 pub type Stage = weigh | trim | roast | rest | hold
@@ -15,17 +17,22 @@ pub fn Stage.has_wait(self) -> Bool {
 // The trimmings that she keeps, and what she reckons they're worth.
 pub data Stockpot { grams: Grams = 0, pence_per_kilo: Pence = 0 }
 
-// What she enters at the end of a stage. `stockpot` counts only at the trim.
-pub data Reading { stage: Stage, grams: Weight, stockpot: Stockpot = Stockpot {} }
+// What she enters at the end of a stage. `stockpot` counts only at the trim. The last weighing is
+// of what's left, so that one may be nothing.
+pub data Reading { stage: Stage, grams: Grams, stockpot: Stockpot = Stockpot {} }
+  where grams > 0 or stage == :hold
 
 // A finished stage, with the timer that ran its wait.
-pub data Weighing { grams: Weight, at: Moment, timer: Timer? }
+pub data Weighing { grams: Grams, at: Moment, timer: Timer? }
 
 pub fn Weighing.was_cut_short(self) -> Bool { @timer is some(wait) and wait.is_running(@at) }
 
 pub type Refusal =
-  | heavier_than_before(grams: Weight)
-  | lighter_than_after(grams: Weight)
+  | heavier_than_before(grams: Grams)
+  | lighter_than_after(grams: Grams)
+  | more_than_rested(fit: Fit)
+  | no_meat(fit: Fit)
+  | not_plate_sized(fit: Fit)
   | more_than_came_off(grams: Int)
   | trimmings_dearer_than_joint
   | out_of_turn
@@ -38,6 +45,8 @@ pub type Joint {
   pub readonly weighings: List<Weighing> = [],  // One for each finished stage, in their order.
   pub readonly stockpot: Stockpot = Stockpot {},
   pub readonly timer: Timer? = none,
+  pub readonly carvings: List<Carving> = [],
+  last_carving_id: Int = 0,
 }
   claim @weighings.size <= Stage.all.size
   // The joint never gains weight.
@@ -45,6 +54,19 @@ pub type Joint {
   claim every later in 0..@weighings.size {
     every earlier in 0..later { @weighings[later].grams <= @weighings[earlier].grams }
   }
+  claim every position, weighed in @weighings { weighed.grams > 0 or position == Int(Stage.hold) }
+  // Only a rested joint is carved, and then its weights add up.
+  claim if @weighings.get(Int(Stage.rest)) is some(rested) {
+    adds_up(
+      rested.grams,
+      @carvings.sum(it => it.cut.served_grams()),
+      @carvings.sum(it => it.cut.waste_grams()),
+      @weighings.get(Int(Stage.hold))?.grams,
+    )
+  } else {
+    @carvings.is_empty()
+  }
+  claim every it in @carvings { is_plate_sized(it.cut.plates(), it.cut.served_grams()) }
   // The stockpot gets only what the knife took off, at no more than the joint cost by the kilo.
   claim if @weighings.size < 2 {
     @stockpot == Stockpot {}
@@ -75,6 +97,17 @@ pub type Joint {
       }
     }
   }
+
+// No more comes off the joint than it weighed once rested, and some meat is served or left. Until
+// the last weighing, `left` is none, and all that isn't carved may still be there.
+spec fn adds_up(rested: Int, served: Int, waste: Int, left: Int?) -> Bool {
+  match left {
+    some(grams) => served + waste + grams <= rested and served + grams > 0
+    none => served + waste <= rested and waste < rested
+  }
+}
+
+spec fn is_plate_sized(plates: Int, grams: Int) -> Bool { 50 * plates <= grams <= 1000 * plates }
 
 // Unless a real joint is marked provisional, each of its waits was timed, and lasted for all the
 // minutes that she asked for. A new joint starts out so, and every method keeps it so.
@@ -111,6 +144,17 @@ pub fn Joint.stage(self) -> Stage? {
 pub fn Joint.weighing(self, stage: Stage) -> Weighing? { @weighings.get(Int(stage)) }
 
 pub fn Joint.is_provisional(self) -> Bool { @weighings.any(weighing => weighing.was_cut_short()) }
+
+pub fn Joint.plates_served(self) -> Int { @carvings.sum(it => it.cut.plates()) }
+pub fn Joint.served_grams(self) -> Int { @carvings.sum(it => it.cut.served_grams()) }
+pub fn Joint.waste_grams(self) -> Int { @carvings.sum(it => it.cut.waste_grams()) }
+
+// What's still there: the latest weighing, less anything that has been carved since. It's none
+// until the joint is weighed.
+pub fn Joint.most_left(self) -> Int? {
+  latest = try @weighings.last()
+  if @stage() == :hold { latest.grams - @served_grams() - @waste_grams() } else { latest.grams }
+}
 
 // Fails if a weighing now would come before the bell. A reading that would be refused anyway is
 // refused here, so that she isn't asked about the timer for nothing.
@@ -221,6 +265,8 @@ pub fn Joint.objection_to(self, reading: Reading) -> Refusal? {
     grams > reading.grams and @weighings.get(Int(reading.stage) + 1)?.grams == grams
   }
 
+  if @objection_from_carvings(reading) is some(refusal) { return refusal }
+
   position = Int(reading.stage)
   if @weighings.get(position - 1) is some(before) and reading.grams > before.grams {
     return :heavier_than_before(before.grams)
@@ -241,14 +287,61 @@ pub fn Joint.objection_to(self, reading: Reading) -> Refusal? {
   none
 }
 
-fn Stockpot.objection(self, paid: Price, delivered: Weight, trimmed: Weight) -> Refusal? {
+// The carvings lie between the last two weighings. If there are none, those two are just
+// neighbours, and are queried as any others are.
+fn Joint.objection_from_carvings(self, reading: Reading) -> Refusal? {
+  rested = try @weighing(:rest)
+  (served, waste) = (@served_grams(), @waste_grams())
+  if reading.stage == :hold and reading.grams + served == 0 { return :no_meat(:at_least(1)) }
+  if @carvings.is_empty() { return none }
+
+  if reading.stage == :hold and reading.grams > rested.grams - served - waste {
+    return :more_than_rested(:at_most(rested.grams - served - waste))
+  }
+
+  if reading.stage != :rest { return none }
+  accounted = served + waste + (@weighing(:hold)?.grams else 0)
+  least = max(accounted, waste + 1)
+  if reading.grams < accounted { return :more_than_rested(:at_least(least)) }
+  if reading.grams < least { return :no_meat(:at_least(least)) }
+  none
+}
+
+fn Stockpot.objection(self, paid: Price, delivered: Grams, trimmed: Grams) -> Refusal? {
   if @grams > delivered - trimmed { return :more_than_came_off(delivered - trimmed) }
   if @is_dearer(paid, delivered) { return :trimmings_dearer_than_joint }
   none
 }
 
-fn Stockpot.is_dearer(self, paid: Price, delivered: Weight) -> Bool {
+fn Stockpot.is_dearer(self, paid: Price, delivered: Grams) -> Bool {
   @pence_per_kilo * delivered > paid * 1000
+}
+
+// An id is never used twice, so a tab that's out of date can't correct the wrong carving.
+pub fn Joint.carve(edit self, cut: Cut) {
+  if @objection_to_cut(cut, @served_grams(), @waste_grams()) is some(refusal) { fail refusal }
+
+  @last_carving_id += 1
+  @carvings.push(Carving { id: @last_carving_id, cut })
+}
+
+// Why this can't be carved, if it can't. `served` and `waste` are the other carvings' grams.
+fn Joint.objection_to_cut(self, cut: Cut, served: Int, waste: Int) -> Refusal? {
+  rested = @weighing(:rest) else return :out_of_turn
+  left = @weighing(:hold)?.grams
+  room = rested.grams - served - waste - (left else 0)
+
+  match cut {
+    :served(plates, grams) => {
+      fit = try nearest_fit(grams, lightest_plate * plates, min(heaviest_plate * plates, room))
+      if grams > room { :more_than_rested(fit) } else { :not_plate_sized(fit) }
+    }
+    :waste(grams) => {
+      // If nothing is served, there has to be something for the last weighing to find.
+      fit = try nearest_fit(grams, 1, if served == 0 and left is none { room - 1 } else { room })
+      if grams > room { :more_than_rested(fit) } else { :no_meat(fit) }
+    }
+  }
 }
 
 // A second press, or one from a page that's out of date, leaves the timer as it is.

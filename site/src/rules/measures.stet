@@ -7,6 +7,7 @@ pub type Weight = Int where 1 <= it <= 50_000
 pub type Pence = Int where 0 <= it <= 1_000_000
 pub type Price = Int where 1 <= it <= 1_000_000
 pub type Portion = Int where 50 <= it <= 1000
+pub type PlateCount = Int where 1 <= it <= 1000  // The heaviest joint has no more portions.
 pub type Minutes = Int where 1 <= it <= 1440
 pub type Margin = Int where 0 <= it <= 95
 pub type Vat = Int where 0 <= it <= 30

@@ -1,6 +1,6 @@
 // A make-believe joint, and the scale that weighs it.
 import ./joint { Joint, Reading, Stage, Stockpot }
-import ./measures { Grams, Weight }
+import ./measures { Grams }
 import ./pricing { Terms }
 
 pub const name = "Practice topside"
@@ -32,7 +32,7 @@ pub fn scale_reading(joint: Joint, now: Moment) -> Reading? {
   last = joint.weighings.last() else return Reading { stage, grams: delivered_grams }
   lost = last.grams * loss_so_far(joint, stage, now) / 1000
   stockpot = Stockpot { grams: Grams(lost * 3 / 4), pence_per_kilo: stock_pence_per_kilo }
-  Reading { stage, grams: Weight(last.grams - lost), stockpot }
+  Reading { stage, grams: Grams(last.grams - lost), stockpot }
 }
 
 // A wait loses weight quickly at first and then more slowly, towards twice its usual loss.

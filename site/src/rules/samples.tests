@@ -1,5 +1,7 @@
 // A joint that the tests share. It cost £60.00, and its trimmings are credited at £1.50.
+import ./carving { Cut }
 import ./joint { Joint, Reading, Stockpot }
+import ./measures { Grams }
 
 pub const noon = Moment.from_seconds(1_800_000_000)
 
@@ -17,6 +19,20 @@ pub fn joint_after(stages: Size) -> Joint {
   for reading in readings[..stages] {
     sample.start_timer(reading.stage, 60, noon - 1h)
     sample.weigh(reading, noon) catch _ { panic("the sample's readings are in order") }
+  }
+
+  sample
+}
+
+// The joint, which rested at 3.350 kg, once it's carved and perhaps weighed for the last time.
+pub fn carved_joint(cuts: [Cut], left: Grams? = none) -> Joint {
+  var sample = joint_after(4)
+  sample.start_timer(:hold, 60, noon)
+  {
+    for cut in cuts { sample.carve(cut) }
+    if left is some(grams) { sample.weigh(Reading { stage: :hold, grams }, noon + 1h) }
+  } catch _ {
+    panic("the sample's weights add up")
   }
 
   sample
