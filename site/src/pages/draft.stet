@@ -59,6 +59,8 @@ fn reason(refusal: Refusal) -> Text {
     :no_meat(fit) => "Some meat must be either served or left. {advice(fit)}"
     :not_plate_sized(fit) =>
       "A plate is from {lightest_plate}{tie}g to {heaviest_plate}{tie}g of meat. {advice(fit)}"
+    :only_meat => "Some meat must be either served or left. Nothing was left, and nothing else was served."
+    :struck_out => "That carving has been struck out."
     :more_than_came_off(grams) => "That means {weight_text(grams)} was trimmed off, which is less than was kept for the stockpot."
     :trimmings_dearer_than_joint =>
       "That would make the trimmings dearer by the kilo than the joint itself."

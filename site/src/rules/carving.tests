@@ -54,6 +54,39 @@ test "the last two weighings leave room for the carvings between them" {
   joint.correct(Reading { stage: :hold, grams: 0 })
 }
 
+test "a corrected carving may use its own weight again, and may change its kind" {
+  var joint = carved_joint([:served(6, 1020), :served(9, 1530)], left: 650)
+  expect joint.correct_carving(1, :served(6, 1171)) fails :more_than_rested(:at_most(1170))
+  expect joint.correct_carving(1, :served(1, 1020)) fails :not_plate_sized(:at_most(1000))
+  joint.correct_carving(1, :waste(1170))
+  expect joint.carvings.map(it => it.cut) == [:waste(1170), :served(9, 1530)]
+}
+
+test "the only meat can't be struck out or made waste" {
+  var joint = carved_joint([:served(21, 3150), :waste(100)], left: 0)
+  expect joint.strike_out_carving(1) fails :only_meat
+  expect joint.correct_carving(1, :waste(each(3150, 1))) fails :only_meat
+  joint.correct_carving(2, :served(1, 100))
+  joint.strike_out_carving(1)
+  expect joint.strike_out_carving(2) fails :only_meat
+}
+
+test "before the last weighing, a correction can't make the whole joint waste" {
+  var joint = carved_joint([:served(20, 3350)])
+  expect joint.correct_carving(1, :waste(3350)) fails :no_meat(:at_most(3349))
+  joint.strike_out_carving(1)
+  expect joint.most_left() == 3350
+}
+
+test "a change that's meant for a struck-out carving doesn't land on another" {
+  var joint = carved_joint([:waste(100), :waste(200)])
+  joint.strike_out_carving(2)
+  joint.carve(:waste(300))
+  joint.strike_out_carving(2)
+  expect joint.correct_carving(2, :waste(50)) fails :struck_out
+  expect joint.waste_grams() == 400
+}
+
 test "a saved joint whose carvings don't add up isn't read" {
   joint = carved_joint([:served(15, 2550), :waste(111)], left: 0)
   saved = json.encode(joint)

@@ -33,6 +33,8 @@ pub type Refusal =
   | more_than_rested(fit: Fit)
   | no_meat(fit: Fit)
   | not_plate_sized(fit: Fit)
+  | only_meat
+  | struck_out
   | more_than_came_off(grams: Int)
   | trimmings_dearer_than_joint
   | out_of_turn
@@ -323,6 +325,30 @@ pub fn Joint.carve(edit self, cut: Cut) {
 
   @last_carving_id += 1
   @carvings.push(Carving { id: @last_carving_id, cut })
+}
+
+pub fn Joint.correct_carving(edit self, id: Int, cut: Cut) {
+  position = @carvings.find_where(it => it.id == id) else fail Refusal.struck_out
+  was = @carvings[position].cut
+  if cut is :waste(_) and @is_only_meat(was) { fail Refusal.only_meat }
+
+  (served, waste) = (@served_grams() - was.served_grams(), @waste_grams() - was.waste_grams())
+  if @objection_to_cut(cut, served, waste) is some(refusal) { fail refusal }
+
+  @carvings[position].cut = cut
+}
+
+// A second press, or one from a page that's out of date, does nothing.
+pub fn Joint.strike_out_carving(edit self, id: Int) {
+  position = @carvings.find_where(it => it.id == id) else return
+  if @is_only_meat(@carvings[position].cut) { fail Refusal.only_meat }
+
+  _ = @carvings.remove(position)
+}
+
+// Whether she sold out, and this carving is all that was served.
+fn Joint.is_only_meat(self, cut: Cut) -> Bool {
+  @weighing(:hold)?.grams == 0 and cut.served_grams() == @served_grams()
 }
 
 // Why this can't be carved, if it can't. `served` and `waste` are the other carvings' grams.
