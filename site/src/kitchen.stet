@@ -2,6 +2,7 @@
 import router
 import storage
 import ./rules/book { Book }
+import ./rules/carving { Cut }
 import ./rules/joint { Joint, Reading, Stage }
 import ./rules/measures { Minutes, Portion, Price }
 import ./rules/practice
@@ -86,6 +87,10 @@ pub fn correct_invoice(id: Int, name: Str, paid: Price, portion: Portion) {
     entry.name = name
     entry.terms.portion = portion
   }))
+}
+
+pub fn carve(id: Int, cut: Cut) {
+  @saved.change(it => it.change(id, entry => entry.joint.carve(cut)))
 }
 
 pub fn start_timer(id: Int, stage: Stage, minutes: Minutes) {

@@ -59,6 +59,40 @@ pub fn finished_topside() -> BrowserTab {
   tab
 }
 
+// The joint of the carving tests, which has no stockpot. At 160 g, it gives 21 plates at £2.86.
+pub fn rested_sirloin() -> BrowserTab {
+  tab = open_tab("/")
+  tab.type("The joint", "Sirloin")
+  tab.type("Invoice price", "60.00")
+  tab.click("Begin the test")
+  for kilos in ["5.000", "4.500"] { write_weight(tab, kilos) }
+  for kilos in ["3.500", "3.400"] { wait_and_weigh(tab, kilos) }
+  tab
+}
+
+pub fn serve(tab: BrowserTab, plates: Int, kilos: Str) {
+  tab.click("Served")
+  tab.type("Plates", "{plates}")
+  tab.type("Their meat, in all", kilos)
+  tab.click("Add the carving")
+}
+
+pub fn waste(tab: BrowserTab, kilos: Str) {
+  tab.click("Waste")
+  tab.type("Weight of the waste", kilos)
+  tab.click("Add the carving")
+}
+
+// The newest comes first.
+pub fn listed_carvings(tab: BrowserTab) -> List<Text> {
+  tab.texts(css(".carvings td:nth-child(-n + 2)")).chunks(2).map(cells => cells.join(", "))
+}
+
+// Each row of the yield sheet, without its wait.
+pub fn sheet_rows(tab: BrowserTab) -> List<Text> {
+  tab.texts(css(".loose-sheet td:not(:nth-child(2))")).chunks(6).map(cells => cells.join(" | "))
+}
+
 // The page is closed meanwhile, since hours of its countdown would make a test slow.
 pub fn come_back_after(tab: BrowserTab, length: Duration) -> BrowserTab {
   tab.close()

@@ -3,9 +3,7 @@ import json { Json }
 import ../parts/field { Query }
 import ../rules/carving { Fit, heaviest_plate, lightest_plate }
 import ../rules/joint { Joint, Reading, Refusal, Stage, Stockpot }
-import ../rules/measures {
-  plain_kilos, plain_pounds, read_grams, read_pence, read_weight, tie, weight_text,
-}
+import ../rules/measures { plain_kilos, plain_pounds, read_grams, read_pence, tie, weight_text }
 import ../rules/practice { usual_minutes }
 
 pub data Draft { weight: Text = "", kept: Text = "", worth: Text = "", minutes: Text = "" }
@@ -33,7 +31,8 @@ pub fn Draft.of(grams: Int, stockpot: Stockpot) -> Draft {
 }
 
 pub fn Draft.reading(self, stage: Stage) -> Reading {
-  grams = read_weight(@weight) else fail weight_query
+  grams = read_grams(@weight) else fail weight_query
+  if grams == 0 and stage != :hold { fail weight_query }
   Reading { stage, grams, stockpot: if stage == :trim { @stockpot() } else { Stockpot {} } }
 }
 
@@ -59,7 +58,8 @@ fn reason(refusal: Refusal) -> Text {
     :no_meat(fit) => "Some meat must be either served or left. {advice(fit)}"
     :not_plate_sized(fit) =>
       "A plate is from {lightest_plate}{tie}g to {heaviest_plate}{tie}g of meat. {advice(fit)}"
-    :only_meat => "Some meat must be either served or left. Nothing was left, and nothing else was served."
+    :only_meat =>
+      "Some meat must be either served or left. Nothing was left, and nothing else was served."
     :struck_out => "That carving has been struck out."
     :more_than_came_off(grams) => "That means {weight_text(grams)} was trimmed off, which is less than was kept for the stockpot."
     :trimmings_dearer_than_joint =>

@@ -72,8 +72,9 @@ pub fn method(stage: Stage) -> List<Text> {
       "Pour the juices off for the gravy, and weigh the meat without them.",
     ]
     :hold => [
-      "Keep it whole in the warming cupboard, at your usual safe heat, from first orders to last.",
-      "Drain it and weigh it. This is the joint that your last table is served from.",
+      "Hold it in the warming cupboard, at your usual safe heat, from first orders to last.",
+      "Carve as you need to. Weigh the meat that you serve, and any bone, string or dry ends.",
+      "At the end of service, drain and weigh whatever is left.",
     ]
   }
 }

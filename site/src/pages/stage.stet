@@ -4,12 +4,15 @@ import ../parts/practice_scale { PracticeScale }
 import ../rules/book { Entry }
 import ../rules/joint { Stage, Weighing }
 import ../rules/practice
+import ./carvings { Carvings }
 import ./draft { Draft }
 import ./recipe
 import ./waiting { Countdown, TimerForm }
 import ./weighing { WeighingForm }
 
 pub view StagePage(entry: Entry, stage: Stage, edit typed: Draft) {
+  live needs_timer = entry.joint.stage() == stage and stage.has_wait() and entry.joint.timer is none
+
   <header>
     <p class="kicker">"The {recipe.ordinal(stage)} weighing"</p>
     <h2 class="chapter">{recipe.heading(stage)}</h2>
@@ -17,6 +20,12 @@ pub view StagePage(entry: Entry, stage: Stage, edit typed: Draft) {
   <ol class="method">
     for step in recipe.method(stage) { <li>{step}</li> }
   </ol>
+  if entry.joint.stage() == stage and entry.joint.timer is some(wait) {
+    <Countdown id={entry.id} stage={stage} wait={wait}/>
+  } else if @needs_timer {
+    <TimerForm id={entry.id} stage={stage} typed={edit @typed.minutes}/>
+  }
+  if stage == :hold { <Carvings entry={entry}/> }
   if entry.joint.weighing(stage) is some(weighed) {
     <FinishedStage
       key={(weighed.grams, entry.joint.stockpot)}
@@ -24,10 +33,7 @@ pub view StagePage(entry: Entry, stage: Stage, edit typed: Draft) {
       stage={stage}
       weighed={weighed}
     />
-  } else if stage.has_wait() and entry.joint.timer is none {
-    <TimerForm id={entry.id} stage={stage} typed={edit @typed.minutes}/>
-  } else {
-    if entry.joint.timer is some(wait) { <Countdown id={entry.id} stage={stage} wait={wait}/> }
+  } else if not @needs_timer {
     if entry.joint.pace == :practice
         and practice.scale_reading(entry.joint, kitchen.now) is some(shown) {
       <PracticeScale reading={shown} on.use={@typed = Draft.of(shown.grams, shown.stockpot)}/>

@@ -64,6 +64,7 @@ view WeighingFields(stage: Stage, edit typed: Draft, query: Query?) {
     text={edit @typed.weight}
     query={query}
     after="kg"
+    hint={if stage == :hold { "Only what’s left. Write 0 if you sold out." } else { "" }}
   />
   if stage == :trim {
     <div class="pair">

@@ -34,6 +34,7 @@ pub fn read_price(typed: Str) -> Price? { Price.of(try read_pence(typed)) }
 pub fn read_minutes(typed: Str) -> Minutes? { Minutes.of(try read_whole(typed, "min")) }
 pub fn read_vat(typed: Str) -> Vat? { Vat.of(try read_whole(typed, "%")) }
 pub fn read_portion(typed: Str) -> Portion? { Portion.of(try read_whole(typed, "g")) }
+pub fn read_plate_count(typed: Str) -> PlateCount? { PlateCount.of(try read_fixed(typed, 0)) }
 
 fn read_whole(typed: Str, unit: Str) -> Int? {
   text = typed.trim()

@@ -1,0 +1,54 @@
+// The form in which a carving is written down.
+import json { Json }
+import ../parts/field { Field, Query }
+import ../rules/carving { Cut }
+import ../rules/joint { Refusal }
+import ../rules/measures { Weight, read_plate_count, read_weight }
+import ./draft { query_for }
+
+// A carving as it's typed.
+pub data CarvingDraft { is_waste: Bool = false, plates: Text = "", weight: Text = "" }
+pub CarvingDraft is Json
+
+const plates_advice = "Write how many plates went out, from 1 to 1000."
+const weight_advice = "Write the weight in kilograms, such as 0.340, above 0 and up to 50."
+
+// `form` is the name that was given to the CarvingFields.
+pub fn CarvingDraft.cut(self, form: Str) -> Cut {
+  if @is_waste { return :waste(@grams(form)) }
+  plates = read_plate_count(@plates)
+    else fail Query { field: "{form}-plates", words: plates_advice }
+  :served(plates, @grams(form))
+}
+
+fn CarvingDraft.grams(self, form: Str) -> Weight {
+  read_weight(@weight) else fail Query { field: "{form}-weight", words: weight_advice }
+}
+
+pub fn query_for_carving(refusal: Refusal, form: Str) -> Query {
+  query_for(refusal, field: "{form}-weight")
+}
+
+pub view CarvingFields(form: HtmlName, edit typed: CarvingDraft, query: Query?) {
+  <div class="segmented" role="group" aria-label="Kind of carving">
+    <button type="button" aria-pressed={not @typed.is_waste} on.click={@typed.is_waste = false}>
+      "Served"
+    </button>
+    <button type="button" aria-pressed={@typed.is_waste} on.click={@typed.is_waste = true}>
+      "Waste"
+    </button>
+  </div>
+  <div class="carving-fields">
+    if not @typed.is_waste {
+      <Field id="{form}-plates" label="Plates" text={edit @typed.plates} query={query}/>
+    }
+    <Field
+      id="{form}-weight"
+      label={if @typed.is_waste { "Weight of the waste" } else { "Their meat, in all" }}
+      text={edit @typed.weight}
+      query={query}
+      after="kg"
+      hint={if @typed.is_waste { "Bone, string or dry ends. It earns no credit." } else { "" }}
+    />
+  </div>
+}

@@ -1,0 +1,100 @@
+import test_tabs { BrowserTab, css, role, wait }
+import ../device { Device }
+import ../rules/samples { tied }
+import ../steps {
+  QuietDevice, chapter, come_back_after, listed_carvings, rested_sirloin, serve, sheet_rows,
+  start_timer, wait_and_weigh, waste, write_weight,
+}
+
+with test_tabs, Device = QuietDevice {}
+
+// `field` is the id of the field that's queried.
+fn expect_query(tab: BrowserTab, field: Str, words: Str) {
+  expect tab.has_text(css(".field:has(#{field}) .query"), tied(words))
+  expect tab.is_focused(css("#{field}")) and tab.count(css("dialog")) == 0
+}
+
+test "carvings are listed with the most that's left, and the costs wait for the last weighing" {
+  tab = rested_sirloin()
+  expect tab.texts(css(".left-over")) == ["At most 3.400 kg is left."]
+  serve(tab, 6, "1.020")
+  serve(tab, 9, "1.530")
+  expect listed_carvings(tab) == ["9 plates, 1.530 kg", "6 plates, 1.020 kg"]
+  expect tab.texts(css(".left-over")) == ["At most 850 g is left."]
+  expect tab.texts(css(".ticket > *")) == ["A 160 g portion", "£2.86", "Rested"]
+
+  wait_and_weigh(tab, "0.650")
+  expect sheet_rows(tab)[4..] == ["Held | 3.200 kg | 200 g | 64% | 20 | £3.00"]
+  expect tab.texts(css(".headline strong")) == ["1 plate"]
+  expect tab.has_text(css(".finding"), tied("It took 200~g, and put £0.14 on every portion."))
+  expect tab.texts(css(".dish > *")) == ["Menu price", "£11.25"]
+  tab.click("Hold")
+  expect tab.texts(css(".left-over")) == ["650 g was left."]
+}
+
+test "what doesn't fit is refused with the weight that would, and the bell doesn't move" {
+  var tab = rested_sirloin()
+  start_timer(tab, 180)
+  saved = tab.stored(:unsent, "book")
+  serve(tab, 6, "0.299")
+  expect_query(tab, "new-weight", "from 50~g to 1000~g of meat. The least that fits is 300~g.")
+  serve(tab, 1, "1.001")
+  expect_query(tab, "new-weight", "from 50~g to 1000~g of meat. The most that fits is 1.000~kg.")
+  serve(tab, 0, "0.160")
+  expect_query(tab, "new-plates", "Write how many plates")
+  waste(tab, "0")
+  expect_query(tab, "new-weight", "above 0")
+  waste(tab, "3.400")
+  expect_query(tab, "new-weight", "either served or left. The most that fits is 3.399~kg.")
+  write_weight(tab, "0")
+  expect_query(tab, "weight", "either served or left. The least that fits is 1~g.")
+  expect tab.stored(:unsent, "book") == saved
+
+  serve(tab, 18, "3.000")
+  waste(tab, "0.401")
+  expect_query(tab, "new-weight", "more than the rested weight. The most that fits is 400~g.")
+  write_weight(tab, "0.401")
+  expect_query(tab, "weight", "more than the rested weight. The most that fits is 400~g.")
+  serve(tab, 9, "0.450")
+  expect_query(tab, "new-weight", "too little left for any weight to fit.")
+  expect listed_carvings(tab) == ["18 plates, 3.000 kg"]
+  expect tab.texts(css(".digits")) == ["3:00:00"]
+
+  tab = come_back_after(tab, 3h)
+  write_weight(tab, "0.400")
+  expect sheet_rows(tab)[4..] == ["Held | 3.400 kg | 0 g | 68% | 21 | £2.86"]
+  expect tab.is_visible("Menu price") and not tab.screen().contains("Provisional")
+}
+
+test "a joint can sell out" {
+  tab = rested_sirloin()
+  serve(tab, 21, "3.150")
+  wait_and_weigh(tab, "0")
+  expect sheet_rows(tab)[4..] == ["Held | 3.150 kg | 250 g | 63% | 19 | £3.16"]
+  expect tab.texts(css(".headline strong")) == ["2 plates"]
+  expect tab.texts(css(".dish strong")) == ["£11.85"]
+  tab.click("Hold")
+  expect tab.texts(css(".left-over")) == ["Nothing is left."]
+}
+
+test "no earlier weighing can be nothing, or has carvings on its page" {
+  tab = rested_sirloin()
+  tab.click(each("Weigh", "Rest"))
+  tab.type(css("#weight"), "0")
+  tab.click("Correct it")
+  expect tab.has_text(role(:alert), "Write the weight in kilograms")
+  expect not tab.is_visible("Add the carving")
+}
+
+test "a half-typed carving is kept until it's added, and the form is then ready for plates" {
+  tab = rested_sirloin()
+  tab.click("Waste")
+  tab.type("Weight of the waste", "0.2")
+  start_timer(tab, 180)
+  tab.reload()
+  expect tab.value("Weight of the waste") == "0.2"
+  tab.press_in("Weight of the waste", "enter")
+  tab.reload()
+  expect listed_carvings(tab) == ["Waste, 200 g"]
+  expect tab.value("Plates") == "" and tab.value("Their meat, in all") == ""
+}
