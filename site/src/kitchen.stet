@@ -93,6 +93,14 @@ pub fn carve(id: Int, cut: Cut) {
   @saved.change(it => it.change(id, entry => entry.joint.carve(cut)))
 }
 
+pub fn correct_carving(id: Int, carving_id: Int, cut: Cut) {
+  @saved.change(it => it.change(id, entry => entry.joint.correct_carving(carving_id, cut)))
+}
+
+pub fn strike_out_carving(id: Int, carving_id: Int) {
+  @saved.change(it => it.change(id, entry => entry.joint.strike_out_carving(carving_id)))
+}
+
 pub fn start_timer(id: Int, stage: Stage, minutes: Minutes) {
   moment = Clock.now()
   @saved.change(it => it.change(id, entry => entry.joint.start_timer(stage, minutes, moment)))

@@ -2,7 +2,8 @@ import test_tabs { BrowserTab, css, open_tab, role, wait }
 import ./device { Device }
 import ./rules/samples { tied }
 import ./steps {
-  QuietDevice, begin_topside, chapter, enter, finished_topside, trimmed_topside, write_weight,
+  QuietDevice, begin_topside, chapter, enter, finished_topside, listed_carvings, open_carving,
+  rested_sirloin, serve, strike_out, trimmed_topside, waste, write_weight,
 }
 
 with test_tabs, Device = QuietDevice {}
@@ -160,6 +161,53 @@ test "no button on the page of a wait that's over elsewhere changes the next wai
     tab.click(button)
     expect tab.stored(:unsent, "book") == resting and chapter(tab) == "Leave it to rest"
   }
+}
+
+test "two tabs can both carve, but can't both have the last of the joint" {
+  tab = rested_sirloin()
+  while_frozen(tab, other => serve(other, 6, "1.000"))
+  serve(tab, 9, "1.500")
+  while_frozen(tab, other => waste(other, "0.500"))
+  serve(tab, 3, "0.500")
+  expect tab.has_text(role(:alert), tied("The most that fits is 400~g."))
+  expect listed_carvings(tab) == ["Waste, 500 g", "9 plates, 1.500 kg", "6 plates, 1.000 kg"]
+}
+
+test "a carving that's struck out elsewhere isn't confused with the next" {
+  tab = rested_sirloin()
+  waste(tab, "0.100")
+  open_carving(tab, "Waste, 100 g")
+  while_frozen(tab, other => {
+    strike_out(other, "Waste, 100 g")
+    serve(other, 6, "0.960")
+  })
+
+  (button, answer) =
+    each(("Strike it out", "Struck out."), ("Correct the carving", "has been struck out"))
+  tab.click(button)
+  expect tab.has_text(css(".toast"), answer)
+  expect listed_carvings(tab) == ["6 plates, 960 g"] and tab.count(css("dialog")) == 0
+}
+
+test "an open carving follows another tab's correction, so sending it doesn't undo that" {
+  first = rested_sirloin()
+  waste(first, "0.100")
+  second = open_tab("/")
+  second.click(css(".ribbon"))
+  for tab in [first, second] { open_carving(tab, "Waste, 100 g") }
+  second.type(css("#old-weight"), "0.250")
+  for tab in [second, first] { tab.click("Correct the carving") }
+  for tab in [first, second] { expect listed_carvings(tab) == ["Waste, 250 g"] }
+}
+
+test "a last weighing is refused if another tab carves while she's being asked" {
+  tab = rested_sirloin()
+  steps.start_timer(tab, 180)
+  write_weight(tab, "3.000")
+  while_frozen(tab, other => serve(other, 6, "0.960"))
+  tab.click("Cut it short")
+  expect tab.has_text(role(:alert), tied("The most that fits is 2.440~kg."))
+  expect tab.texts(css(".digits")) == ["3:00:00"]
 }
 
 test "a saved book that can't be read is reported, and a new test still works" {

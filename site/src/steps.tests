@@ -88,6 +88,17 @@ pub fn listed_carvings(tab: BrowserTab) -> List<Text> {
   tab.texts(css(".carvings td:nth-child(-n + 2)")).chunks(2).map(cells => cells.join(", "))
 }
 
+// `listed` is as `listed_carvings` gives it.
+pub fn open_carving(tab: BrowserTab, listed: Str) {
+  row = listed_carvings(tab).find(listed) else panic("no such carving is listed")
+  tab.click(css(".carvings tbody tr:nth-child({row + 1}) button"))
+}
+
+pub fn strike_out(tab: BrowserTab, listed: Str) {
+  open_carving(tab, listed)
+  tab.click("Strike it out")
+}
+
 // Each row of the yield sheet, without its wait.
 pub fn sheet_rows(tab: BrowserTab) -> List<Text> {
   tab.texts(css(".loose-sheet td:not(:nth-child(2))")).chunks(6).map(cells => cells.join(" | "))

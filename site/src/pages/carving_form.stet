@@ -1,9 +1,9 @@
-// The form in which a carving is written down.
+// The form in which a carving is written down or corrected.
 import json { Json }
 import ../parts/field { Field, Query }
 import ../rules/carving { Cut }
 import ../rules/joint { Refusal }
-import ../rules/measures { Weight, read_plate_count, read_weight }
+import ../rules/measures { Weight, plain_kilos, read_plate_count, read_weight }
 import ./draft { query_for }
 
 // A carving as it's typed.
@@ -12,6 +12,14 @@ pub CarvingDraft is Json
 
 const plates_advice = "Write how many plates went out, from 1 to 1000."
 const weight_advice = "Write the weight in kilograms, such as 0.340, above 0 and up to 50."
+
+pub fn CarvingDraft.of(cut: Cut) -> CarvingDraft {
+  weight = plain_kilos(cut.grams())
+  match cut {
+    :served(plates, _) => CarvingDraft { plates: "{plates}", weight }
+    :waste(_) => CarvingDraft { is_waste: true, weight }
+  }
+}
 
 // `form` is the name that was given to the CarvingFields.
 pub fn CarvingDraft.cut(self, form: Str) -> Cut {

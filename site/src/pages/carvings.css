@@ -10,3 +10,4 @@
 }
 
 .left-over { font-size: 1.15rem; font-style: italic; color: var(--pen) }
+.link { min-height: 2.4rem; font-size: .95rem; text-decoration: underline }

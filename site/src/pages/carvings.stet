@@ -1,7 +1,9 @@
-// The part of the Hold page where carvings are added and listed.
+// The part of the Hold page where carvings are added, listed and corrected.
 import fields
 import storage
 import extra/data_table
+import widgets/dialog
+import widgets/toasts
 import ../kitchen
 import ../parts/field { Query }
 import ../rules/book { Entry }
@@ -9,14 +11,22 @@ import ../rules/carving { Carving }
 import ../rules/joint { Joint, Refusal }
 import ../rules/measures { count_text, weight_text }
 import ./carving_form { CarvingDraft, CarvingFields, query_for_carving }
+import ./draft { query_for }
 
 pub view Carvings(entry: Entry) {
-  <section class="carvings" aria-label="Carvings">
+  var opened: Int? = none
+
+  <section class="carvings" aria-label="Carvings" tabindex="-1">
     <h3>"Carvings"</h3>
     <NewCarving entry={entry}/>
     <p class="left-over" role="status">{left_text(entry.joint)}</p>
-    if not entry.joint.carvings.is_empty() { <CarvingList entry={entry}/> }
+    if not entry.joint.carvings.is_empty() {
+      <CarvingList entry={entry} on.open={@opened = value}/>
+    }
   </section>
+  if entry.joint.carvings.first_where(it => it.id == @opened) is some(carving) {
+    <Correction key={carving} id={entry.id} carving={carving} on.close={@opened = none}/>
+  }
 }
 
 fn left_text(joint: Joint) -> Text {
@@ -74,14 +84,77 @@ fn Row.of(carving: Carving) -> Row {
 }
 
 // The newest comes first, where she can check it without scrolling.
-view CarvingList(entry: Entry) {
+view CarvingList(entry: Entry, on.open: Int) {
   live columns = [
     data_table.column("kind", "Carving", sortable: false),
     data_table.column("weight", "Weight", sortable: false, numeric: true),
+    data_table.actions_column("Correct or strike out"),
   ]
   live table =
     data_table.table(entry.joint.carvings.reversed().map(Row.of), row => "{row.id}", @columns)
 
-  <data_table.Table table={@table} label="Carvings, the newest first" cards={false}/>
+  <data_table.Table table={@table} label="Carvings, the newest first" cards={false}>
+    view cell(row, field) {
+      match field {
+        "kind" => "{row.kind}"
+        "weight" => "{row.weight}"
+        else => <button
+          class="link"
+          aria-label="Correct or strike out {row.kind}, {row.weight}"
+          on.click={on.open(row.id)}
+        >
+          "Correct or strike out"
+        </button>
+      }
+    }
+  </data_table.Table>
   if @table.page_count > 1 { <data_table.Footer table={@table}/> }
+}
+
+// This has to be given a new key whenever the carving changes.
+view Correction(id: Int, carving: Carving, on.close) {
+  var typed = CarvingDraft.of(carving.cut)
+  var query: Query? = none
+
+  fn ask(asked: Query) {
+    Window.focus(asked.field)
+    @query = asked
+  }
+
+  fn correct() {
+    kitchen.correct_carving(id, carving.id, @typed.cut("old")) catch problem {
+      match problem {
+        Query(unread) => ask(unread)
+        // Another tab got there first, and this dialog goes with its carving.
+        Refusal(:struck_out) => toasts.show(query_for(:struck_out).words, kind: :error)
+        Refusal(refusal) => ask(query_for_carving(refusal, "old"))
+      }
+
+      return
+    }
+
+    toasts.show("Corrected.", kind: :success)
+    on.close()
+  }
+
+  fn strike_out() {
+    kitchen.strike_out_carving(id, carving.id) catch refusal {
+      return ask(query_for_carving(refusal, "old"))
+    }
+
+    toasts.show("Struck out.", kind: :success)
+    on.close()
+  }
+
+  <dialog.Dialog aria-labelledby="correction" on.close={on.close()}>
+    <form on.submit={correct()}>
+      <h2 id="correction">"Correct a carving"</h2>
+      <CarvingFields form="old" typed={edit @typed} query={@query}/>
+      <footer>
+        <button class="primary">"Correct the carving"</button>
+        <button type="button" class="outlined" on.click={strike_out()}>"Strike it out"</button>
+        <button type="button" class="link" on.click={on.close()}>"Leave it"</button>
+      </footer>
+    </form>
+  </dialog.Dialog>
 }

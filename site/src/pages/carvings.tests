@@ -2,8 +2,8 @@ import test_tabs { BrowserTab, css, role, wait }
 import ../device { Device }
 import ../rules/samples { tied }
 import ../steps {
-  QuietDevice, chapter, come_back_after, listed_carvings, rested_sirloin, serve, sheet_rows,
-  start_timer, wait_and_weigh, waste, write_weight,
+  QuietDevice, chapter, come_back_after, listed_carvings, open_carving, strike_out, rested_sirloin,
+  serve, sheet_rows, start_timer, wait_and_weigh, waste, write_weight,
 }
 
 with test_tabs, Device = QuietDevice {}
@@ -97,4 +97,72 @@ test "a half-typed carving is kept until it's added, and the form is then ready 
   tab.reload()
   expect listed_carvings(tab) == ["Waste, 200 g"]
   expect tab.value("Plates") == "" and tab.value("Their meat, in all") == ""
+}
+
+test "the only meat can't be struck out, or changed to waste" {
+  tab = rested_sirloin()
+  serve(tab, 21, "3.150")
+  wait_and_weigh(tab, "0")
+  tab.click("Hold")
+  saved = tab.stored(:unsent, "book")
+  open_carving(tab, "21 plates, 3.150 kg")
+  if each(true, false) {
+    tab.click("Strike it out")
+  } else {
+    tab.click(css("dialog button", text: "Waste"))
+    tab.click("Correct the carving")
+  }
+
+  expect tab.has_text(css("dialog .query"), "Some meat must be either served or left.")
+  expect tab.stored(:unsent, "book") == saved
+}
+
+test "a correction opens at what's written, and one that isn't sent is dropped" {
+  tab = rested_sirloin()
+  serve(tab, 6, "1.020")
+  waste(tab, "0.100")
+  open_carving(tab, "6 plates, 1.020 kg")
+  tab.type(css("#old-plates"), "60")
+  tab.click("Leave it")
+  open_carving(tab, "6 plates, 1.020 kg")
+  expect tab.value(css("#old-plates")) == "6" and tab.value(css("#old-weight")) == "1.020"
+  tab.type(css("#old-plates"), "7")
+  tab.click("Correct the carving")
+
+  open_carving(tab, "Waste, 100 g")
+  tab.click(css("dialog button", text: "Served"))
+  tab.click("Correct the carving")
+  expect tab.has_text(css("dialog .query"), "Write how many plates")
+  tab.type(css("#old-plates"), "1")
+  tab.click("Correct the carving")
+  expect listed_carvings(tab) == ["1 plate, 100 g", "7 plates, 1.020 kg"]
+  expect tab.count(css("dialog")) == 0
+}
+
+test "carvings outlast a timer that's set again and a reload, and a short hold outlasts them" {
+  var tab = rested_sirloin()
+  waste(tab, "0.100")
+  start_timer(tab, 18)
+  tab.click("Set it again")
+  start_timer(tab, 180)
+  tab = come_back_after(tab, 60m)
+  serve(tab, 6, "0.960")
+  tab.reload()
+  expect listed_carvings(tab) == ["6 plates, 960 g", "Waste, 100 g"]
+  expect tab.texts(css(".left-over")) == ["At most 2.340 kg is left."]
+  expect tab.texts(css(".digits")) == ["2:00:00"]
+
+  tab = come_back_after(tab, 60m)
+  write_weight(tab, "2.200")
+  tab.click("Cut it short")
+  expect tab.is_visible("Provisional price")
+  tab.click("Hold")
+  for listed in listed_carvings(tab) { strike_out(tab, listed) }
+  expect listed_carvings(tab) == []
+  expect tab.has_text(
+    css(".left .jotting"),
+    tied("2~hr in all, on a timer of 3~hr, cut short by 1~hr"),
+  )
+  tab.click("Costing")
+  expect tab.is_visible("Provisional price")
 }
