@@ -46,13 +46,14 @@ fn summarise(entry: Entry) -> Summary {
   }
 
   lines = costing.lines(joint, entry.terms.portion)
-  held = lines.first_where(line => line.stage == :hold) else return unfinished
+  held = lines.first_where(line => line.step == :hold) else return unfinished
+  servable = lines[lines.size - 1]
   Summary {
     ..unfinished,
     yield_percent: costing.yield_percent(lines),
     cupboard_plates: held.plates_lost,
-    portion_cost: held.portion_cost,
-    menu_price: held.portion_cost.map(cost => entry.terms.menu_price(cost)),
+    portion_cost: servable.portion_cost,
+    menu_price: servable.portion_cost.map(cost => entry.terms.menu_price(cost)),
   }
 }
 

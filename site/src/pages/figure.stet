@@ -21,7 +21,7 @@ pub view Figure(entry: Entry) {
     <figcaption class="jotting">{caption(@lines)}</figcaption>
   </figure>
   <Plates lines={@lines}/>
-  <Money joint={entry.joint}/>
+  <Money joint={entry.joint} lines={@lines}/>
 }
 
 view JointSoFar(joint: Joint, lines: [Line]) {
@@ -56,13 +56,13 @@ view CostLadder(lines: [Line], portion: Int, is_provisional: Bool) {
   <ol class="ladder" aria-label="The cost of a portion at each stage">
     for line in lines[..max(lines.size - 1, 0)] {
       <li class="rung">
-        <span>{recipe.condition(line.stage)}</span>" "<s>{cost_text(line.portion_cost)}</s>
+        <span>{recipe.condition(line.step)}</span>" "<s>{cost_text(line.portion_cost)}</s>
       </li>
     }
     <li class="ticket">
       <span>"A {portion}{tie}g portion"</span>
       <strong>{lines.last().map(line => cost_text(line.portion_cost)) else "£ ?"}</strong>
-      <em>{lines.last().map(line => Text(recipe.condition(line.stage))) else "Not yet weighed"}</em>
+      <em>{lines.last().map(line => Text(recipe.condition(line.step))) else "Not yet weighed"}</em>
       if is_provisional { <b>"Provisional"</b> }
     </li>
   </ol>
@@ -73,10 +73,10 @@ pub fn cost_text(pence: Int?) -> Text { pence.map(money_text) else "—" }
 fn caption(lines: [Line]) -> Text {
   line = lines.last() else return "On to the scale with it."
   weight = weight_text(line.grams)
-  if line.stage == :weigh {
+  if line.step == :weigh {
     return "At {weight}, it looks like {count_text(line.plates, "plate")}."
   }
 
   taken = if line.grams_lost == 0 { "nothing" } else { weight_text(line.grams_lost) }
-  "{recipe.culprit(line.stage)} took {taken}. That leaves {weight}, or {costing.yield_percent(lines)}%."
+  "{recipe.culprit(line.step)} took {taken}. That leaves {weight}, or {costing.yield_percent(lines)}%."
 }

@@ -1,4 +1,5 @@
 // The book's words for each stage.
+import ../rules/costing
 import ../rules/joint { Stage, Weighing }
 import ../rules/measures { duration_text, minutes_text }
 import ../rules/timer { Pace }
@@ -35,21 +36,23 @@ pub table weight_label(stage: Stage) -> Str {
   :hold  => "Weight at the end of service"
 }
 
-pub table condition(stage: Stage) -> Str {
+pub table condition(step: costing.Step) -> Str {
   :weigh => "Delivered"
   :trim  => "Trimmed"
   :roast => "Roasted"
   :rest  => "Rested"
   :hold  => "Held"
+  :carve => "Carved"
 }
 
-// What's to blame for the weight that a stage loses.
-pub table culprit(stage: Stage) -> Str {
+// What's to blame for the weight that a step loses.
+pub table culprit(step: costing.Step) -> Str {
   :weigh => "The scale"
   :trim  => "The knife"
   :roast => "The oven"
   :rest  => "Resting"
   :hold  => "The cupboard"
+  :carve => "Carving"
 }
 
 pub fn method(stage: Stage) -> List<Text> {

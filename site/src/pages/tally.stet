@@ -14,9 +14,9 @@ pub view Plates(lines: [Line]) {
       <PlateRow label="To serve" count={last.plates} class="served"/>
       for line in lines[1..] {
         <PlateRow
-          label="{recipe.culprit(line.stage)} took"
+          label="{recipe.culprit(line.step)} took"
           count={line.plates_lost}
-          class="lost to-{line.stage.name}"
+          class="lost to-{line.step.name}"
         />
       }
     } else {
@@ -34,9 +34,9 @@ view PlateRow(label: Str, count: Int, ...div) {
   </div>
 }
 
-pub view Money(joint: Joint) {
+pub view Money(joint: Joint, lines: [Line]) {
   live split = account(joint)
-  live meat = joint.weighings.last().map(it => "{weight_text(it.grams)} of meat") else "The meat"
+  live meat = lines.last().map(it => "{weight_text(it.grams)} of meat") else "The meat"
 
   <section class="money">
     <h3>"The money"</h3>

@@ -9,7 +9,9 @@ import ./terms { TermsFields }
 pub view CostingPage(entry: Entry) {
   live lines = costing.lines(entry.joint, entry.terms.portion)
 
-  [delivered, _, _, rested, held] = @lines else return
+  [delivered, _, _, rested, held, ..] = @lines else return
+  servable = @lines[@lines.size - 1]
+  price = servable.portion_cost.map(cost => entry.terms.menu_price(cost))
 
   <header>
     <p class="kicker">"At the end of service"</p>
@@ -22,18 +24,13 @@ pub view CostingPage(entry: Entry) {
   <div class="finding">
     <p class="headline">
       "The warming cupboard alone cost you "
-      <strong>
-        if held.plates_lost == 0 {
-          "no whole plate"
-        } else {
-          {count_text(held.plates_lost, "plate")}
-        }
-      </strong>
+      <strong>{plates_text(held.plates_lost)}</strong>
       "."
     </p>
-    <p>{cupboard_detail(rested, held, entry.terms)}</p>
+    <p>{cupboard_detail(entry.joint, rested, held, price)}</p>
+    if servable.step == :carve { <p>{carving_detail(servable)}</p> }
   </div>
-  if held.portion_cost is some(cost) and delivered.portion_cost is some(raw_cost) {
+  if servable.portion_cost is some(cost) and delivered.portion_cost is some(raw_cost) {
     <Chalkboard terms={entry.terms} cost={cost} is_provisional={entry.joint.is_provisional()}/>
     <p class="jotting">{comparison(entry.terms, raw_cost, cost)}</p>
   } else {
@@ -69,14 +66,27 @@ fn short_waits(joint: Joint) -> Text {
   sentences.join(" ")
 }
 
-fn cupboard_detail(rested: Line, held: Line, terms: Terms) -> Text {
-  if held.grams_lost == 0 { return "The joint came out as heavy as it went in." }
+fn cupboard_detail(joint: Joint, rested: Line, held: Line, menu_price: Int?) -> Text {
+  if held.grams_lost == 0 {
+    if joint.carvings.is_empty() { return "The joint came out as heavy as it went in." }
+    return "It took nothing: every gram was carved or left."
+  }
+
   taken = "It took {weight_text(held.grams_lost)}"
   if held.plates_lost == 0 { return "{taken}, all from the end that was left over." }
 
   (some(before), some(after)) = (rested.portion_cost, held.portion_cost) else return "{taken}."
-  sales = terms.menu_price(after) * held.plates_lost
-  "{taken}, and put {money_text(after - before)} on every portion. At the price below, that’s {money_text(sales)} of lunches never sold."
+  dearer = "{taken}, and put {money_text(after - before)} on every portion."
+  price = menu_price else return dearer
+  "{dearer} At the price below, that’s {money_text(price * held.plates_lost)} of lunches never sold."
+}
+
+fn carving_detail(carved: Line) -> Text {
+  "Carving took {weight_text(carved.grams_lost)} and {plates_text(carved.plates_lost)}."
+}
+
+fn plates_text(plates: Int) -> Text {
+  if plates == 0 { "no whole plate" } else { count_text(plates, "plate") }
 }
 
 // What her own price makes or, until she gives one, what trusting the raw weight would have made.

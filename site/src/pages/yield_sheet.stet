@@ -56,8 +56,8 @@ fn figures(field: Str, label: Str) -> data_table.Column {
 
 fn rows(joint: Joint, lines: [Line]) -> List<Row> {
   List.filled_by(lines.size, i => Row {
-    stage: recipe.condition(lines[i].stage),
-    wait: recipe.wait_text(joint.weighings[i]) else "—",
+    stage: recipe.condition(lines[i].step),
+    wait: if lines[i].step == :carve { "—" } else { recipe.wait_text(joint.weighings[i]) else "—" },
     weight: weight_text(lines[i].grams),
     lost: if i == 0 { "—" } else { weight_text(lines[i].grams_lost) },
     left: "{costing.yield_percent(lines[..i + 1])}%",

@@ -18,9 +18,12 @@ pub fn account(joint: Joint) -> Account {
   Account { meat: joint.paid - credit, stockpot: credit }
 }
 
-// How things stood at the end of one stage, and what that stage alone took.
+// The stages, and then the carving, which is a step of its own only if something was wasted.
+pub type Step = weigh | trim | roast | rest | hold | carve
+
+// How things stood at the end of one step, and what that step alone took.
 pub data Line {
-  key stage: Stage,
+  key step: Step,
   grams: Weight,
   grams_lost: Int,
   plates: Int,
@@ -28,35 +31,47 @@ pub data Line {
   portion_cost: Price?,
 }
 
+// Once the test is over, the last line is that of the servable meat.
 pub fn lines(joint: Joint, portion: Portion) -> List<Line> {
-  claim result.size == joint.weighings.size
+  claim result.size
+    == if joint.weighings.size == 5 and joint.waste_grams() > 0 { 6 } else { joint.weighings.size }
   claim every i in 0..result.size { result[i] == line_at(joint, portion, i) }
   claim never panics
 
-  List.filled_by(joint.weighings.size, position => line_at(joint, portion, position))
+  List.filled_by(step_count(joint), position => line_at(joint, portion, position))
+}
+
+fn step_count(joint: Joint) -> Size {
+  if joint.stage() is none and joint.waste_grams() > 0 {
+    Step.all.size
+  } else {
+    joint.weighings.size
+  }
 }
 
 fn line_at(joint: Joint, portion: Portion, position: Int) -> Line {
-  require 0 <= position < joint.weighings.size
-  claim Int(result.stage) == position
-  claim result.grams
-    == joint.weighings[position].grams
-      + if result.stage == :hold { joint.served_grams() + joint.waste_grams() } else { 0 }
+  require 0 <= position < step_count(joint)
+  claim Int(result.step) == position
+  claim result.grams == match result.step {
+    :hold => joint.served_grams() + joint.waste_grams() + joint.weighings[4].grams
+    :carve => joint.served_grams() + joint.weighings[4].grams
+    else => joint.weighings[position].grams
+  }
 
   // Only whole plates count, since nobody can be sold the end that's left over.
   claim result.plates * portion <= result.grams < (result.plates + 1) * portion
   claim (result.portion_cost is none) == (result.plates == 0)
 
-  // Weighing it takes nothing, and each later stage takes what has gone since the one before.
+  // Weighing it takes nothing, and each later step takes what has gone since the one before.
   claim if position == 0 {
     result.grams_lost == 0 and result.plates_lost == 0
   } else {
-    result.grams + result.grams_lost == joint.weighings[position - 1].grams
+    result.grams + result.grams_lost == weight_at(joint, position - 1)
   }
 
-  // At every stage, the plates and any credit so far pay the invoice, to within a penny a plate.
+  // At every step, the plates and any credit so far pay the invoice, to within a penny a plate.
   claim if result.portion_cost is some(cost) {
-    credit = if result.stage == :weigh { 0 } else { account(joint).stockpot }
+    credit = if result.step == :weigh { 0 } else { account(joint).stockpot }
     0 <= cost * result.plates + credit - joint.paid < result.plates
   }
 
@@ -68,7 +83,7 @@ fn line_at(joint: Joint, portion: Portion, position: Int) -> Line {
   carried: Int = if position == 0 { joint.paid } else { account(joint).meat }
 
   Line {
-    stage: Stage.all[position],
+    step: Step.all[position],
     grams,
     grams_lost: before - grams,
     plates,
@@ -77,11 +92,12 @@ fn line_at(joint: Joint, portion: Portion, position: Int) -> Line {
   }
 }
 
-// What was carved had been held too, so the cupboard is never blamed for it.
 fn weight_at(joint: Joint, position: Int) -> Weight {
-  weighed = joint.weighings[position].grams
-  if position < Int(Stage.hold) { return Weight(weighed) }
-  Weight(joint.served_grams() + joint.waste_grams() + weighed)
+  if position < Int(Step.hold) { return Weight(joint.weighings[position].grams) }
+  servable = joint.served_grams() + joint.weighings[Int(Stage.hold)].grams
+
+  // What was carved had been held too, so the cupboard is never blamed for it.
+  Weight(if position == Int(Step.hold) { servable + joint.waste_grams() } else { servable })
 }
 
 // It's rounded up, so the plates always cover the money, and a penny less on each wouldn't.
@@ -114,7 +130,7 @@ pub proof fn plates_cover_the_invoice(joint: Joint, portion: Portion) {
   }
 }
 
-// Each plate that goes is put down to the stage that took it, and no stage gives one back.
+// Each plate that goes is put down to the step that took it, and no step gives one back.
 pub proof fn every_plate_is_counted(joint: Joint, portion: Portion) {
   spec all = lines(joint, portion)
   claim every i in 1..all.size {
@@ -122,7 +138,7 @@ pub proof fn every_plate_is_counted(joint: Joint, portion: Portion) {
   }
 }
 
-// What's left and what each stage took come to the delivered weight.
+// What's left and what each step took come to the delivered weight.
 pub proof fn every_gram_is_counted(joint: Joint, portion: Portion) {
   spec all = lines(joint, portion)
   claim every line in all { line.grams_lost >= 0 }
@@ -131,18 +147,18 @@ pub proof fn every_gram_is_counted(joint: Joint, portion: Portion) {
   }
 }
 
-// The sheet gives the yield after each stage, and it never looks better than it did before.
-pub proof fn the_yield_never_rises(joint: Joint, portion: Portion, stages: Int) {
-  require 0 <= stages < joint.weighings.size
+// The sheet gives the yield after each step, and it never looks better than it did before.
+pub proof fn the_yield_never_rises(joint: Joint, portion: Portion, steps: Int) {
+  require 0 <= steps < lines(joint, portion).size
 
   spec all = lines(joint, portion)
-  claim 0 <= yield_percent(all[..stages + 1]) <= yield_percent(all[..stages]) <= 100
+  claim 0 <= yield_percent(all[..steps + 1]) <= yield_percent(all[..steps]) <= 100
 }
 
 // A credit at the trim can rightly bring the cost down, as when the trimmings come out of the end
 // that was left over. Nothing else ever does.
 pub proof fn only_a_credit_lowers_the_cost(joint: Joint, portion: Portion, position: Int) {
-  require 1 <= position < joint.weighings.size
+  require 1 <= position < lines(joint, portion).size
   require position != Int(Stage.trim) or account(joint).stockpot == 0
 
   spec all = lines(joint, portion)
