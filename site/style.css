@@ -155,6 +155,7 @@ dialog h2 { margin-bottom: .4rem; font-size: 1.6rem; overflow-wrap: anywhere }
   body { min-height: 0; background: none }
   main { padding: 0; print-color-adjust: exact }
   .book { min-height: 0; padding: 0 }
+  .leaf, .loose-sheet { padding-block: .8rem }
   .book, .leaf.left, .leaf.right, .loose-sheet { background: none; box-shadow: none }
   .loose-sheet { --background: #fff; --card: #fff; margin-top: 0; break-inside: avoid }
   .screen-only { display: none !important }

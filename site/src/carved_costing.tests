@@ -3,8 +3,8 @@ import test_tabs { BrowserTab, css, open_tab, role }
 import ./device { Device }
 import ./rules/samples { tied }
 import ./steps {
-  QuietDevice, open_carving, rested_sirloin, serve, sheet_rows, strike_out, wait_and_weigh, waste,
-  write_weight,
+  QuietDevice, enter, start_timer, open_carving, rested_sirloin, serve, sheet_rows, strike_out,
+  wait_and_weigh, waste, write_weight,
 }
 
 with test_tabs, Device = QuietDevice {}
@@ -48,6 +48,9 @@ test "a rib's bone goes down to the carving, and the servable meat sets the pric
     "Carving took 800 g and 5 plates.",
   ]
   expect tab.texts(css(".dish > *")) == ["Menu price", "£26.37"]
+  expect tab.texts(css(".service"))
+    == ["12 plates went out, averaging 160 g. At that size, a portion costs £7.03."]
+  expect tab.texts(css(".totals")) == ["In all: 1.930 kg served, 800 g of waste and 870 g left."]
 
   // £3.88 raw makes £14.55, which is £12.125 before VAT.
   expect tab.is_visible("Going by the raw weight, you’d have charged £14.55 and made 42.0%.")
@@ -109,6 +112,8 @@ test "waste that leaves no whole plate leaves no price, and the cupboard's loss 
   expect tab.texts(css(".finding p"))[1..]
     == ["It took 300 g, and put £0.30 on every portion.", "Carving took 3.000 kg and 19 plates."]
   expect tab.is_visible("There isn’t one whole portion left to price. Try a smaller one.")
+  expect tab.texts(css(".totals, .service"))
+    == ["In all: nothing served, 3.000 kg of waste and 100 g left."]
   tab.click("Title page")
   expect tab.texts(css("tbody td"))[3..7] == ["2%", "2 plates", "—", "—"]
 }
@@ -119,4 +124,60 @@ test "a cupboard that took nothing from a carved joint is said to" {
   wait_and_weigh(tab, "3.390")
   expect tab.texts(css(".finding p"))[1..]
     == ["It took nothing: every gram was carved or left.", "Carving took 10 g and no whole plate."]
+}
+
+test "a heavy hand is costed as if its average had been typed, and changes no other figure" {
+  tab = finished_sirloin()
+  words = "15~plates went out, averaging 170~g. At that size, a portion costs £3.34."
+  expect tab.is_visible(tied(words))
+  expect tab.is_visible(tied("In all: 2.550~kg served, no waste and 650~g left."))
+  expect tab.value("One portion") == "160" and tab.texts(css(".ticket strong")) == ["£3.00"]
+  enter(tab, "One portion", "170")
+  expect tab.texts(css(".ticket strong")) == ["£3.34"] and tab.is_visible(tied(words))
+}
+
+test "a light hand that sold out leaves nothing for the cook" {
+  tab = rested_sirloin()
+  serve(tab, 21, "3.150")
+  wait_and_weigh(tab, "0")
+  expect tab.texts(css(".service, .totals")) == [
+    "21 plates went out, averaging 150 g. At that size, a portion costs £2.86.",
+    "In all: 3.150 kg served, no waste and nothing left.",
+  ]
+  expect tab.has_text(css(".loose-sheet .aside"), tied("That leaves 110~g over."))
+}
+
+// A4, less margins of 10 mm, is 718 by 1046 pixels. The portions give 60, 200 and 1000 plates,
+// which are the most that are drawn at each size.
+test "the wordiest costing prints on one A4 page, however many carvings it has" {
+  set_time_limit(120s)
+  tab = open_tab("/")
+  tab.click("Try the practice joint")
+  tab.click("Invoice")
+  tab.type("The joint", "Baron of beef ".repeat(5)[..60])
+  tab.type("Invoice price", "10000")
+  tab.click("Correct it")
+  tab.click("Weigh")
+  write_weight(tab, "50")
+  tab.type("For the stockpot", "8.125")
+  tab.type("Their worth", "102.50")
+  write_weight(tab, "41.650")
+  for kilos in ["33.320", "24.990", "2.330"] {
+    if kilos == "2.330" {
+      for _ in 0..6 { serve(tab, 7, "1.000") }
+      waste(tab, "8.330")
+    }
+
+    start_timer(tab, 1439)
+    write_weight(tab, kilos)
+    tab.click("Cut it short")
+  }
+
+  tab.resize(718, 1046)
+  tab.set_printing(true)
+  expect tab.is_visible(css(".totals")) and tab.is_visible(css(".service"))
+  for portion in [833, 250, 50] {
+    enter(tab, "One portion", "{portion}")
+    expect tab.bounding_box(css("main")).height <= 1046.0
+  }
 }

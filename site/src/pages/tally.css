@@ -53,3 +53,8 @@ dd { margin: 0; font-variant-numeric: lining-nums tabular-nums }
   margin-right: .45rem;
   background: var(--swatch);
 }
+
+@media print {
+  .plates.teeming { --plate: 4px }
+  .teeming .rack { gap: 1px }
+}

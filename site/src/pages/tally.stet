@@ -7,8 +7,17 @@ import ./recipe
 // More plates than this are drawn small, so that they all fit.
 const most_large_plates = 60
 
+// More than this are printed smaller still, so that the costing keeps to one page.
+const most_small_plates = 200
+
 pub view Plates(lines: [Line]) {
-  <section class="plates" class.crowded={(lines.first()?.plates else 0) > most_large_plates}>
+  live drawn = lines.first()?.plates else 0
+
+  <section
+    class="plates"
+    class.crowded={@drawn > most_large_plates}
+    class.teeming={@drawn > most_small_plates}
+  >
     <h3>"The plates"</h3>
     if lines.last() is some(last) {
       <PlateRow label="To serve" count={last.plates} class="served"/>

@@ -15,6 +15,7 @@ header { position: relative }
 }
 
 .finding { display: grid; gap: .3rem; line-height: 1.35 }
+.service { line-height: 1.35 }
 .headline { font-size: 1.4rem; line-height: 1.2 }
 .headline strong { color: var(--red); white-space: nowrap }
 

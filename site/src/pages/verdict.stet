@@ -1,6 +1,6 @@
 // The last page, which says what the cupboard cost and what the menu should charge.
 import ../rules/book { Entry }
-import ../rules/costing { Line }
+import ../rules/costing { Line, Service }
 import ../rules/joint { Joint, Stage }
 import ../rules/measures { count_text, duration_text, money_text, percent_text, weight_text }
 import ../rules/pricing { Terms }
@@ -36,6 +36,7 @@ pub view CostingPage(entry: Entry) {
   } else {
     <p class="caveat">"There isn’t one whole portion left to price. Try a smaller one."</p>
   }
+  if costing.service(entry.joint) is some(served) { <p class="service">{service_text(served)}</p> }
   <TermsFields id={entry.id} terms={entry.terms}/>
 }
 
@@ -87,6 +88,11 @@ fn carving_detail(carved: Line) -> Text {
 
 fn plates_text(plates: Int) -> Text {
   if plates == 0 { "no whole plate" } else { count_text(plates, "plate") }
+}
+
+fn service_text(served: Service) -> Text {
+  "{count_text(served.plates, "plate")} went out, averaging {weight_text(served.average)}. "
+    + "At that size, a portion costs {money_text(served.portion_cost)}."
 }
 
 // What her own price makes or, until she gives one, what trusting the raw weight would have made.

@@ -40,14 +40,28 @@ pub view YieldSheet(entry: Entry) {
       </p>
     }
     <data_table.Table table={@table} label="Yield sheet"/>
+    if totals_text(entry.joint) is some(totals) { <p class="totals">{totals}</p> }
     if @lines.last() is some(last) and last.portion_cost is some(cost) {
       <p class="aside">
         "The working: {money_text(costing.account(entry.joint).meat)} of meat ÷ "
         "{count_text(last.plates, "whole plate")} is {money_text(cost)}, rounded up to the penny. "
-        "That leaves {weight_text(last.grams % entry.terms.portion)} over for the cook."
+        "That leaves {weight_text(last.grams % entry.terms.portion)} over"
+        if entry.joint.plates_served() == 0 { " for the cook." } else { "." }
       </p>
     }
   </section>
+}
+
+fn totals_text(joint: Joint) -> Text? {
+  if joint.carvings.is_empty() { return none }
+  left = try joint.weighing(:hold)
+  "In all: {total_text(joint.served_grams(), "served", "nothing served")}, "
+    + "{total_text(joint.waste_grams(), "of waste", "no waste")} and "
+    + "{total_text(left.grams, "left", "nothing left")}."
+}
+
+fn total_text(grams: Int, what: Str, if_none: Str) -> Text {
+  if grams == 0 { if_none } else { "{weight_text(grams)} {what}" }
 }
 
 fn figures(field: Str, label: Str) -> data_table.Column {

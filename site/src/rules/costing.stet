@@ -109,6 +109,21 @@ fn cost_each(pence: Price, plates: Int) -> Price? {
   if plates == 0 { none } else { pence.ceil_div(plates) }
 }
 
+// The plates that went out, and what a portion would cost if their average were her stated size.
+pub data Service { plates: Int, average: Portion, portion_cost: Price }
+
+// This is none until the last weighing, or if nothing was served.
+pub fn service(joint: Joint) -> Service? {
+  plates = joint.plates_served()
+  if joint.stage() is not none or plates == 0 { return none }
+
+  average = Portion(joint.served_grams() / plates)
+  servable = line_at(joint, average, step_count(joint) - 1)
+  portion_cost =
+    servable.portion_cost else panic("what was served makes one average plate at least")
+  Service { plates, average, portion_cost }
+}
+
 // How much of the delivered weight is left at the last line, to the nearest percent.
 pub fn yield_percent(so_far: [Line]) -> Int {
   // It's within half a percent of the truth, and an exact half goes up.

@@ -48,3 +48,12 @@ test "the cupboard takes the same, however the rest is split between served, was
 test "the costs wait for the last weighing" {
   expect lines(carved_joint([:served(5, 900), :waste(300)]), 200) == lines(joint_after(4), 200)
 }
+
+test "the average is of all the plates, rounded down, and is costed on the servable meat" {
+  joint = carved_joint([:served(1, 300), :waste(500), :served(9, 1409)], left: 700)
+  expect service(joint) == Service { plates: 10, average: 170, portion_cost: 418 }
+}
+
+expect service(carved_joint([:served(1, 1000)], left: 0))?.portion_cost == 5850
+expect service(carved_joint([:served(6, 960)])) is none
+expect service(carved_joint([:waste(100)], left: 2000)) is none
