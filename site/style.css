@@ -147,7 +147,7 @@ dialog h2 { margin-bottom: .4rem; font-size: 1.6rem; overflow-wrap: anywhere }
 }
 
 @media (prefers-reduced-motion: reduce), print {
-  * { animation: none !important }
+  * { animation: none !important; transition: none !important }
 }
 
 @media print {

@@ -18,28 +18,36 @@ pub view Figure(entry: Entry) {
       portion={entry.terms.portion}
       is_provisional={entry.joint.is_provisional()}
     />
-    <figcaption class="jotting">{caption(@lines)}</figcaption>
+    <figcaption class="jotting">{caption(@lines)}{carved_caption(entry.joint)}</figcaption>
   </figure>
   <Plates lines={@lines}/>
   <Money joint={entry.joint} lines={@lines}/>
 }
 
+// It's drawn as it stands, so it shrinks with each carving, though the costs don't move.
 view JointSoFar(joint: Joint, lines: [Line]) {
   <Drawing
     scene={joint.stage()}
-    share={share_at(lines, lines.size - 1)}
-    share_before={share_at(lines, lines.size - 2)}
+    share={share_of(lines, joint.most_left())}
+    share_before={share_of(lines, grams_before(joint))}
     browning={browning(joint, kitchen.now)}
-    label={
-      lines.last().map(line => "The joint, at {weight_text(line.grams)}")
-        else "The joint, on the scale"
-    }
+    label={drawing_label(joint)}
   />
 }
 
-fn share_at(lines: [Line], position: Int) -> F64 {
-  line = lines.get(position) else return 1.0
-  F64(line.grams) / F64(lines[0].grams)
+fn share_of(lines: [Line], grams: Int?) -> F64 { F64(grams else return 1.0) / F64(lines[0].grams) }
+
+// What was there just before the latest weighing.
+fn grams_before(joint: Joint) -> Int? {
+  earlier = try joint.weighings.get(joint.weighings.size - 2)
+  if joint.stage() is not none { return earlier.grams }
+  earlier.grams - joint.served_grams() - joint.waste_grams()
+}
+
+fn drawing_label(joint: Joint) -> Text {
+  weight = weight_text(joint.most_left() else return "The joint, on the scale")
+  if joint.carvings.is_empty() { return "The joint, at {weight}" }
+  "What’s left of the joint, {weight}{if joint.stage() is none { "" } else { " at most" }}"
 }
 
 // The colour follows the timer, and says nothing about whether the meat is cooked.
@@ -79,4 +87,14 @@ fn caption(lines: [Line]) -> Text {
 
   taken = if line.grams_lost == 0 { "nothing" } else { weight_text(line.grams_lost) }
   "{recipe.culprit(line.step)} took {taken}. That leaves {weight}, or {costing.yield_percent(lines)}%."
+}
+
+// This says why the drawing is smaller than the weight in the caption.
+fn carved_caption(joint: Joint) -> Text {
+  (served, waste) = (joint.served_grams(), joint.waste_grams())
+  if joint.stage() is none {
+    if served == 0 { "" } else { " Of that, {weight_text(served)} was served." }
+  } else {
+    if served + waste == 0 { "" } else { " You’ve carved {weight_text(served + waste)} since." }
+  }
 }

@@ -2,7 +2,7 @@ svg { display: block; width: 100%; stroke: var(--ink); stroke-width: 2; stroke-l
 text { font-size: 14px; font-style: italic; text-anchor: middle; fill: var(--faded); stroke: none }
 .as-delivered { fill: #8c231c0a; stroke: var(--faded); stroke-width: 1.3; stroke-dasharray: 4 6 }
 
-.joint { scale: var(--size); animation: shrink 1.6s .2s ease-in-out backwards }
+.joint { scale: var(--size); animation: shrink 1.6s .2s ease-in-out backwards; transition: scale .8s ease-in-out }
 
 @keyframes shrink {
   from { scale: var(--size-before) }
