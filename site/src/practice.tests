@@ -1,7 +1,7 @@
 // A practice joint is never shown or printed as a real one, nor a real one as practice.
-import test_tabs { BrowserTab, css, open_tab, role }
+import test_tabs { BrowserTab, css, open_tab, role, wait }
 import ./device { Device }
-import ./steps { QuietDevice, begin_topside, start_timer, wait_and_weigh, write_weight }
+import ./steps { QuietDevice, begin_topside, serve, start_timer, wait_and_weigh, write_weight }
 
 with test_tabs, Device = QuietDevice {}
 
@@ -116,4 +116,20 @@ test "at every stage, each page and printout says practice just if the joint is"
 
   tab.reload()
   expect_everywhere(tab, is_practice)
+}
+
+test "the practice joint can be carved, even to the last gram, and its scale's reading is taken" {
+  (plates, kilos, shown, average) = each((6, "0.960", "2.135", 160), (20, "3.400", "0.000", 170))
+  tab = begin_practice()
+  for weight in ["5.000", "4.500"] { write_weight(tab, weight) }
+  for weight in ["3.500", "3.400"] { wait_and_weigh(tab, weight) }
+  tab.click("Start the timer")
+  serve(tab, plates, kilos)
+  wait(30s)
+  expect tab.texts(css(".display")) == ["{shown} kg"]
+  tab.click("Copy the reading")
+  tab.click("Write it down")
+  expect tab.texts(css(".service"))[0]
+    .starts_with("{plates} plates went out, averaging {average} g.")
+  expect tab.is_visible(mark) and tab.is_visible(fast_clock) and tab.is_visible("Menu price")
 }

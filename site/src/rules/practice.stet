@@ -26,13 +26,14 @@ table usual_loss(stage: Stage) -> Int {
   :hold  => 125
 }
 
-// What the scale would show now. It goes from the last weight that she wrote, whatever that was.
+// What the scale would show now. It goes from the last weight that she wrote, whatever that was,
+// and weighs only what hasn't been carved.
 pub fn scale_reading(joint: Joint, now: Moment) -> Reading? {
   stage = try joint.stage()
-  last = joint.weighings.last() else return Reading { stage, grams: delivered_grams }
-  lost = last.grams * loss_so_far(joint, stage, now) / 1000
+  whole = joint.most_left() else return Reading { stage, grams: delivered_grams }
+  lost = whole * loss_so_far(joint, stage, now) / 1000
   stockpot = Stockpot { grams: Grams(lost * 3 / 4), pence_per_kilo: stock_pence_per_kilo }
-  Reading { stage, grams: Grams(last.grams - lost), stockpot }
+  Reading { stage, grams: Grams(whole - lost), stockpot }
 }
 
 // A wait loses weight quickly at first and then more slowly, towards twice its usual loss.
