@@ -37,24 +37,27 @@ pub fn query_for_carving(refusal: Refusal, form: Str) -> Query {
   query_for(refusal, field: "{form}-weight")
 }
 
-pub view CarvingFields(form: HtmlName, edit typed: CarvingDraft, query: Query?) {
+pub view CarvingFields(form: HtmlName, edit typed: CarvingDraft, edit query: Query?) {
+  fn choose(is_waste: Bool) {
+    @typed.is_waste = is_waste
+    @query = none
+  }
+
   <div class="segmented" role="group" aria-label="Kind of carving">
-    <button type="button" aria-pressed={not @typed.is_waste} on.click={@typed.is_waste = false}>
+    <button type="button" aria-pressed={not @typed.is_waste} on.click={choose(false)}>
       "Served"
     </button>
-    <button type="button" aria-pressed={@typed.is_waste} on.click={@typed.is_waste = true}>
-      "Waste"
-    </button>
+    <button type="button" aria-pressed={@typed.is_waste} on.click={choose(true)}>"Waste"</button>
   </div>
-  <div class="carving-fields">
+  <div class="carving-fields" class.waste={@typed.is_waste}>
     if not @typed.is_waste {
-      <Field id="{form}-plates" label="Plates" text={edit @typed.plates} query={query}/>
+      <Field id="{form}-plates" label="Plates" text={edit @typed.plates} query={@query}/>
     }
     <Field
       id="{form}-weight"
       label={if @typed.is_waste { "Weight of the waste" } else { "Their meat, in all" }}
       text={edit @typed.weight}
-      query={query}
+      query={@query}
       after="kg"
       hint={if @typed.is_waste { "Bone, string or dry ends. It earns no credit." } else { "" }}
     />

@@ -1,6 +1,4 @@
 .carvings {
-  --background: #0000;
-  --card: #0000;
   --border: var(--rule);
   display: grid;
   grid-template-columns: minmax(0, 1fr);
@@ -10,4 +8,5 @@
 }
 
 .left-over { font-size: 1.15rem; font-style: italic; color: var(--pen) }
-.link { min-height: 2.4rem; font-size: .95rem; text-decoration: underline }
+.carvings :global(:is(table, tr, th, td)) { background: none }
+.link { min-height: 2.4rem; font-size: .95rem; text-decoration: underline; white-space: nowrap }

@@ -70,7 +70,7 @@ view NewCarving(entry: Entry) {
   }
 
   <form on.submit={submit()}>
-    <CarvingFields form="new" typed={edit @typed} query={@query}/>
+    <CarvingFields form="new" typed={edit @typed} query={edit @query}/>
     <footer><button class="outlined">"Add the carving"</button></footer>
   </form>
 }
@@ -88,7 +88,7 @@ view CarvingList(entry: Entry, on.open: Int) {
   live columns = [
     data_table.column("kind", "Carving", sortable: false),
     data_table.column("weight", "Weight", sortable: false, numeric: true),
-    data_table.actions_column("Correct or strike out"),
+    data_table.actions_column("Correct or strike out", width: 140),
   ]
   live table =
     data_table.table(entry.joint.carvings.reversed().map(Row.of), row => "{row.id}", @columns)
@@ -149,7 +149,7 @@ view Correction(id: Int, carving: Carving, on.close) {
   <dialog.Dialog aria-labelledby="correction" on.close={on.close()}>
     <form on.submit={correct()}>
       <h2 id="correction">"Correct a carving"</h2>
-      <CarvingFields form="old" typed={edit @typed} query={@query}/>
+      <CarvingFields form="old" typed={edit @typed} query={edit @query}/>
       <footer>
         <button class="primary">"Correct the carving"</button>
         <button type="button" class="outlined" on.click={strike_out()}>"Strike it out"</button>

@@ -166,3 +166,22 @@ test "carvings outlast a timer that's set again and a reload, and a short hold o
   tab.click("Costing")
   expect tab.is_visible("Provisional price")
 }
+
+test "on a phone, a carving is written and confirmed on one screen, and its list fits" {
+  set_time_limit(120s)
+  tab = rested_sirloin()
+  tab.resize(360, 640)
+  start_timer(tab, 180)
+  waste(tab, "0.100")
+  tab.type("Plates", "12")
+  tab.type("Their meat, in all", "1.920")
+  tab.press("enter")
+
+  newest = tab.bounding_box(css(".carvings tbody tr:first-child button"))
+  section = tab.bounding_box(css(".carvings"))
+  expect newest.y + newest.height - section.y <= 480.0
+  expect newest.x + newest.width <= section.x + section.width
+  expect not tab.overflows_horizontally(css("html"))
+  open_carving(tab, "12 plates, 1.920 kg")
+  expect not tab.overflows_horizontally(css("dialog"))
+}
