@@ -2,7 +2,7 @@
 import test_tabs { BrowserTab, css, open_tab, role }
 import ./device { Device }
 import ./rules/samples { tied }
-import ./steps { QuietDevice, start_timer, trimmed_topside, write_weight }
+import ./steps { QuietDevice, serve, waste, start_timer, trimmed_topside, write_weight }
 
 with test_tabs, Device = QuietDevice {}
 
@@ -49,6 +49,15 @@ test "no page, query or question has a figure that could part from its unit" {
     if stage >= 2 { tab.click("Start the timer") }
     if stage >= 1 { write_weight(tab, "9") }
     found += loose_figures(tab)
+    if stage == 4 {
+      serve(tab, 2, "0.010")
+      found += loose_figures(tab)
+      serve(tab, 2, "0.300")
+      waste(tab, "0.200")
+      write_weight(tab, "9")
+      found += loose_figures(tab)
+    }
+
     tab.click("Copy the reading")
     write_weight(tab, "{5 - stage}")
     found += loose_figures(tab)
