@@ -4,16 +4,23 @@
 import random
 import test_tabs { BrowserTab, css, role }
 import ./device { Device }
-import ./steps { QuietDevice, begin_topside, come_back_after, enter, start_timer, write_weight }
+import ./steps {
+  QuietDevice, listed_carvings, open_carving, rested_sirloin, serve, strike_out, waste,
+  begin_topside, come_back_after, enter, start_timer, write_weight,
+}
 
 with test_tabs, Device = QuietDevice {}
 
 const stages: List<Text> = ["Weigh", "Trim", "Roast", "Rest", "Hold"]
 
+// Waste has no plates.
+data Slice { plates: Int, grams: Int }
+
 data Notebook {
   paid: Int = 6000,
   portion: Int = 200,
   weights: List<Int> = [],
+  slices: List<Slice> = [],
   kept: Int = 0,
   worth: Int = 0,
   minutes_left: Int? = none,
@@ -26,31 +33,53 @@ data Notebook {
 
 fn Notebook.makes_sense(self) -> Bool {
   if @weights != @weights.sorted().reversed() { return false }
+  if @slices.any(it => it.plates > 0 and not (it.plates * 50 <= it.grams <= it.plates * 1000)) {
+    return false
+  }
+
+  if @weights.size >= 4 {
+    left = @weights.get(4) else max(@weights[3] - @served() - @wasted(), 0)
+    if @served() + @wasted() + left > @weights[3] or @served() + left == 0 { return false }
+  }
+
   [delivered, trimmed, ..] = @weights else return true
   trimmed + @kept <= delivered and @worth * delivered <= @paid * 1000
 }
 
 fn Notebook.credit(self) -> Int { @kept * @worth / 1000 }
-fn Notebook.plates(self, stage: Int) -> Int { @weights[stage] / @portion }
+fn Notebook.served(self) -> Int { @slices.filter(it => it.plates > 0).sum(it => it.grams) }
+fn Notebook.wasted(self) -> Int { @slices.filter(it => it.plates == 0).sum(it => it.grams) }
+
+// The weights that are costed, down to "Held" and any "Carved".
+fn Notebook.steps(self) -> List<Int> {
+  left = @weights.get(4) else return @weights
+  var steps = @weights[..4] + [@served() + @wasted() + left]
+  if @wasted() > 0 { steps.push(@served() + left) }
+  steps
+}
+
+fn Notebook.last(self) -> Int { @steps().size - 1 }
+fn Notebook.plates(self, stage: Int) -> Int { @steps()[stage] / @portion }
 
 // These two count up by pennies until there's enough.
 fn Notebook.cost(self, stage: Int) -> Int? {
   if @plates(stage) == 0 { return none }
   owed = if stage == 0 { @paid } else { @paid - @credit() }
+  plates = @plates(stage)
   var cost = 0
-  while cost * @plates(stage) < owed { cost += 1 }
+  while cost * plates < owed { cost += 1 }
   cost
 }
 
 fn Notebook.menu_price(self) -> Int? {
-  plate = (try @cost(4)) + @sides
+  plate = (try @cost(@last())) + @sides
   var price = 0
   while price * (100 - @margin) < plate * (100 + @vat) { price += 1 }
   price
 }
 
 fn Notebook.yield_text(self, stage: Int) -> Text {
-  "{(F64(@weights[stage] * 100) / F64(@weights[0])).round().to_fixed(0)}%"
+  "{(F64(@steps()[stage] * 100) / F64(@weights[0])).round().to_fixed(0)}%"
 }
 
 fn pounds(pence: Int?) -> Text { pence.map(it => "£{(F64(it) / 100.0).to_fixed(2)}") else "—" }
@@ -75,6 +104,101 @@ test "the page agrees with a notebook, whatever is corrected along the way" {
   chef.correct_invoice()
   chef.correct_weight()
   chef.check_costing()
+}
+
+test "the page agrees with a notebook, whatever is carved before the last weighing or after" {
+  set_time_limit(120s)
+  notes = Notebook { portion: 160, weights: [5000, 4500, 3500, 3400] }
+  var chef = Chef { tab: rested_sirloin(), notes, dice: random.new(each(0..6)) }
+  for _ in 0..4 { chef.carve_something() }
+  chef.set_timer()
+  for _ in 0..3 { chef.carve_something() }
+  chef.weigh_what_is_left()
+  for _ in 0..6 {
+    chef.tab.click("Hold")
+    chef.carve_something()
+  }
+
+  chef.tab.click("Costing")
+  chef.correct_weight()
+  chef.check_service()
+  chef.check_costing()
+}
+
+// She often tries all that's unaccounted for, or a gram more.
+fn Chef.carve_something(edit self) {
+  var wanted = copy @notes
+  spare = wanted.weights[3] - wanted.served() - wanted.wasted() - (wanted.weights.get(4) else 0)
+  grams = if @dice.below(3) == 0 { max(spare + @dice.below(2), 1) } else { 1 + @dice.below(900) }
+  slice = Slice { plates: if @dice.below(3) == 0 { 0 } else { 1 + @dice.below(6) }, grams }
+
+  if wanted.slices.is_empty() or @dice.below(5) < 3 {
+    wanted.slices.push(slice)
+    if slice.plates == 0 {
+      waste(@tab, "{grams} g")
+    } else {
+      serve(@tab, slice.plates, "{grams} g")
+    }
+
+    @settle(wanted, ".carvings .query")
+  } else {
+    position = @dice.below(wanted.slices.size)
+    listed = wanted.slices.remove(position).text()
+    if @dice.below(2) == 0 {
+      strike_out(@tab, listed)
+    } else {
+      wanted.slices.insert(position, slice)
+      open_carving(@tab, listed)
+      @tab.click(css("dialog button", text: if slice.plates == 0 { "Waste" } else { "Served" }))
+      if slice.plates > 0 { @tab.type(css("#old-plates"), "{slice.plates}") }
+      @tab.type(css("#old-weight"), "{grams} g")
+      @tab.click("Correct the carving")
+    }
+
+    @settle(wanted, "dialog .query")
+    if not wanted.makes_sense() { @tab.click("Leave it") }
+  }
+
+  expect listed_carvings(@tab) == @notes.slices.reversed().map(it => it.text())
+  @check_page()
+}
+
+fn Slice.text(self) -> Text {
+  weight = if @grams < 1000 { "{@grams} g" } else { "{(F64(@grams) / 1000.0).to_fixed(3)} kg" }
+  "{if @plates == 0 { "Waste" } else { @plates.with_noun("plate", "plates") }}, {weight}"
+}
+
+fn Chef.settle(edit self, wanted: Notebook, query: Str) {
+  expect @tab.count(css(query)) == if wanted.makes_sense() { 0 } else { 1 }
+  if wanted.makes_sense() { @notes = wanted }
+}
+
+// Her first try is a gram too heavy. If she has served anything, she may have sold out.
+fn Chef.weigh_what_is_left(edit self) {
+  @go_away(@notes.minutes_left else 0)
+  most = @notes.weights[3] - @notes.served() - @notes.wasted()
+  write_weight(@tab, "{most + 1} g")
+  expect @tab.count(css(".field:has(#weight) .query")) == 1
+
+  left = if @notes.served() > 0 and @dice.below(2) == 0 { 0 } else { most - most / 4 }
+  write_weight(@tab, "{left} g")
+  @notes.weights.push(left)
+  @notes.minutes_left = none
+  @check_page()
+}
+
+fn Chef.check_service(self) {
+  plates = @notes.slices.sum(it => it.plates)
+  if plates == 0 {
+    expect @tab.count(css(".service")) == 0
+    return
+  }
+
+  heavy = Notebook { ..@notes, portion: @notes.served() / plates }
+  expect @tab.texts(css(".service")) == [
+    "{plates.with_noun("plate", "plates")} went out, averaging {heavy.portion} g. "
+      + "At that size, a portion costs {pounds(heavy.cost(heavy.last()))}.",
+  ]
 }
 
 fn Chef.do_something(edit self) {
@@ -191,7 +315,7 @@ fn Chef.check_page(self) {
   expect @tab.is_visible("Take 10 minutes off") == (@notes.fresh_presses > 0)
   if @notes.weights.is_empty() { return }
 
-  latest = @notes.weights.size - 1
+  latest = @notes.last()
   expect figures(@tab, ".rung s, .ticket strong")
     == List.filled_by(latest + 1, stage => pounds(@notes.cost(stage)))
   taken = List.filled_by(latest, stage => "{@notes.plates(stage) - @notes.plates(stage + 1)}")
@@ -210,7 +334,9 @@ fn Chef.check_costing(self) {
 
   expect figures(@tab, ".dish > *") == [heading, price]
   expect @tab.has_text(css(".loose-sheet h2"), "(provisional)") == @notes.is_cut_short
-  for stage in 0..5 {
+  last = @notes.last()
+  expect @tab.count(css("tbody tr")) == last + 1
+  for stage in 0..=last {
     expect figures(@tab, "tbody tr:nth-child({stage + 1}) td")[4..]
       == [@notes.yield_text(stage), "{@notes.plates(stage)}", pounds(@notes.cost(stage))]
   }
@@ -218,9 +344,9 @@ fn Chef.check_costing(self) {
   @tab.click("Title page")
   expect figures(@tab, "tbody td")[2..7] == [
     state,
-    @notes.yield_text(4),
+    @notes.yield_text(last),
     (@notes.plates(3) - @notes.plates(4)).with_noun("plate", "plates"),
-    "{pounds(@notes.cost(4))} for {@notes.portion} g",
+    "{pounds(@notes.cost(last))} for {@notes.portion} g",
     price,
   ]
 }
