@@ -27,6 +27,14 @@ pub fn Cut.waste_grams(self) -> Int {
 
 pub fn Cut.grams(self) -> Int { @served_grams() + @waste_grams() }
 
+// The joint's claims are written with these too, so a slip in one wouldn't show there.
+pub proof fn a_cut_counts_as_written(plates: PlateCount, grams: Weight) {
+  spec served = Cut.served(plates, grams)
+  spec waste = Cut.waste(grams)
+  claim served.plates() == plates and served.served_grams() == grams and served.waste_grams() == 0
+  claim waste.plates() == 0 and waste.served_grams() == 0 and waste.waste_grams() == grams
+}
+
 // The nearest weight that would have been taken in place of one that's refused.
 pub type Fit = at_most(grams: Int) | at_least(grams: Int) | no_weight
 

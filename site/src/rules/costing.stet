@@ -51,12 +51,7 @@ fn step_count(joint: Joint) -> Size {
 
 fn line_at(joint: Joint, portion: Portion, position: Int) -> Line {
   require 0 <= position < step_count(joint)
-  claim Int(result.step) == position
-  claim result.grams == match result.step {
-    :hold => joint.served_grams() + joint.waste_grams() + joint.weighings[4].grams
-    :carve => joint.served_grams() + joint.weighings[4].grams
-    else => joint.weighings[position].grams
-  }
+  claim Int(result.step) == position and result.grams == weight_after(joint, position)
 
   // Only whole plates count, since nobody can be sold the end that's left over.
   claim result.plates * portion <= result.grams < (result.plates + 1) * portion
@@ -66,7 +61,7 @@ fn line_at(joint: Joint, portion: Portion, position: Int) -> Line {
   claim if position == 0 {
     result.grams_lost == 0 and result.plates_lost == 0
   } else {
-    result.grams + result.grams_lost == weight_at(joint, position - 1)
+    result.grams + result.grams_lost == weight_after(joint, position - 1)
   }
 
   // At every step, the plates and any credit so far pay the invoice, to within a penny a plate.
@@ -92,6 +87,16 @@ fn line_at(joint: Joint, portion: Portion, position: Int) -> Line {
   }
 }
 
+// Held is served + waste + left, and carved is served + left.
+spec fn weight_after(joint: Joint, position: Int) -> Int {
+  left = joint.weighings.last()?.grams else 0
+  match position {
+    4 => joint.served_grams() + joint.waste_grams() + left
+    5 => joint.served_grams() + left
+    else => joint.weighings.get(position)?.grams else 0
+  }
+}
+
 fn weight_at(joint: Joint, position: Int) -> Weight {
   if position < Int(Step.hold) { return Weight(joint.weighings[position].grams) }
   servable = joint.served_grams() + joint.weighings[Int(Stage.hold)].grams
@@ -114,6 +119,15 @@ pub data Service { plates: Int, average: Portion, portion_cost: Price }
 
 // This is none until the last weighing, or if nothing was served.
 pub fn service(joint: Joint) -> Service? {
+  claim (result is none) == (joint.weighings.size < 5 or joint.served_grams() == 0)
+  claim if result is some(it) {
+    it.plates == joint.plates_served()
+      and it.average * it.plates <= joint.served_grams() < (it.average + 1) * it.plates
+      and lines(joint, it.average).last()?.portion_cost == it.portion_cost
+  }
+
+  claim never panics
+
   plates = joint.plates_served()
   if joint.stage() is not none or plates == 0 { return none }
 
@@ -160,6 +174,36 @@ pub proof fn every_gram_is_counted(joint: Joint, portion: Portion) {
   claim if all.last() is some(last) {
     last.grams + all.sum(line => line.grams_lost) == joint.weighings[0].grams
   }
+}
+
+// Each gram of the rested joint is served, waste, left or taken by the cupboard.
+pub proof fn every_rested_gram_is_in_one_place(joint: Joint, portion: Portion) {
+  require joint.weighings.size == 5
+
+  spec left = joint.weighings[4].grams
+  spec taken = lines(joint, portion)[4].grams_lost
+  claim joint.served_grams() + joint.waste_grams() + left + taken == joint.weighings[3].grams
+  claim joint.served_grams() >= 0 and joint.waste_grams() >= 0 and left >= 0 and taken >= 0
+}
+
+// Moving weight between served, waste and left never changes what the cupboard took.
+pub proof fn the_cupboard_is_never_blamed(one: Joint, other: Joint, portion: Portion) {
+  require one.weighings.size == 5 and other.weighings.size == 5
+  require one.weighings[3].grams == other.weighings[3].grams
+  require one.served_grams() + one.waste_grams() + one.weighings[4].grams
+    == other.served_grams() + other.waste_grams() + other.weighings[4].grams
+
+  claim lines(one, portion)[4].grams_lost == lines(other, portion)[4].grams_lost
+  claim lines(one, portion)[4].plates_lost == lines(other, portion)[4].plates_lost
+}
+
+// Bone is never costed as meat, and a plate that was sold never as a loss.
+pub proof fn the_last_line_is_the_servable_meat(joint: Joint, portion: Portion) {
+  require joint.weighings.size == 5
+
+  claim lines(joint, portion).last() is some(last)
+    and last.grams == joint.served_grams() + joint.weighings[4].grams
+    and (last.step == :hold or last.grams_lost == joint.waste_grams())
 }
 
 // The sheet gives the yield after each step, and it never looks better than it did before.

@@ -81,6 +81,9 @@ pub type Joint {
   claim every method except [weigh, correct] {
     @stockpot == old @stockpot and @weighings == old @weighings
   }
+  claim every method except [carve, correct_carving, strike_out_carving] {
+    @carvings == old @carvings
+  }
   claim every method { @pace == old @pace }
   // Nothing removes the provisional mark.
   claim every method {
@@ -176,7 +179,9 @@ pub fn Joint.weigh(edit self, reading: Reading, now: Moment) {
   spec is_in_turn =
     old @stage() == reading.stage and (old @timer is not none or not reading.stage.has_wait())
   spec is_early = old @timer is some(wait) and now < wait.due
-  claim succeeds == (is_in_turn and not is_heavier and (old self).has_room_for_stockpot(reading))
+  spec has_room = (old self).has_room_for_stockpot(reading)
+    and (old self).has_room_for_carvings(reading.stage, reading.grams)
+  claim succeeds == (is_in_turn and not is_heavier and has_room)
   claim if fails { identical(self, old self) }
   claim if succeeds {
     @weighings == old @weighings + [Weighing { grams: reading.grams, at: now, timer: old @timer }]
@@ -206,6 +211,15 @@ spec fn Joint.has_room_for_stockpot(self, reading: Reading) -> Bool {
   reading.stockpot.fits(@paid, delivered.grams, reading.grams)
 }
 
+spec fn Joint.has_room_for_carvings(self, stage: Stage, grams: Int) -> Bool {
+  rested = @weighing(:rest) else return true
+  match stage {
+    :rest => adds_up(grams, @served_grams(), @waste_grams(), @weighing(:hold)?.grams)
+    :hold => adds_up(rested.grams, @served_grams(), @waste_grams(), grams)
+    else => true
+  }
+}
+
 spec fn Stockpot.fits(self, paid: Int, delivered: Int, trimmed: Int) -> Bool {
   trimmed + @grams <= delivered and @pence_per_kilo * delivered <= paid * 1000
 }
@@ -218,7 +232,9 @@ pub fn Joint.correct(edit self, reading: Reading) {
       and (position <= Int(reading.stage) or reading.grams >= other.grams)
   }
 
-  claim succeeds == (is_over and is_in_order and (old self).has_room_for_stockpot(reading))
+  spec has_room = (old self).has_room_for_stockpot(reading)
+    and (old self).has_room_for_carvings(reading.stage, reading.grams)
+  claim succeeds == (is_over and is_in_order and has_room)
   claim if fails {
     identical(self, old self)
   } else {
@@ -267,6 +283,15 @@ pub fn Joint.objection_to(self, reading: Reading) -> Refusal? {
     grams > reading.grams and @weighings.get(Int(reading.stage) + 1)?.grams == grams
   }
 
+  // If the carvings stand in the way, she's told of the nearest weight that leaves room for them.
+  claim if result is some(:more_than_rested(fit) | :no_meat(fit)) {
+    is_nearest(
+      fit,
+      reading.grams,
+      grams => grams >= 0 and @has_room_for_carvings(reading.stage, grams),
+    )
+  }
+
   if @objection_from_carvings(reading) is some(refusal) { return refusal }
 
   position = Int(reading.stage)
@@ -287,6 +312,18 @@ pub fn Joint.objection_to(self, reading: Reading) -> Refusal? {
   }
 
   none
+}
+
+spec fn is_nearest(fit: Fit, tried: Int, is_taken: fn(Int) -> Bool) -> Bool {
+  match fit {
+    :at_most(most) => most < tried
+      and is_taken(most)
+      and every grams: Int { grams <= most or not is_taken(grams) }
+    :at_least(least) => least > tried
+      and is_taken(least)
+      and every grams: Int { grams >= least or not is_taken(grams) }
+    :no_weight => every grams: Int { not is_taken(grams) }
+  }
 }
 
 // The carvings lie between the last two weighings. If there are none, those two are just
@@ -321,6 +358,21 @@ fn Stockpot.is_dearer(self, paid: Price, delivered: Grams) -> Bool {
 
 // An id is never used twice, so a tab that's out of date can't correct the wrong carving.
 pub fn Joint.carve(edit self, cut: Cut) {
+  claim succeeds
+    == (old self).takes(cut.plates(), cut.grams(), old @served_grams(), old @waste_grams())
+  claim if fails {
+    identical(self, old self)
+  } else {
+    @carvings == old @carvings + [Carving { id: @last_carving_id, cut }]
+      and @last_carving_id > old @last_carving_id
+  }
+
+  claim identical(self, Joint {
+    ..old self,
+    carvings: @carvings,
+    last_carving_id: @last_carving_id,
+  })
+
   if @objection_to_cut(cut, @served_grams(), @waste_grams()) is some(refusal) { fail refusal }
 
   @last_carving_id += 1
@@ -328,6 +380,29 @@ pub fn Joint.carve(edit self, cut: Cut) {
 }
 
 pub fn Joint.correct_carving(edit self, id: Int, cut: Cut) {
+  spec found = old @carvings.find_where(it => it.id == id)
+  claim if found is some(at) {
+    replaced = old @carvings[at].cut
+    succeeds == (old self).takes(
+      cut.plates(),
+      cut.grams(),
+      old @served_grams() - replaced.served_grams(),
+      old @waste_grams() - replaced.waste_grams(),
+    )
+  } else {
+    fails
+  }
+
+  claim if fails {
+    identical(self, old self)
+  } else {
+    @carvings.size == old @carvings.size and every at, other in old @carvings {
+      @carvings[at] == if at == found { Carving { id, cut } } else { other }
+    }
+  }
+
+  claim identical(self, Joint { ..old self, carvings: @carvings })
+
   position = @carvings.find_where(it => it.id == id) else fail Refusal.struck_out
   was = @carvings[position].cut
   if cut is :waste(_) and @is_only_meat(was) { fail Refusal.only_meat }
@@ -340,6 +415,18 @@ pub fn Joint.correct_carving(edit self, id: Int, cut: Cut) {
 
 // A second press, or one from a page that's out of date, does nothing.
 pub fn Joint.strike_out_carving(edit self, id: Int) {
+  spec found = old @carvings.find_where(it => it.id == id)
+  spec meat = old @served_grams() + (old @most_left() else 0)
+  claim fails
+    == (@stage() is none and found is some(at) and old @carvings[at].cut.served_grams() == meat)
+  claim if succeeds and found is some(at) {
+    @carvings == old @carvings[..at] + old @carvings[at + 1..]
+  } else {
+    identical(self, old self)
+  }
+
+  claim identical(self, Joint { ..old self, carvings: @carvings })
+
   position = @carvings.find_where(it => it.id == id) else return
   if @is_only_meat(@carvings[position].cut) { fail Refusal.only_meat }
 
@@ -351,8 +438,27 @@ fn Joint.is_only_meat(self, cut: Cut) -> Bool {
   @weighing(:hold)?.grams == 0 and cut.served_grams() == @served_grams()
 }
 
+// Whether a carving keeps the rules, beside others of `served` and `waste` grams. Waste has no
+// plates.
+spec fn Joint.takes(self, plates: Int, grams: Int, served: Int, waste: Int) -> Bool {
+  rested = @weighing(:rest) else return false
+  left = @weighing(:hold)?.grams
+  if plates == 0 {
+    return grams > 0 and adds_up(rested.grams, served, waste + grams, left)
+  }
+
+  is_plate_sized(plates, grams) and adds_up(rested.grams, served + grams, waste, left)
+}
+
 // Why this can't be carved, if it can't. `served` and `waste` are the other carvings' grams.
 fn Joint.objection_to_cut(self, cut: Cut, served: Int, waste: Int) -> Refusal? {
+  proved require served >= 0 and waste >= 0
+  proved require cut is :served(_, _) or served > 0 or @weighing(:hold)?.grams != 0
+  claim (result is none) == @takes(cut.plates(), cut.grams(), served, waste)
+  claim if result is some(:more_than_rested(fit) | :no_meat(fit) | :not_plate_sized(fit)) {
+    is_nearest(fit, cut.grams(), grams => @takes(cut.plates(), grams, served, waste))
+  }
+
   rested = @weighing(:rest) else return :out_of_turn
   left = @weighing(:hold)?.grams
   room = rested.grams - served - waste - (left else 0)

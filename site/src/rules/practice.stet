@@ -29,6 +29,11 @@ table usual_loss(stage: Stage) -> Int {
 // What the scale would show now. It goes from the last weight that she wrote, whatever that was,
 // and weighs only what hasn't been carved.
 pub fn scale_reading(joint: Joint, now: Moment) -> Reading? {
+  // However the joint has been carved, nothing stands in the way of the last reading.
+  claim if joint.stage() == :hold {
+    result is some(reading) and reading.stage == :hold and joint.objection_to(reading) is none
+  }
+
   stage = try joint.stage()
   whole = joint.most_left() else return Reading { stage, grams: delivered_grams }
   lost = whole * loss_so_far(joint, stage, now) / 1000
