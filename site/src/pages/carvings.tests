@@ -56,7 +56,7 @@ test "what doesn't fit is refused with the weight that would, and the bell doesn
   write_weight(tab, "0.401")
   expect_query(tab, "weight", "more than the rested weight. The most that fits is 400~g.")
   serve(tab, 9, "0.450")
-  expect_query(tab, "new-weight", "too little left for any weight to fit.")
+  expect_query(tab, "new-weight", "There’s no room for this carving at any weight.")
   expect listed_carvings(tab) == ["18 plates, 3.000 kg"]
   expect tab.texts(css(".digits")) == ["3:00:00"]
 

@@ -72,6 +72,6 @@ fn advice(fit: Fit) -> Text {
   match fit {
     :at_most(grams) => "The most that fits is {weight_text(grams)}."
     :at_least(grams) => "The least that fits is {weight_text(grams)}."
-    :no_weight => "The joint has too little left for any weight to fit."
+    :no_weight => "There’s no room for this carving at any weight."
   }
 }
