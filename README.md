@@ -3,10 +3,11 @@
 A web page, set like a cookbook, that follows one joint of beef from delivery to the end of
 service and finds what a served portion really costs.
 
-Enter the invoice price, then weigh, trim, roast, rest and hold. Timers run the waits, and each
-stage ends with a weighing. The drawn joint shrinks as the cost climbs beside it. The last page
-says how many plates the warming cupboard took and what menu price meets your margin, and has a
-yield sheet to print. **Try the practice joint** goes through it all in about a minute.
+Enter the invoice price, then weigh, trim, roast, rest and hold, carving as lunch goes on. Timers
+run the waits, and each stage ends with a weighing. The drawn joint shrinks as the cost climbs
+beside it. The last page says how many plates the warming cupboard took and what menu price meets
+your margin, and has a yield sheet to print. **Try the practice joint** goes through it all in about
+a minute.
 
 The tabs turn back to correct an entry, and the title page lists your joints. They're kept in this
 browser alone. Timers keep time while the page is closed, but the bell rings only if it's open and
@@ -27,6 +28,8 @@ It's written in Stet, whose pages are experimental, and has been tried only in C
   down", however long the question takes to answer.
 - **A damaged book starts empty,** with a warning, even if only one joint is at fault. A save that
   was edited by hand may not be caught.
+- **The page from before carvings can't keep them.** If it's still open in a tab and saves, it drops
+  them, and it takes a book with a last weighing of 0 for a damaged one. Reload any such tab.
 - **There's no backup to download.** The printed sheet is the kitchen's lasting record.
 
 ## Carving
@@ -89,8 +92,8 @@ A finished wait reads "2 hr in all, on a timer of 1 hr 40 min", on its own page 
 - Any weighing before the bell cuts its wait short, even if the meat was done early or the minutes
   were added later. So set the roast for the least it could need, and add more.
 - There's one practice joint at a time, and starting another replaces it, after a yes.
-- A half-filled stage or new invoice is kept until its browser tab is closed. A correction that
-  isn't sent is dropped, so an earlier page always opens at what's really written.
+- A half-filled stage, new carving or new invoice is kept until its browser tab is closed. A
+  correction that isn't sent is dropped, so an earlier page always opens at what's really written.
 - If a save fails, the page says so, tries again every half minute, and has the browser ask before
   it's left. If another tab has saved meanwhile, that tab's work stands, and this one's stays unsaved.
 
@@ -101,15 +104,26 @@ These hold for every input to the rules in site/src/rules, to `wait_text`, which
 
 - **The money adds up.** The meat's share and the stockpot's credit always come to what was paid,
   and the meat is never free. The stockpot gets no more than was trimmed off, at no more by the
-  kilo than the joint cost. At each stage that has a whole plate, the plates and any credit so far
+  kilo than the joint cost. At each step that has a whole plate, the plates and any credit so far
   cover the invoice, and overshoot it by less than a penny a plate.
 - **Only your entries move the money.** The price changes only when it's corrected, and the stockpot
   only when the trim is written down or corrected.
 - **A joint never gains weight.** A heavier weighing is refused, and a refusal changes nothing,
-  including the timer. A weighing that's in turn, no heavier and within the stockpot's limits is
-  always taken.
-- **A correction is taken just when it fits** between the other weights and within the stockpot's
-  limits. It leaves the other entries and the timer alone.
+  including the timer. A weighing that's in turn, no heavier and within the limits of the stockpot
+  and the carvings is always taken.
+- **A correction is taken just when it fits** between the other weights and within those limits. It
+  leaves the other entries and the timer alone.
+- **Every gram of the rested joint is in one place:** served, waste, left or taken by the cupboard.
+  None of those is below nothing, and some meat is always served or left.
+- **The cupboard is never blamed for what was carved.** Moving weight between served, waste and left
+  changes neither the grams nor the plates that it took. The last step is always served + left.
+- **A carving is added, corrected or struck out just when the rules allow.** Taken or refused, that
+  changes no other carving, no weighing, no timer and no money, and nothing else changes a carving.
+  A weight that's offered in its place, or in place of a weighing that the carvings rule out, is the
+  nearest that keeps the carving rules. If none is offered for a carving's size, none would.
+- **The average plate** is rounded down to a gram, and its cost is the one that the costing gives at
+  that portion.
+- **The practice scale's last reading is never refused for its weight,** however the joint is carved.
 - **A timer is due when it should be.** That's its minutes after it starts, with a practice hour in
   ten seconds. Added minutes count in full, from the bell or, if that has rung, from the press. A
   timer can be taken back just while the clock is in its first minute. None of these changes
@@ -124,9 +138,9 @@ These hold for every input to the rules in site/src/rules, to `wait_text`, which
   waits was timed, and lasted at least the minutes that were set and added.
 - **A real joint's wait is given as the time that it took,** in whole minutes from the timer's start
   to the weighing. Neither adding minutes nor making a correction moves those two moments.
-- **Every gram and every plate is counted.** Each one that's lost is put down to the stage that took
+- **Every gram and every plate is counted.** Each one that's lost is put down to the step that took
   it. The yield is right to the nearest percent, and never rises. A portion's cost never falls from
-  one stage to the next, except at a trim that earns a credit.
+  one step to the next, except at a trim that earns a credit.
 - **The menu price is the lowest that meets the margin** on the plate's cost as it's shown. Selling
   every plate at that price makes the margin on what was really spent, less the credit. What any
   other price makes is its true margin, rounded down to a tenth of a percent. Trying one term, such
@@ -145,10 +159,11 @@ a yes. What the question says is only tested.
   could also save a whole new book, which would go around the claims about the old one.
 - Time is whatever the device's clock says.
 - A saved book is checked at run time, as it's read, for the limits on weights and money, the order
-  of the weights and the stockpot's limits. Its timers and ids are taken on trust, so a save that
-  was edited by hand could hide a short wait, or give two joints one id.
-- A claim says nothing of a call that panics. Only working out each stage's weights, plates and cost
-  is proved never to panic. Elsewhere, a sum or an index that isn't proved is checked at run time.
+  of the weights, the stockpot's limits and the carving rules. Its timers and ids are taken on trust,
+  so a save that was edited by hand could hide a short wait, or give two joints or carvings one id.
+- A claim says nothing of a call that panics. Only working out each step's weights, plates and cost,
+  and the average plate, is proved never to panic. Elsewhere, a sum or an index that isn't proved is
+  checked at run time.
 
 ## What's only tested
 
@@ -157,6 +172,9 @@ a yes. What the question says is only tested.
 - What the page shows: its costs, weights, plates, waits and drawings are read back against sums
   worked by hand. Ten random sessions, with corrections, refusals, minutes added and taken off, and a
   closed page, are also compared with a plain notebook's sums, in site/src/notebook.tests.
+  So are six that add, correct and strike out carvings, before the last weighing and after it.
+- That each page takes its figures from the right step, and how much at most is said to be left.
+- That the costing fits one A4 page, by its height in Chromium's print styles with margins of 10 mm.
 - The practice mark, on every page at every stage, on the screen and with the print styles.
 - That each figure is tied to its unit by a no-break space, and can still be pasted into a field.
 - Which reason a refusal gives, and that a refused invoice keeps its old name and portion too.
@@ -164,7 +182,7 @@ a yes. What the question says is only tested.
   stopwatch on generated runs.
 - Writing figures as text. Every weight, every sum under £10,000, every length up to two days and
   every second of a day's countdown is tried.
-- The countdown, the practice scale, when the bell rings, and the warning when it can't.
+- The countdown, what the practice scale reads, when the bell rings, and the warning when it can't.
 - Saving, through a reload, a closed page, two tabs, a tab that has missed another's work, full
   storage, a damaged save and an older page's save. Keeping a half-filled page.
 
