@@ -120,7 +120,7 @@ These hold for every input to the rules in site/src/rules, to `wait_text`, which
 - **A carving is added, corrected or struck out just when the rules allow.** Taken or refused, that
   changes no other carving, no weighing, no timer and no money, and nothing else changes a carving.
   A weight that's offered in its place, or in place of a weighing that the carvings rule out, is the
-  nearest that keeps the carving rules. If none is offered for a carving's size, none would.
+  nearest that keeps the carving rules. If she's told that no weight fits, none does.
 - **The average plate** is rounded down to a gram, and its cost is the one that the costing gives at
   that portion.
 - **The practice scale's last reading is never refused for its weight,** however the joint is carved.
