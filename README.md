@@ -32,6 +32,25 @@ It's written in Stet, whose pages are experimental, and has been tried only in C
   them, and it takes a book with a last weighing of 0 for a damaged one. Reload any such tab.
 - **There's no backup to download.** The printed sheet is the kitchen's lasting record.
 
+## The tray
+
+The invoice takes one **Tray**, from 0 to 10 kg, and blank means 0. While there is one, each
+weighing has a tick, **In its tray**, which starts off. With it on, type what the scale shows, and
+the page gives the sum. The joint's weight is the reading less the tray.
+
+- The scale must show more than the tray. The last weighing may show just the tray: nothing is left.
+- Every figure, rule and limit goes by the meat alone, so a 50 kg joint may read up to 60 kg. The
+  tray never comes off a carving or the stockpot's trimmings.
+- The tray can be added, corrected or cleared at any time. Readings and ticks are kept, and each
+  ticked weighing follows. If that would break a rule about the weights, the stockpot or the
+  carvings, the whole invoice is refused. A new price and a new tray are judged together.
+- Once the tray is cleared, a ticked weighing counts in full, and its page says so. Its tick is kept
+  out of sight, even through a correction, and comes back with the next tray. A weighing that's
+  first written down while there's no tray is unticked.
+- A tick is corrected like a weight, one weighing at a time. So if several were forgotten, tick the
+  latest first, or the joint would seem to gain.
+- The sheet gives the tray's weight if it came off any weighing. The practice joint has no tray.
+
 ## Carving
 
 Once the rest is weighed, the Hold page takes any number of carvings, with or without its timer.
