@@ -49,6 +49,9 @@ pub fn query_for(refusal: Refusal, field: Str = "weight") -> Query {
 
 fn reason(refusal: Refusal) -> Text {
   match refusal {
+    :no_more_than_tray(tray) =>
+      "The tray alone is {weight_text(tray)}, so with meat in it the scale must show more than that."
+    :too_heavy => "Without its tray, a joint can be 50{tie}kg at most."
     :heavier_than_before(grams) => "Can that be right? It was only {weight_text(grams)} at the weighing before, and a joint can’t gain. "
       + "Look for a tray on the scale, or turn back and correct that weight."
     :lighter_than_after(grams) =>

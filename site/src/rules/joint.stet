@@ -3,7 +3,7 @@
 // change one.
 import json { Json }
 import ./carving { Carving, Cut, Fit, heaviest_plate, lightest_plate, nearest_fit }
-import ./measures { Grams, Minutes, Pence, Price }
+import ./measures { Grams, Minutes, Pence, Price, ScaleGrams, Tray }
 import ./timer { Pace, Timer }
 
 pub type Stage = weigh | trim | roast | rest | hold
@@ -14,20 +14,31 @@ pub fn Stage.has_wait(self) -> Bool {
   self is :roast | :rest | :hold
 }
 
+fn Stage.least_grams(self) -> Int {
+  if self == :hold { 0 } else { 1 }
+}
+
 // The trimmings that she keeps, and what she reckons they're worth.
 pub data Stockpot { grams: Grams = 0, pence_per_kilo: Pence = 0 }
 
-// What she enters at the end of a stage. `stockpot` counts only at the trim. The last weighing is
-// of what's left, so that one may be nothing.
-pub data Reading { stage: Stage, grams: Grams, stockpot: Stockpot = Stockpot {} }
-  where grams > 0 or stage == :hold
+// What she enters at the end of a stage. `grams` is what the scale shows, and `stockpot` counts
+// only at the trim. The last weighing is of what's left, so that one may be nothing.
+pub data Reading {
+  stage: Stage,
+  grams: ScaleGrams,
+  is_in_tray: Bool = false,
+  stockpot: Stockpot = Stockpot {},
+} where grams > 0 or stage == :hold
 
-// A finished stage, with the timer that ran its wait.
-pub data Weighing { grams: Grams, at: Moment, timer: Timer? }
+// A finished stage, with the timer that ran its wait. `grams` is the meat alone, so that nothing
+// which reads it can count the tray.
+pub data Weighing { grams: Grams, at: Moment, timer: Timer?, is_in_tray: Bool = false }
 
 pub fn Weighing.was_cut_short(self) -> Bool { @timer is some(wait) and wait.is_running(@at) }
 
 pub type Refusal =
+  | no_more_than_tray(tray: Tray)
+  | too_heavy
   | heavier_than_before(grams: Grams)
   | lighter_than_after(grams: Grams)
   | more_than_rested(fit: Fit)
@@ -44,6 +55,7 @@ pub data StillWaiting { left: Duration }
 pub type Joint {
   pub readonly paid: Price,
   pub readonly pace: Pace,
+  pub readonly tray: Tray = 0,
   pub readonly weighings: List<Weighing> = [],  // One for each finished stage, in their order.
   pub readonly stockpot: Stockpot = Stockpot {},
   pub readonly timer: Timer? = none,
@@ -51,6 +63,7 @@ pub type Joint {
   last_carving_id: Int = 0,
 }
   claim @weighings.size <= Stage.all.size
+  claim @pace == :real or @tray == 0
   // The joint never gains weight.
   // allow(slow-guard): there are five weighings at most.
   claim every later in 0..@weighings.size {
@@ -77,7 +90,7 @@ pub type Joint {
       and @stockpot.pence_per_kilo * @weighings[0].grams <= @paid * 1000
   }
   // These bind any method that's added later, too. Only her own entries move the money.
-  claim every method except [correct_price] { @paid == old @paid }
+  claim every method except [correct_price] { @paid == old @paid and @tray == old @tray }
   claim every method except [weigh, correct] {
     @stockpot == old @stockpot and @weighings == old @weighings
   }
@@ -130,13 +143,14 @@ pub Stockpot is Json
 pub Weighing is Json
 pub Joint is Json
 
-pub fn Joint.new(paid: Price, pace: Pace) -> Joint {
-  claim result.paid == paid and result.pace == pace
+pub fn Joint.new(paid: Price, pace: Pace, tray: Tray = 0) -> Joint {
+  require pace == :real or tray == 0
+  claim result.paid == paid and result.pace == pace and result.tray == tray
   claim result.weighings.is_empty() and result.timer is none
   claim not result.is_provisional()
   claim result.hides_no_short_wait()
 
-  Joint { paid, pace }
+  Joint { paid, pace, tray }
 }
 
 // The stage that's waiting for its weighing, or none once the test is over.
@@ -147,6 +161,36 @@ pub fn Joint.stage(self) -> Stage? {
 }
 
 pub fn Joint.weighing(self, stage: Stage) -> Weighing? { @weighings.get(Int(stage)) }
+
+// What she entered for a stage that's over.
+pub fn Joint.reading(self, stage: Stage) -> Reading? {
+  claim (result is none) == (@weighing(stage) is none)
+  claim if result is some(entered) and @weighing(stage) is some(weighed) {
+    entered.stage == stage
+      and entered.is_in_tray == weighed.is_in_tray
+      and @less_tray(entered) == weighed.grams
+  }
+
+  weighed = try @weighing(stage)
+  grams = if weighed.is_in_tray { weighed.grams + @tray } else { weighed.grams }
+  Reading { stage, grams, is_in_tray: weighed.is_in_tray, stockpot: @stockpot }
+}
+
+// The joint's own weight at a reading. It's below 0 if the scale shows less than the tray.
+pub fn Joint.meat_in(self, reading: Reading) -> Int {
+  claim result == @less_tray(reading)
+
+  if reading.is_in_tray { reading.grams - @tray } else { reading.grams }
+}
+
+spec fn Joint.less_tray(self, reading: Reading) -> Int {
+  reading.grams - if reading.is_in_tray { @tray } else { 0 }
+}
+
+// A joint weighs something, and 50 kg at most. Only the last weighing may find nothing.
+spec fn is_joint_sized(position: Int, grams: Int) -> Bool {
+  0 < grams <= 50_000 or (grams == 0 and position == Int(Stage.hold))
+}
 
 pub fn Joint.is_provisional(self) -> Bool { @weighings.any(weighing => weighing.was_cut_short()) }
 
@@ -175,16 +219,25 @@ pub fn Joint.check_wait_is_over(self, reading: Reading, now: Moment) {
 
 // Ends the current stage. If its timer is still running, that cuts the wait short.
 pub fn Joint.weigh(edit self, reading: Reading, now: Moment) {
-  spec is_heavier = any earlier in old @weighings { reading.grams > earlier.grams }
+  spec meat = (old self).less_tray(reading)
+  spec is_heavier = any earlier in old @weighings { meat > earlier.grams }
   spec is_in_turn =
     old @stage() == reading.stage and (old @timer is not none or not reading.stage.has_wait())
   spec is_early = old @timer is some(wait) and now < wait.due
   spec has_room = (old self).has_room_for_stockpot(reading)
-    and (old self).has_room_for_carvings(reading.stage, reading.grams)
-  claim succeeds == (is_in_turn and not is_heavier and has_room)
+    and (old self).has_room_for_carvings(reading.stage, meat)
+  claim succeeds
+    == (is_in_turn and is_joint_sized(Int(reading.stage), meat) and not is_heavier and has_room)
   claim if fails { identical(self, old self) }
   claim if succeeds {
-    @weighings == old @weighings + [Weighing { grams: reading.grams, at: now, timer: old @timer }]
+    added = Weighing {
+      grams: Grams(meat),
+      at: now,
+      timer: old @timer,
+      is_in_tray: reading.is_in_tray,
+    }
+
+    @weighings == old @weighings + [added]
   }
 
   claim if succeeds { @is_provisional() == (old @is_provisional() or is_early) }
@@ -197,18 +250,19 @@ pub fn Joint.weigh(edit self, reading: Reading, now: Moment) {
   if reading.stage.has_wait() and @timer is none { fail Refusal.out_of_turn }
   if @objection_to(reading) is some(refusal) { fail refusal }
 
-  @weighings.push(Weighing { grams: reading.grams, at: now, timer: @timer.take() })
+  grams = Grams(@meat_in(reading))
+  @weighings.push(Weighing { grams, at: now, timer: @timer.take(), is_in_tray: reading.is_in_tray })
   if reading.stage == :trim { @stockpot = reading.stockpot }
 }
 
 spec fn Joint.has_room_for_stockpot(self, reading: Reading) -> Bool {
   if reading.stage == :weigh and @weighings.get(1) is some(trimmed) {
-    return @stockpot.fits(@paid, reading.grams, trimmed.grams)
+    return @stockpot.fits(@paid, @less_tray(reading), trimmed.grams)
   }
 
   if reading.stage != :trim { return true }
   delivered = @weighings.first() else return false
-  reading.stockpot.fits(@paid, delivered.grams, reading.grams)
+  reading.stockpot.fits(@paid, delivered.grams, @less_tray(reading))
 }
 
 spec fn Joint.has_room_for_carvings(self, stage: Stage, grams: Int) -> Bool {
@@ -226,20 +280,25 @@ spec fn Stockpot.fits(self, paid: Int, delivered: Int, trimmed: Int) -> Bool {
 
 // Mends a slip in a stage that's over. No correction can make a short wait look like a full one.
 pub fn Joint.correct(edit self, reading: Reading) {
+  spec meat = (old self).less_tray(reading)
   spec is_over = Int(reading.stage) < old @weighings.size
   spec is_in_order = every position, other in old @weighings {
-    (position >= Int(reading.stage) or reading.grams <= other.grams)
-      and (position <= Int(reading.stage) or reading.grams >= other.grams)
+    (position >= Int(reading.stage) or meat <= other.grams)
+      and (position <= Int(reading.stage) or meat >= other.grams)
   }
 
   spec has_room = (old self).has_room_for_stockpot(reading)
-    and (old self).has_room_for_carvings(reading.stage, reading.grams)
-  claim succeeds == (is_over and is_in_order and has_room)
+    and (old self).has_room_for_carvings(reading.stage, meat)
+  claim succeeds
+    == (is_over and is_joint_sized(Int(reading.stage), meat) and is_in_order and has_room)
   claim if fails {
     identical(self, old self)
   } else {
-    @weighing(reading.stage)
-      == Weighing { ..old @weighings[Int(reading.stage)], grams: reading.grams }
+    @weighing(reading.stage) == Weighing {
+      ..old @weighings[Int(reading.stage)],
+      grams: Grams(meat),
+      is_in_tray: reading.is_in_tray,
+    }
   }
 
   claim every other: Stage {
@@ -256,7 +315,9 @@ pub fn Joint.correct(edit self, reading: Reading) {
   if @weighing(reading.stage) is none { fail Refusal.out_of_turn }
   if @objection_to(reading) is some(refusal) { fail refusal }
 
-  @weighings[Int(reading.stage)].grams = reading.grams
+  grams = Grams(@meat_in(reading))
+  @weighings[Int(reading.stage)].grams = grams
+  @weighings[Int(reading.stage)].is_in_tray = reading.is_in_tray
   if reading.stage == :trim { @stockpot = reading.stockpot }
 }
 
@@ -272,43 +333,47 @@ pub fn Joint.correct_price(edit self, paid: Price) {
   @paid = paid
 }
 
-// Why this reading can't stand beside the other entries, if it can't.
+// Why this reading can't stand beside the other entries, if it can't. It's judged by its meat
+// alone.
 pub fn Joint.objection_to(self, reading: Reading) -> Refusal? {
   // The weight that she's told of is that of the neighbour which stands in the way.
   claim if result is some(:heavier_than_before(grams)) {
-    grams < reading.grams and @weighings.get(Int(reading.stage) - 1)?.grams == grams
+    grams < @less_tray(reading) and @weighings.get(Int(reading.stage) - 1)?.grams == grams
   }
 
   claim if result is some(:lighter_than_after(grams)) {
-    grams > reading.grams and @weighings.get(Int(reading.stage) + 1)?.grams == grams
+    grams > @less_tray(reading) and @weighings.get(Int(reading.stage) + 1)?.grams == grams
   }
 
   // If the carvings stand in the way, she's told of the nearest weight that leaves room for them.
   claim if result is some(:more_than_rested(fit) | :no_meat(fit)) {
     is_nearest(
       fit,
-      reading.grams,
+      @less_tray(reading),
       grams => grams >= 0 and @has_room_for_carvings(reading.stage, grams),
     )
   }
 
-  if @objection_from_carvings(reading) is some(refusal) { return refusal }
+  meat = @meat_in(reading)
+  if meat < reading.stage.least_grams() { return :no_more_than_tray(@tray) }
+  grams = Grams.of(meat) else return :too_heavy
+  if @objection_from_carvings(reading.stage, grams) is some(refusal) { return refusal }
 
   position = Int(reading.stage)
-  if @weighings.get(position - 1) is some(before) and reading.grams > before.grams {
+  if @weighings.get(position - 1) is some(before) and grams > before.grams {
     return :heavier_than_before(before.grams)
   }
 
-  if @weighings.get(position + 1) is some(after) and reading.grams < after.grams {
+  if @weighings.get(position + 1) is some(after) and grams < after.grams {
     return :lighter_than_after(after.grams)
   }
 
   if reading.stage == :weigh and @weighing(:trim) is some(trimmed) {
-    return @stockpot.objection(@paid, reading.grams, trimmed.grams)
+    return @stockpot.objection(@paid, grams, trimmed.grams)
   }
 
   if reading.stage == :trim and @weighing(:weigh) is some(delivered) {
-    return reading.stockpot.objection(@paid, delivered.grams, reading.grams)
+    return reading.stockpot.objection(@paid, delivered.grams, grams)
   }
 
   none
@@ -328,21 +393,21 @@ spec fn is_nearest(fit: Fit, tried: Int, is_taken: fn(Int) -> Bool) -> Bool {
 
 // The carvings lie between the last two weighings. If there are none, those two are just
 // neighbours, and are queried as any others are.
-fn Joint.objection_from_carvings(self, reading: Reading) -> Refusal? {
+fn Joint.objection_from_carvings(self, stage: Stage, grams: Grams) -> Refusal? {
   rested = try @weighing(:rest)
   (served, waste) = (@served_grams(), @waste_grams())
-  if reading.stage == :hold and reading.grams + served == 0 { return :no_meat(:at_least(1)) }
+  if stage == :hold and grams + served == 0 { return :no_meat(:at_least(1)) }
   if @carvings.is_empty() { return none }
 
-  if reading.stage == :hold and reading.grams > rested.grams - served - waste {
+  if stage == :hold and grams > rested.grams - served - waste {
     return :more_than_rested(:at_most(rested.grams - served - waste))
   }
 
-  if reading.stage != :rest { return none }
+  if stage != :rest { return none }
   accounted = served + waste + (@weighing(:hold)?.grams else 0)
   least = max(accounted, waste + 1)
-  if reading.grams < accounted { return :more_than_rested(:at_least(least)) }
-  if reading.grams < least { return :no_meat(:at_least(least)) }
+  if grams < accounted { return :more_than_rested(:at_least(least)) }
+  if grams < least { return :no_meat(:at_least(least)) }
   none
 }
 

@@ -4,6 +4,8 @@
 // These limits are far beyond any joint, and are there to catch a slip of the finger.
 pub type Grams = Int where 0 <= it <= 50_000
 pub type Weight = Int where 1 <= it <= 50_000
+pub type Tray = Int where 0 <= it <= 10_000
+pub type ScaleGrams = Int where 0 <= it <= 60_000  // It's the heaviest joint in the heaviest tray.
 pub type Pence = Int where 0 <= it <= 1_000_000
 pub type Price = Int where 1 <= it <= 1_000_000
 pub type Portion = Int where 50 <= it <= 1000

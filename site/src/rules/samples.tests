@@ -1,7 +1,7 @@
 // A joint that the tests share. It cost £60.00, and its trimmings are credited at £1.50.
 import ./carving { Cut }
-import ./joint { Joint, Reading, Stockpot }
-import ./measures { Grams }
+import ./joint { Joint, Reading, Stage, Stockpot }
+import ./measures { Grams, ScaleGrams }
 
 pub const noon = Moment.from_seconds(1_800_000_000)
 
@@ -33,6 +33,23 @@ pub fn carved_joint(cuts: [Cut], left: Grams? = none) -> Joint {
     if left is some(grams) { sample.weigh(Reading { stage: :hold, grams }, noon + 1h) }
   } catch _ {
     panic("the sample's weights add up")
+  }
+
+  sample
+}
+
+pub fn bare(stage: Stage, grams: ScaleGrams) -> Reading { Reading { stage, grams } }
+
+pub fn ticked(stage: Stage, grams: ScaleGrams) -> Reading {
+  Reading { stage, grams, is_in_tray: true }
+}
+
+// Another joint of £60.00, whose tray is 800 g. Each wait has reached its bell.
+pub fn joint_with_tray(entered: [Reading]) -> Joint {
+  var sample = Joint(6000, :real, tray: 800)
+  for reading in entered {
+    sample.weigh(reading, noon) catch _ { panic("the sample's readings are in order") }
+    if sample.stage() is some(next) { sample.start_timer(next, 60, noon - 1h) }
   }
 
   sample

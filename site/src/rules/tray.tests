@@ -1,0 +1,71 @@
+// A joint that's weighed in its tray.
+import json
+import ./carving { Cut }
+import ./joint { Joint, Reading, Stage, Stockpot }
+import ./samples { bare, joint_with_tray, noon, ticked }
+
+const trimmed: List<Reading> = [bare(:weigh, 5000), bare(:trim, 4500)]
+const rested: List<Reading> = trimmed + [ticked(:roast, 4300), ticked(:rest, 4200)]
+
+fn meat(sample: Joint) -> List<Int> { sample.weighings.map(it => Int(it.grams)) }
+
+test "the tray comes off just the ticked weighings, and each reads back as it was entered" {
+  entered = rested + [bare(:hold, 3000)]
+  sample = joint_with_tray(entered)
+  expect meat(sample) == [5000, 4500, 3500, 3400, 3000]
+  expect Stage.all.filter_map(stage => sample.reading(stage)) == entered
+  expect json.try_decode<Joint>(json.encode(sample)) == sample
+}
+
+test "it's the meat that can't gain, whatever the scale shows" {
+  var sample = joint_with_tray(trimmed)
+  expect sample.weigh(ticked(:roast, 5301), noon) fails :heavier_than_before(4500)
+  sample.weigh(ticked(:roast, 5300), noon)
+  sample.start_timer(:rest, 1, noon)
+  expect sample.weigh(bare(:rest, 4501), noon) fails :heavier_than_before(4500)
+}
+
+test "the scale must show more than the tray, until the last weighing" {
+  stage = each(Stage.weigh, Stage.trim, Stage.roast, Stage.rest)
+  var sample = joint_with_tray(rested[..Int(stage)])
+  expect sample.weigh(ticked(stage, each(1, 800)), noon) fails :no_more_than_tray(800)
+  sample.weigh(ticked(stage, 801), noon)
+  expect meat(sample).last() == 1
+}
+
+test "the last weighing may show just the tray, if something was served" {
+  var sample = joint_with_tray(rested)
+  expect sample.weigh(ticked(:hold, 800), noon) fails :no_meat(:at_least(1))
+  sample.carve(Cut.served(21, 3150))
+  expect sample.weigh(ticked(:hold, each(0, 799)), noon) fails :no_more_than_tray(800)
+  expect sample.weigh(ticked(:hold, 1051), noon) fails :more_than_rested(:at_most(250))
+  sample.weigh(ticked(:hold, 800), noon)
+  expect sample.most_left() == 0 and sample.served_grams() == 3150
+}
+
+test "the heaviest joint can be weighed in its tray, and no heavier one" {
+  var sample = joint_with_tray([])
+  expect sample.weigh(each(ticked(:weigh, 50_801), bare(:weigh, 50_001)), noon) fails :too_heavy
+  sample.weigh(ticked(:weigh, 50_800), noon)
+  expect meat(sample) == [50_000]
+}
+
+test "the stockpot goes by the meat that came off, and has no tray taken from it" {
+  var sample = joint_with_tray([ticked(:weigh, 5800)])
+  trim = each(bare(:trim, 4500), ticked(:trim, 5300))
+  keeping = Reading { ..trim, stockpot: Stockpot { grams: 500, pence_per_kilo: 1200 } }
+  expect sample.weigh(Reading { ..keeping, grams: trim.grams + 1 }, noon) fails :more_than_came_off(
+    499
+  )
+  sample.weigh(keeping, noon)
+  expect sample.stockpot == keeping.stockpot
+}
+
+test "a tick is corrected like a weight, and has to fit between its neighbours" {
+  var sample = joint_with_tray(trimmed + [bare(:roast, 4300), bare(:rest, 4200)])
+  expect sample.correct(ticked(:roast, 4300)) fails :lighter_than_after(4200)
+  sample.correct(ticked(:rest, 4200))
+  sample.correct(ticked(:roast, 4300))
+  expect sample == joint_with_tray(rested)
+  expect sample.correct(bare(:rest, 4200)) fails :heavier_than_before(3500)
+}
