@@ -83,7 +83,7 @@ pub fn correct(id: Int, reading: Reading) {
 
 pub fn correct_invoice(id: Int, name: Str, paid: Price, portion: Portion) {
   @saved.change(it => it.change(id, entry => {
-    entry.joint.correct_price(paid)
+    entry.joint.correct_invoice(paid, entry.joint.tray)
     entry.name = name
     entry.terms.portion = portion
   }))

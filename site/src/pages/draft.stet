@@ -2,9 +2,10 @@
 import json { Json }
 import ../parts/field { Query }
 import ../rules/carving { Fit, heaviest_plate, lightest_plate }
-import ../rules/joint { Joint, Reading, Refusal, Stage, Stockpot }
+import ../rules/joint { Clash, Joint, Reading, Refusal, Stage, Stockpot }
 import ../rules/measures { plain_kilos, plain_pounds, read_grams, read_pence, tie, weight_text }
 import ../rules/practice { usual_minutes }
+import ./recipe
 
 pub data Draft { weight: Text = "", kept: Text = "", worth: Text = "", minutes: Text = "" }
 pub Draft is Json
@@ -67,7 +68,24 @@ fn reason(refusal: Refusal) -> Text {
     :more_than_came_off(grams) => "That means {weight_text(grams)} was trimmed off, which is less than was kept for the stockpot."
     :trimmings_dearer_than_joint =>
       "That would make the trimmings dearer by the kilo than the joint itself."
+    :wrong_tray(clash) => clash_reason(clash)
     :out_of_turn => "This stage isn’t waiting to be weighed."
+  }
+}
+
+fn clash_reason(clash: Clash) -> Text {
+  match clash {
+    :fills_reading(stage, shown) =>
+      "The scale showed only {weight_text(shown)} on the {recipe.title(stage)} page, tray and all."
+    :too_heavy(stage) => "That would put the joint over 50{tie}kg on the {recipe.title(stage)} page."
+    :gain(stage, before, after) =>
+      "That would take the joint from {weight_text(before)} to {weight_text(after)} on the "
+        + "{recipe.title(stage)} page, and a joint can’t gain. Check your readings and ticks."
+    :too_little_trimmed => "That would mean less was trimmed off than was kept for the stockpot."
+    :dear_trimmings => "That tray would make the trimmings dearer by the kilo than the joint itself."
+    :more_than_rested => "The carvings and what’s left would come to more than the rested weight."
+    :no_meat => "Some meat must be either served or left, and that would leave none."
+    :practice_joint => "The practice joint has no tray."
   }
 }
 

@@ -48,7 +48,19 @@ pub type Refusal =
   | struck_out
   | more_than_came_off(grams: Int)
   | trimmings_dearer_than_joint
+  | wrong_tray(Clash)
   | out_of_turn
+
+// Which rule a new tray would make her readings break.
+pub type Clash =
+  | fills_reading(stage: Stage, shown: Int)
+  | too_heavy(stage: Stage)
+  | gain(stage: Stage, before: Int, after: Int)
+  | too_little_trimmed
+  | dear_trimmings
+  | more_than_rested
+  | no_meat
+  | practice_joint
 
 pub data StillWaiting { left: Duration }
 
@@ -90,10 +102,9 @@ pub type Joint {
       and @stockpot.pence_per_kilo * @weighings[0].grams <= @paid * 1000
   }
   // These bind any method that's added later, too. Only her own entries move the money.
-  claim every method except [correct_price] { @paid == old @paid and @tray == old @tray }
-  claim every method except [weigh, correct] {
-    @stockpot == old @stockpot and @weighings == old @weighings
-  }
+  claim every method except [correct_invoice] { @paid == old @paid and @tray == old @tray }
+  claim every method except [weigh, correct] { @stockpot == old @stockpot }
+  claim every method except [weigh, correct, correct_invoice] { @weighings == old @weighings }
   claim every method except [carve, correct_carving, strike_out_carving] {
     @carvings == old @carvings
   }
@@ -321,16 +332,82 @@ pub fn Joint.correct(edit self, reading: Reading) {
   if reading.stage == :trim { @stockpot = reading.stockpot }
 }
 
-pub fn Joint.correct_price(edit self, paid: Price) {
-  claim succeeds
-    == (@weighings.size < 2 or @stockpot.fits(paid, @weighings[0].grams, @weighings[1].grams))
-  claim identical(self, if fails { old self } else { Joint { ..old self, paid } })
+// The price and the tray are judged together, since the stockpot's limit goes by both.
+pub fn Joint.correct_invoice(edit self, paid: Price, tray: Tray) {
+  claim succeeds == (old self).takes_invoice(paid, tray)
+  claim identical(
+    self,
+    if fails { old self } else { Joint { ..old self, paid, tray, weighings: @weighings } },
+  )
 
-  if @weighing(:weigh) is some(delivered) and @stockpot.is_dearer(paid, delivered.grams) {
-    fail Refusal.trimmings_dearer_than_joint
+  // Her readings and ticks are kept, so a ticked weighing follows the tray and no other moves.
+  claim every stage: Stage { @reading(stage) == old @reading(stage) }
+  claim @weighings.size == old @weighings.size
+  claim every position, before in old @weighings {
+    after = @weighings[position]
+    after == Weighing { ..before, grams: after.grams }
+      and (after.grams == before.grams or (before.is_in_tray and tray != old @tray))
   }
 
+  if @objection_to_invoice(paid, tray) is some(refusal) { fail refusal }
+
+  @weighings = @weighings.map(it => Weighing { ..it, grams: Grams(it.meat_with(@tray, tray)) })
   @paid = paid
+  @tray = tray
+}
+
+fn Weighing.meat_with(self, old_tray: Tray, new_tray: Tray) -> Int {
+  if @is_in_tray { @grams + old_tray - new_tray } else { @grams }
+}
+
+// Whether her readings, less this tray where they're ticked, keep every rule at this price.
+spec fn Joint.takes_invoice(self, paid: Int, tray: Int) -> Bool {
+  count = @weighings.size
+  (@pace == :real or tray == 0)
+    and (every at in 0..count { is_joint_sized(at, @weight_with(tray, at)) })
+    and (every at in 1..count { @weight_with(tray, at) <= @weight_with(tray, at - 1) })
+    and (count < 2 or @stockpot.fits(paid, @weight_with(tray, 0), @weight_with(tray, 1)))
+    and (count < 4
+      or adds_up(
+        @weight_with(tray, 3),
+        @served_grams(),
+        @waste_grams(),
+        if count == 5 { @weight_with(tray, 4) } else { none },
+      ))
+}
+
+spec fn Joint.weight_with(self, tray: Int, position: Int) -> Int {
+  weighed = @weighings.get(position) else return 0
+  shown = weighed.grams + if weighed.is_in_tray { @tray } else { 0 }
+  shown - if weighed.is_in_tray { tray } else { 0 }
+}
+
+// The weights all move at once, so each is judged beside the others as they would then be.
+fn Joint.objection_to_invoice(self, paid: Price, tray: Tray) -> Refusal? {
+  if @pace == :practice and tray > 0 { return :wrong_tray(:practice_joint) }
+
+  weights = @weighings.map(it => it.meat_with(@tray, tray))
+  for position, grams in weights {
+    stage = Stage.all[position]
+    if grams < stage.least_grams() { return :wrong_tray(:fills_reading(stage, grams + tray)) }
+    if Grams.of(grams) is none { return :wrong_tray(:too_heavy(stage)) }
+    if weights.get(position - 1) is some(before) and grams > before {
+      return :wrong_tray(:gain(stage, before, grams))
+    }
+  }
+
+  [delivered, trimmed, ..] = weights else return none
+  if @stockpot.grams > delivered - trimmed { return :wrong_tray(:too_little_trimmed) }
+  if @stockpot.is_dearer(paid, Grams(delivered)) {
+    if @stockpot.is_dearer(paid, @weighings[0].grams) { return :trimmings_dearer_than_joint }
+    return :wrong_tray(:dear_trimmings)
+  }
+
+  room = (try weights.get(Int(Stage.rest))) - @served_grams() - @waste_grams()
+  left = weights.get(Int(Stage.hold)) else room
+  if room < 0 or left > room { return :wrong_tray(:more_than_rested) }
+  if @served_grams() + left == 0 { return :wrong_tray(:no_meat) }
+  none
 }
 
 // Why this reading can't stand beside the other entries, if it can't. It's judged by its meat

@@ -113,8 +113,8 @@ test "a correction has to fit between its neighbours" {
 test "a correction can't leave the stockpot with more than it could have had" {
   var joint = joint_after(2)
   expect joint.correct(Reading { stage: :weigh, grams: 4899 }) fails :more_than_came_off(499)
-  expect joint.correct_price(1499) fails :trimmings_dearer_than_joint
-  joint.correct_price(1500)
+  expect joint.correct_invoice(1499, 0) fails :trimmings_dearer_than_joint
+  joint.correct_invoice(1500, 0)
   expect joint.paid == 1500
 }
 

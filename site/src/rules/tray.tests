@@ -1,7 +1,8 @@
 // A joint that's weighed in its tray.
 import json
 import ./carving { Cut }
-import ./joint { Joint, Reading, Stage, Stockpot }
+import ./joint { Clash, Joint, Reading, Stage, Stockpot }
+import ./measures { Tray }
 import ./samples { bare, joint_with_tray, noon, ticked }
 
 const trimmed: List<Reading> = [bare(:weigh, 5000), bare(:trim, 4500)]
@@ -68,4 +69,77 @@ test "a tick is corrected like a weight, and has to fit between its neighbours" 
   sample.correct(ticked(:roast, 4300))
   expect sample == joint_with_tray(rested)
   expect sample.correct(bare(:rest, 4200)) fails :heavier_than_before(3500)
+}
+
+test "a new tray moves every ticked weighing at once, and keeps the readings and the ticks" {
+  entered = rested + [ticked(:hold, 3800)]
+  var sample = joint_with_tray(entered)
+
+  // One at a time, a tray of 2 kg would put the roast below the rest.
+  (tray, weights) =
+    each((900, [3400, 3300, 2900]), (2000, [2300, 2200, 1800]), (0, [4300, 4200, 3800]))
+  sample.correct_invoice(6000, tray)
+  expect meat(sample)[..2] == [5000, 4500] and meat(sample)[2..] == weights
+  expect Stage.all.filter_map(stage => sample.reading(stage)) == entered
+  sample.correct_invoice(6000, 800)
+  expect sample == joint_with_tray(entered)
+}
+
+// The tray that `fits` is taken, and the one a gram beyond it is refused, price and all.
+fn expect_limit(start: Joint, fits: Tray, refused: Tray, clash: Clash) {
+  var sample = copy start
+  expect sample.correct_invoice(6001, refused) fails :wrong_tray(found) and found == clash
+  expect sample == start
+  sample.correct_invoice(6001, fits)
+  expect sample.tray == fits and sample.paid == 6001
+}
+
+test "a tray is refused if it would leave no joint, too heavy a one or one that gains" {
+  expect_limit(joint_with_tray(rested), 4199, 4200, :fills_reading(:rest, 4200))
+  expect_limit(joint_with_tray([ticked(:weigh, 50_500)]), 500, 499, :too_heavy(:weigh))
+  expect_limit(
+    joint_with_tray(trimmed + [ticked(:roast, 4800)]),
+    300,
+    299,
+    :gain(:roast, 4500, 4501),
+  )
+  expect_limit(joint_with_tray(rested + [bare(:hold, 3000)]), 1200, 1201, :gain(:hold, 2999, 3000))
+}
+
+test "a tray is refused if it would leave no room for the carvings, or no meat" {
+  var sample = joint_with_tray(rested)
+  sample.carve(Cut.waste(3000))
+  expect_limit(sample, 1199, 1200, :no_meat)
+
+  sample.correct_carving(1, Cut.served(20, 3000))
+  expect_limit(sample, 1200, 1201, :more_than_rested)
+
+  sample.weigh(ticked(:hold, 800), noon)
+  expect_limit(sample, 800, 801, :fills_reading(:hold, 800))
+  sample.correct(bare(:rest, 3400))
+  expect_limit(sample, 400, 399, :more_than_rested)
+  expect_limit(joint_with_tray(rested + [ticked(:hold, 900)]), 899, 900, :no_meat)
+}
+
+test "a tray is refused if it would give the stockpot too much, at the price that comes with it" {
+  trim = Reading {
+    stage: :trim,
+    grams: 4500,
+    stockpot: Stockpot { grams: 400, pence_per_kilo: 1200 },
+  }
+
+  var sample = joint_with_tray([ticked(:weigh, 5800), trim])
+  expect_limit(sample, 900, 901, :too_little_trimmed)
+  expect_limit(sample, 800, 799, :dear_trimmings)
+  expect sample.correct_invoice(5999, 800) fails :trimmings_dearer_than_joint
+
+  // In each pair, one of the two would be refused by itself.
+  (paid, tray) = each((5880, 900), (6120, 700))
+  sample.correct_invoice(paid, tray)
+  expect sample.paid == paid and sample.tray == tray
+}
+
+test "the practice joint takes no tray" {
+  var sample = Joint(6000, :practice)
+  expect sample.correct_invoice(6000, 1) fails :wrong_tray(:practice_joint)
 }
