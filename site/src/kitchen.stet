@@ -4,7 +4,7 @@ import storage
 import ./rules/book { Book }
 import ./rules/carving { Cut }
 import ./rules/joint { Joint, Reading, Stage }
-import ./rules/measures { Minutes, Portion, Price }
+import ./rules/measures { Minutes, Portion, Price, Tray }
 import ./rules/practice
 import ./rules/pricing { Term, Terms }
 
@@ -54,9 +54,9 @@ task save_again {
 pub fn open(id: Int) { @bookmark.set(id) }
 pub fn close() { @bookmark.set(no_joint) }
 
-pub fn begin(name: Str, paid: Price, portion: Portion) {
+pub fn begin(name: Str, paid: Price, portion: Portion, tray: Tray) {
   moment = Clock.now()
-  open(@saved.change(it => it.add(name, Joint(paid, :real), Terms { portion }, moment)))
+  open(@saved.change(it => it.add(name, Joint(paid, :real, tray: tray), Terms { portion }, moment)))
 }
 
 pub fn begin_practice() {
@@ -81,9 +81,9 @@ pub fn correct(id: Int, reading: Reading) {
   @saved.change(it => it.change(id, entry => entry.joint.correct(reading)))
 }
 
-pub fn correct_invoice(id: Int, name: Str, paid: Price, portion: Portion) {
+pub fn correct_invoice(id: Int, name: Str, paid: Price, portion: Portion, tray: Tray) {
   @saved.change(it => it.change(id, entry => {
-    entry.joint.correct_invoice(paid, entry.joint.tray)
+    entry.joint.correct_invoice(paid, tray)
     entry.name = name
     entry.terms.portion = portion
   }))

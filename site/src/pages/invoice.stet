@@ -4,14 +4,14 @@ import widgets/toasts
 import ../kitchen
 import ../parts/field { Field, Query }
 import ../rules/book { Entry }
-import ../rules/measures { Portion, Price, plain_pounds, read_portion, read_price, tie }
+import ../rules/measures { Portion, Price, Tray, plain_kilos, plain_pounds, read_portion, read_price, read_tray, tie }
 import ../rules/pricing { Terms }
 import ./draft { query_for }
 
-data Invoice { name: Text, paid: Price, portion: Portion }
+data Invoice { name: Text, paid: Price, portion: Portion, tray: Tray }
 
 // An invoice as it's typed.
-pub data InvoiceDraft { name: Text, paid: Text, portion: Text }
+pub data InvoiceDraft { name: Text, paid: Text, portion: Text, tray: Text = "" }
 pub InvoiceDraft is Json
 
 const blank = InvoiceDraft { name: "", paid: "", portion: "{Terms {}.portion}" }
@@ -21,6 +21,7 @@ pub fn InvoiceDraft.of(entry: Entry) -> InvoiceDraft {
     name: entry.name,
     paid: plain_pounds(entry.joint.paid),
     portion: "{entry.terms.portion}",
+    tray: if entry.joint.tray == 0 { "" } else { plain_kilos(entry.joint.tray) },
   }
 }
 
@@ -32,6 +33,11 @@ pub const portion_query = Query {
 const price_query = Query {
   field: "paid",
   words: "Write the price in pounds, such as 64.50, up to 10000.",
+}
+
+const tray_query = Query {
+  field: "tray",
+  words: "Write the tray’s weight in kilograms, such as 0.800, up to 10, or leave it blank.",
 }
 
 const unnamed = "Joint of beef"
@@ -48,7 +54,7 @@ pub view NewInvoice() {
   }
 
   fn begin(invoice: Invoice) {
-    kitchen.begin(invoice.name, invoice.paid, invoice.portion)
+    kitchen.begin(invoice.name, invoice.paid, invoice.portion, invoice.tray)
     @kept.set(blank)
   }
 
@@ -61,8 +67,8 @@ pub view InvoicePage(entry: Entry) {
   var objection: Query? = none
 
   fn correct(invoice: Invoice) {
-    kitchen.correct_invoice(entry.id, invoice.name, invoice.paid, invoice.portion) catch refusal {
-      @objection = query_for(refusal, field: "paid")
+    kitchen.correct_invoice(entry.id, invoice.name, invoice.paid, invoice.portion, invoice.tray) catch refusal {
+      @objection = query_for(refusal, field: if refusal is :wrong_tray(_) { "tray" } else { "paid" })
       return
     }
 
@@ -75,11 +81,12 @@ pub view InvoicePage(entry: Entry) {
     <h2 class="chapter">"The invoice"</h2>
   </header>
   <p>
-    "Correct any of these, and every figure will follow. Your weights and the timer stay as they are."
+    "Correct any of these, and every figure will follow. Your readings and the timer stay as they are."
   </p>
   <InvoiceForm
     typed={edit @typed}
     button="Correct it"
+    offers_tray={entry.joint.pace == :real}
     objection={@objection}
     on.save={correct(value)}
   />
@@ -89,16 +96,19 @@ pub view InvoicePage(entry: Entry) {
 view InvoiceForm(
   edit typed: InvoiceDraft,
   button: Str,
+  offers_tray: Bool = true,
   objection: Query? = none,
   on.save: Invoice,
 ) {
   var query: Query? = none
+  live query_or_objection = if @query is none { objection } else { @query }
 
   fn read() -> Invoice {
     Invoice {
       name: if @typed.name.is_blank() { unnamed } else { @typed.name.trim() },
       paid: read_price(@typed.paid) else fail price_query,
       portion: read_portion(@typed.portion) else fail portion_query,
+      tray: read_tray(@typed.tray) else fail tray_query,
     }
   }
 
@@ -127,7 +137,7 @@ view InvoiceForm(
         id="paid"
         label="Invoice price"
         text={edit @typed.paid}
-        query={if @query is none { objection } else { @query }}
+        query={@query_or_objection}
         before="£"
         hint="For the whole joint."
       />
@@ -140,6 +150,16 @@ view InvoiceForm(
         hint="Carved, on the plate."
       />
     </div>
+    if offers_tray {
+      <Field
+        id="tray"
+        label="Tray"
+        text={edit @typed.tray}
+        query={@query_or_objection}
+        after="kg"
+        hint="Its own weight, if you’ll weigh the joint in it. Or leave it blank."
+      />
+    }
     <footer><button class="primary">{button}</button></footer>
   </form>
 }

@@ -99,7 +99,7 @@ test "a half-filled invoice is kept however she leaves it, until its test begins
   tab = begin_topside()
   tab.click("Title page")
   labels = tab.texts(css("form label"))
-  expect labels.map(label => tab.value(label)) == ["", "", "160"]
+  expect labels.map(label => tab.value(label)) == ["", "", "160", ""]
   for i, label in labels { tab.type(label, "{i + 70}") }
 
   if each(true, false) {
@@ -109,5 +109,5 @@ test "a half-filled invoice is kept however she leaves it, until its test begins
     tab.click("Title page")
   }
 
-  expect labels.map(label => tab.value(label)) == ["70", "71", "72"]
+  expect labels.map(label => tab.value(label)) == ["70", "71", "72", "73"]
 }

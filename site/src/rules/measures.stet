@@ -38,6 +38,11 @@ pub fn read_vat(typed: Str) -> Vat? { Vat.of(try read_whole(typed, "%")) }
 pub fn read_portion(typed: Str) -> Portion? { Portion.of(try read_whole(typed, "g")) }
 pub fn read_plate_count(typed: Str) -> PlateCount? { PlateCount.of(try read_fixed(typed, 0)) }
 
+// A blank means that there's no tray.
+pub fn read_tray(typed: Str) -> Tray? {
+  if typed.is_blank() { 0 } else { Tray.of(try read_grams(typed)) }
+}
+
 fn read_whole(typed: Str, unit: Str) -> Int? {
   text = typed.trim()
   read_fixed(without_unit(text, unit) else text, 0)

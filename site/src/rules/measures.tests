@@ -9,6 +9,12 @@ test "what isn't a weight is never guessed at" {
   expect read_weight(each("4850", "4.5 g", "9 lb", "99999999999999999999999")) is none
 }
 
+test "a tray is from 0 to 10 kg, and a blank is 0" {
+  expect read_tray(each("", "  ", "0", "0.000")) == 0
+  expect read_tray(each("0.8", "800 g")) == 800 and read_tray("10") == 10_000
+  expect read_tray(each("tin", "-1", "-0.8", "10.001", "800", "0.8005")) is none
+}
+
 test "money is in pounds and pence" {
   expect read_price(each("78.5", "£78.50", "78,50", "£ 78.50")) == 7850
   expect read_price(each("", "£", "0", "-1", "78.505", "1,250", "10000.01")) is none
