@@ -1,7 +1,10 @@
 // Weighing a joint in its tray, from the invoice to the sheet. The figures are worked by hand.
 import test_tabs { BrowserTab, css, open_tab, role, wait }
 import ./device { Device }
-import ./steps { QuietDevice, chapter, sheet_rows, write_weight }
+import ./rules/samples { tied }
+import ./steps {
+  QuietDevice, chapter, serve, sheet_rows, start_timer, wait_and_weigh, write_weight,
+}
 
 with test_tabs, Device = QuietDevice {}
 
@@ -18,6 +21,143 @@ fn correct_tray(tab: BrowserTab, kilos: Str) {
   tab.click("Invoice")
   tab.type("Tray", kilos)
   tab.click("Correct it")
+}
+
+fn trimmed_sirloin(tray: Str) -> BrowserTab {
+  tab = begin_sirloin(tray)
+  for kilos in ["5.000", "4.500"] { write_weight(tab, kilos) }
+  tab
+}
+
+fn wait_and_weigh_in_tray(tab: BrowserTab, kilos: Str) {
+  start_timer(tab, 1)
+  wait(1m)
+  expect not tab.is_checked("In its tray")
+  tab.click("In its tray")
+  write_weight(tab, kilos)
+}
+
+fn finished_in_tray() -> BrowserTab {
+  tab = trimmed_sirloin("0.800")
+  for kilos in ["4.300", "4.200", "3.800"] { wait_and_weigh_in_tray(tab, kilos) }
+  tab
+}
+
+fn count_ticks(tab: BrowserTab) -> Int { tab.count(role(:checkbox)) }
+
+// The drawing, the plates, the money, the verdict and the sheet's rows.
+fn costing(tab: BrowserTab) -> List<Text> {
+  tab.click("Costing")
+  tab.texts(css(".book, .loose-sheet table, .loose-sheet .aside"))
+    + [tab.attribute(css("figure [role=img]"), "aria-label") else panic("it has a label")]
+}
+
+fn expect_roast_in_tray(tab: BrowserTab, sum: Str) {
+  tab.click("Roast")
+  expect tab.value("Weight out of the oven") == "4.300" and tab.is_checked("In its tray")
+  expect tab.is_visible(tied(sum))
+}
+
+test "a joint that's weighed in its tray is costed by its meat, and turning back shows the sum" {
+  tab = finished_in_tray()
+  expect sheet_rows(tab)[2..] == [
+    "Roasted | 3.500 kg | 1.000 kg | 70% | 21 | £2.86",
+    "Rested | 3.400 kg | 100 g | 68% | 21 | £2.86",
+    "Held | 3.000 kg | 400 g | 60% | 18 | £3.34",
+  ]
+  expect tab.texts(css(".headline strong, .dish strong")) == ["3 plates", "£12.53"]
+  expect tab.has_text(css(".finding"), tied("It took 400~g"))
+
+  tab.reload()
+  expect_roast_in_tray(tab, "4.300~kg less 800~g of tray is 3.500~kg")
+  tab.click("Trim")
+  expect not tab.is_checked("In its tray") and not tab.screen().contains("of tray")
+  tab.click("Title page")
+  expect tab.texts(css("tbody td"))[2..7]
+    == ["Final", "60%", "3 plates", "£3.34 for 160 g", "£12.53"]
+}
+
+test "the costing is the same whichever weighings were in the tray" {
+  in_tray = costing(finished_in_tray())
+  tab = trimmed_sirloin("0.800")
+  wait_and_weigh_in_tray(tab, "4.300")
+  for kilos in ["3.400", "3.000"] { wait_and_weigh(tab, kilos) }
+  expect costing(tab) == in_tray
+}
+
+test "each ticked weighing follows a tray that's corrected after the costing" {
+  tab = finished_in_tray()
+  before = costing(tab)
+  correct_tray(tab, "0.900")
+  tab.click("Costing")
+  expect sheet_rows(tab) == [
+    "Delivered | 5.000 kg | — | 100% | 31 | £1.94",
+    "Trimmed | 4.500 kg | 500 g | 90% | 28 | £2.15",
+    "Roasted | 3.400 kg | 1.100 kg | 68% | 21 | £2.86",
+    "Rested | 3.300 kg | 100 g | 66% | 20 | £3.00",
+    "Held | 2.900 kg | 400 g | 58% | 18 | £3.34",
+  ]
+  expect tab.texts(css(".headline strong")) == ["2 plates"]
+  expect tab.has_text(css(".finding"), tied("It took 400~g"))
+  expect_roast_in_tray(tab, "4.300~kg less 900~g of tray is 3.400~kg")
+
+  correct_tray(tab, "0.800")
+  expect costing(tab) == before
+}
+
+test "a tray that's added late changes nothing until a weighing is ticked" {
+  tab = trimmed_sirloin("")
+  start_timer(tab, 1)
+  wait(1m)
+  for leaf in ["Weigh", "Trim", "Roast"] {
+    tab.click(leaf)
+    expect count_ticks(tab) == 0
+  }
+
+  write_weight(tab, "4.300")
+  start_timer(tab, 30)
+  for typed in ["tin", "-1", "10.001", "0.800"] {
+    correct_tray(tab, typed)
+    expect tab.count(css(".query")) == if typed == "0.800" { 0 } else { 1 }
+    expect tab.texts(css(".ticket strong, .served strong")) == ["£2.31", "26"]
+  }
+
+  wait(20s)
+  tab.click("Roast")
+  expect count_ticks(tab) == 1
+  tab.click("In its tray")
+  tab.click("Correct it")
+  expect_roast_in_tray(tab, "4.300~kg less 800~g of tray is 3.500~kg")
+  expect tab.texts(css(".ticket strong, .served strong")) == ["£2.86", "21"]
+  tab.click("Rest")
+  expect tab.texts(css(".digits")) == ["0:29:40"]
+}
+
+test "only the last weighing may show just the tray, and no tray comes off a carving" {
+  tab = trimmed_sirloin("0.800")
+  wait_and_weigh_in_tray(tab, "0.800")
+  expect tab.has_text(role(:alert), tied("The tray alone is 800~g"))
+  write_weight(tab, "4.300")
+  wait_and_weigh_in_tray(tab, "4.200")
+  serve(tab, 21, "3.150")
+  expect tab.texts(css(".left-over")) == ["At most 250 g is left."]
+
+  wait_and_weigh_in_tray(tab, "0.799")
+  expect tab.has_text(role(:alert), tied("The tray alone is 800~g"))
+  expect tab.is_visible("Only what’s left. Write the tray’s 0.800 if you sold out.")
+  write_weight(tab, "0.800")
+  expect tab.is_visible(tied("In all: 3.150~kg served, no waste and nothing left."))
+  expect sheet_rows(tab).last() == "Held | 3.150 kg | 250 g | 63% | 19 | £3.16"
+  expect tab.texts(css(".headline strong, .dish strong")) == ["2 plates", "£11.85"]
+}
+
+test "the practice joint offers neither a tray nor a tick" {
+  tab = open_tab("/")
+  tab.type("Tray", "0.800")
+  tab.click("Try the practice joint")
+  expect count_ticks(tab) == 0 and tab.is_visible("Weight as delivered")
+  tab.click("Invoice")
+  expect tab.texts(css("form label")) == ["The joint", "Invoice price", "One portion"]
 }
 
 test "a test can't begin with a tray that isn't from 0 to 10 kg" {
@@ -60,14 +200,14 @@ test "a book from before trays opens with none, and giving it one changes no fig
   tab.click(role(:button, "Sirloin"))
   expect sheet_rows(tab).last() == "Held | 3.000 kg | 400 g | 60% | 18 | £3.34"
   expect tab.texts(css(".dish strong")) == ["£12.53"]
-  costing = tab.texts(css(".book, .loose-sheet"))
+  before = tab.texts(css(".book, .loose-sheet"))
 
   tab.click("Invoice")
   expect tab.value("Tray") == ""
   correct_tray(tab, "0.800")
   expect tab.is_visible("Corrected.")
   tab.click("Costing")
-  expect tab.texts(css(".book, .loose-sheet")) == costing
+  expect tab.texts(css(".book, .loose-sheet")) == before
 }
 
 test "an invoice that was half filled before there were trays is kept" {

@@ -3,11 +3,11 @@ import json { Json }
 import ../parts/field { Query }
 import ../rules/carving { Fit, heaviest_plate, lightest_plate }
 import ../rules/joint { Clash, Joint, Reading, Refusal, Stage, Stockpot }
-import ../rules/measures { plain_kilos, plain_pounds, read_grams, read_pence, tie, weight_text }
+import ../rules/measures { Grams, plain_kilos, plain_pounds, read_grams, read_pence, read_scale, tie, weight_text }
 import ../rules/practice { usual_minutes }
 import ./recipe
 
-pub data Draft { weight: Text = "", kept: Text = "", worth: Text = "", minutes: Text = "" }
+pub data Draft { weight: Text = "", is_in_tray: Bool = false, kept: Text = "", worth: Text = "", minutes: Text = "" }
 pub Draft is Json
 
 const weight_query = Query {
@@ -25,16 +25,21 @@ pub fn Draft.fresh(joint: Joint) -> Draft {
   Draft { minutes: "{usual_minutes(stage)}" }
 }
 
-pub fn Draft.of(grams: Int, stockpot: Stockpot) -> Draft {
-  weight = plain_kilos(grams)
-  if stockpot.grams == 0 { return Draft { weight } }
-  Draft { weight, kept: plain_kilos(stockpot.grams), worth: plain_pounds(stockpot.pence_per_kilo) }
+pub fn Draft.of(reading: Reading) -> Draft {
+  weighed = Draft { weight: plain_kilos(reading.grams), is_in_tray: reading.is_in_tray }
+  stockpot = reading.stockpot
+  if stockpot.grams == 0 { return weighed }
+  Draft { ..weighed, kept: plain_kilos(stockpot.grams), worth: plain_pounds(stockpot.pence_per_kilo) }
 }
 
-pub fn Draft.reading(self, stage: Stage) -> Reading {
-  grams = read_grams(@weight) else fail weight_query
+pub fn Draft.reading(self, joint: Joint, stage: Stage) -> Reading {
+  // With no tray there's no tick on the page, so what she sends neither adds one nor removes one.
+  is_in_tray = if joint.tray > 0 { @is_in_tray } else { joint.weighing(stage)?.is_in_tray == true }
+
+  grams = read_scale(@weight) else fail weight_query
   if grams == 0 and stage != :hold { fail weight_query }
-  Reading { stage, grams, stockpot: if stage == :trim { @stockpot() } else { Stockpot {} } }
+  if Grams.of(grams) is none and not is_in_tray { fail weight_query }
+  Reading { stage, grams, is_in_tray, stockpot: if stage == :trim { @stockpot() } else { Stockpot {} } }
 }
 
 fn Draft.stockpot(self) -> Stockpot {

@@ -2,7 +2,7 @@ import locale
 import ../kitchen
 import ../parts/practice_scale { PracticeScale }
 import ../rules/book { Entry }
-import ../rules/joint { Stage, Weighing }
+import ../rules/joint { Reading, Stage, Weighing }
 import ../rules/practice
 import ./carvings { Carvings }
 import ./draft { Draft }
@@ -26,29 +26,24 @@ pub view StagePage(entry: Entry, stage: Stage, edit typed: Draft) {
     <TimerForm id={entry.id} stage={stage} typed={edit @typed.minutes}/>
   }
   if stage == :hold { <Carvings entry={entry}/> }
-  if entry.joint.weighing(stage) is some(weighed) {
-    <FinishedStage
-      key={(weighed.grams, entry.joint.stockpot)}
-      entry={entry}
-      stage={stage}
-      weighed={weighed}
-    />
+  if entry.joint.weighing(stage) is some(weighed) and entry.joint.reading(stage) is some(entered) {
+    <FinishedStage key={entered} entry={entry} entered={entered} weighed={weighed}/>
   } else if not @needs_timer {
     if entry.joint.pace == :practice
         and practice.scale_reading(entry.joint, kitchen.now) is some(shown) {
-      <PracticeScale reading={shown} on.use={@typed = Draft.of(shown.grams, shown.stockpot)}/>
+      <PracticeScale reading={shown} on.use={@typed = Draft.of(shown)}/>
     }
     <WeighingForm entry={entry} stage={stage} typed={edit @typed}/>
   }
   <p class="pencilled">{recipe.pencilled(stage)}</p>
 }
 
-view FinishedStage(entry: Entry, stage: Stage, weighed: Weighing) {
-  var typed = Draft.of(weighed.grams, entry.joint.stockpot)
+view FinishedStage(entry: Entry, entered: Reading, weighed: Weighing) {
+  var typed = Draft.of(entered)
 
   <p class="jotting">
     "Weighed at {locale.moment_time(weighed.at)}."
     if recipe.wait_text(weighed) is some(length) { " The wait was {length}." }
   </p>
-  <WeighingForm entry={entry} stage={stage} typed={edit @typed}/>
+  <WeighingForm entry={entry} stage={entered.stage} typed={edit @typed}/>
 }

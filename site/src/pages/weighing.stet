@@ -3,8 +3,8 @@ import widgets/toasts
 import ../kitchen
 import ../parts/field { Field, Query }
 import ../rules/book { Entry }
-import ../rules/joint { Reading, Refusal, Stage, StillWaiting }
-import ../rules/measures { duration_text }
+import ../rules/joint { Joint, Reading, Refusal, Stage, StillWaiting }
+import ../rules/measures { duration_text, plain_kilos, read_scale, weight_text }
 import ./draft { Draft, query_for }
 import ./recipe
 
@@ -14,7 +14,7 @@ pub view WeighingForm(entry: Entry, stage: Stage, edit typed: Draft) {
   var query: Query? = none
 
   fn save() {
-    reading = @typed.reading(stage)
+    reading = @typed.reading(entry.joint, stage)
     if not @is_over { return await record(entry.id, reading) }
     kitchen.correct(entry.id, reading)
     toasts.show("Corrected.", kind: :success)
@@ -33,7 +33,7 @@ pub view WeighingForm(entry: Entry, stage: Stage, edit typed: Draft) {
   }
 
   <form on.submit={await submit()}>
-    <WeighingFields stage={stage} typed={edit @typed} query={@query}/>
+    <WeighingFields joint={entry.joint} stage={stage} typed={edit @typed} query={@query}/>
     <footer>
       <button class="primary">
         if @is_over { "Correct it" } else { "Write it down" }
@@ -57,15 +57,36 @@ fn record(id: Int, reading: Reading) {
   }
 }
 
-view WeighingFields(stage: Stage, edit typed: Draft, query: Query?) {
+view WeighingFields(joint: Joint, stage: Stage, edit typed: Draft, query: Query?) {
+  live if_sold_out = if @typed.is_in_tray and joint.tray > 0 {
+    "the tray’s {plain_kilos(joint.tray)}"
+  } else {
+    "0"
+  }
+
   <Field
     id="weight"
     label={recipe.weight_label(stage)}
     text={edit @typed.weight}
     query={query}
     after="kg"
-    hint={if stage == :hold { "Only what’s left. Write 0 if you sold out." } else { "" }}
+    hint={
+      if stage == :hold { "Only what’s left. Write {@if_sold_out} if you sold out." } else { "" }
+    }
   />
+  if joint.tray > 0 {
+    <div class="tray">
+      <label>
+        <input type="checkbox" checked={edit @typed.is_in_tray} aria-describedby="tray-sum"/>
+        "In its tray"
+      </label>
+      <p id="tray-sum">
+        if @typed.is_in_tray { {sum_text(@typed.weight, joint.tray)} }
+      </p>
+    </div>
+  } else if joint.weighing(stage)?.is_in_tray == true {
+    <p class="aside">"This was ticked, but the invoice has no tray now, so nothing comes off."</p>
+  }
   if stage == :trim {
     <div class="pair">
       <Field
@@ -86,5 +107,13 @@ view WeighingFields(stage: Stage, edit typed: Draft, query: Query?) {
         hint="What stock bones would cost."
       />
     </div>
+  }
+}
+
+fn sum_text(typed: Str, tray: Int) -> Text {
+  if read_scale(typed) is some(shown) and shown >= tray {
+    "{weight_text(shown)} less {weight_text(tray)} of tray is {weight_text(shown - tray)}"
+  } else {
+    "Write what the scale shows, and {weight_text(tray)} of tray comes off."
   }
 }

@@ -18,11 +18,11 @@ pub type Vat = Int where 0 <= it <= 30
 pub const tie = "\u{a0}"
 
 // Reads kilograms, as in "4.85" or "4,85 kg", or grams that say so, as in "850 g".
-pub fn read_grams(typed: Str) -> Grams? {
+pub fn read_scale(typed: Str) -> ScaleGrams? {
   text = typed.trim().lower_ascii()
-  if without_unit(text, "kg") is some(number) { return Grams.of(try read_fixed(number, 3)) }
-  if without_unit(text, "g") is some(number) { return Grams.of(try read_fixed(number, 0)) }
-  Grams.of(try read_fixed(text, 3))
+  if without_unit(text, "kg") is some(number) { return ScaleGrams.of(try read_fixed(number, 3)) }
+  if without_unit(text, "g") is some(number) { return ScaleGrams.of(try read_fixed(number, 0)) }
+  ScaleGrams.of(try read_fixed(text, 3))
 }
 
 // Reads pounds, as in "78" or "£78.50".
@@ -31,6 +31,7 @@ pub fn read_pence(typed: Str) -> Pence? {
   Pence.of(try read_fixed(text.strip_prefix("£") else text, 2))
 }
 
+pub fn read_grams(typed: Str) -> Grams? { Grams.of(try read_scale(typed)) }
 pub fn read_weight(typed: Str) -> Weight? { Weight.of(try read_grams(typed)) }
 pub fn read_price(typed: Str) -> Price? { Price.of(try read_pence(typed)) }
 pub fn read_minutes(typed: Str) -> Minutes? { Minutes.of(try read_whole(typed, "min")) }
@@ -73,7 +74,10 @@ pub fn weight_text(grams: Int) -> Text {
 pub fn count_text(count: Int, noun: Str) -> Text { count.with_noun(noun).replace(" ", tie) }
 
 // A correction starts from the saved weights as text, so one that she leaves alone mustn't change.
-pub proof fn a_weight_reads_back(grams: Grams) { claim read_grams(plain_kilos(grams)) == grams }
+pub proof fn a_weight_reads_back(grams: ScaleGrams) {
+  claim read_scale(plain_kilos(grams)) == grams
+  claim grams > 50_000 or read_grams(plain_kilos(grams)) == grams
+}
 
 pub fn money_text(pence: Int) -> Text {
   "£{(pence / 100).with_commas()}.{(pence % 100).zero_pad(2)}"

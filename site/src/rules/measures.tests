@@ -50,7 +50,7 @@ test "what the page writes in a field reads back the same" (grams: Grams, pence:
 test "every weight is written to the gram" {
   for grams in 0..1000 {
     expect weight_text(grams) == "{grams}\u{a0}g"
-    for kilos in 1..=50 {
+    for kilos in 1..=60 {
       expect weight_text(kilos * 1000 + grams) == "{kilos}.{grams.zero_pad(3)}\u{a0}kg"
     }
   }
