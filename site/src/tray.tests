@@ -151,6 +151,76 @@ test "only the last weighing may show just the tray, and no tray comes off a car
   expect tab.texts(css(".headline strong, .dish strong")) == ["2 plates", "£11.85"]
 }
 
+test "a query about a ticked weighing says what the scale should show" {
+  tab = trimmed_sirloin("0.800")
+  wait_and_weigh_in_tray(tab, "5.301")
+  expect tab.texts(role(:alert)) == [
+    "Can that be right? It was only 4.500 kg at the weighing before, and a joint can’t gain. "
+      + "Check the tray on the invoice, or turn back and correct that weight. Nothing has been changed.",
+  ]
+  expect tab.is_visible(tied("5.301~kg less 800~g of tray is 4.501~kg"))
+  write_weight(tab, "4.300")
+  wait_and_weigh_in_tray(tab, "4.200")
+
+  wait_and_weigh_in_tray(tab, "0.800")
+  expect tab.has_text(
+    role(:alert),
+    tied("The least that fits is 1~g, which is 801~g with the tray."),
+  )
+  serve(tab, 21, "3.150")
+  write_weight(tab, "1.051")
+  expect tab.has_text(role(:alert), tied("fits is 250~g, which is 1.050~kg with the tray."))
+  tab.click("In its tray")
+  tab.click("Write it down")
+  expect tab.has_text(role(:alert), tied("The most that fits is 250~g. Nothing"))
+}
+
+test "ticks that were forgotten are put right from the latest back" {
+  tab = trimmed_sirloin("0.800")
+  for kilos in ["4.300", "4.200", "3.800"] { wait_and_weigh(tab, kilos) }
+  expect tab.texts(css(".dish strong")) == ["£9.79"]
+  for step, leaf in ["Roast", "Hold", "Rest", "Roast"] {
+    tab.click(leaf)
+    tab.click("In its tray")
+    tab.click("Correct it")
+    expect tab.screen().contains("If that one should be ticked too, tick it first.") == (step == 0)
+  }
+
+  tab.click("Costing")
+  expect tab.texts(css(".dish strong")) == ["£12.53"]
+}
+
+test "a tray that doesn't fit her readings is queried, and the whole invoice stays as it was" {
+  tab = trimmed_sirloin("0.800")
+  for kilos in ["4.300", "4.200"] { wait_and_weigh_in_tray(tab, kilos) }
+  wait_and_weigh(tab, "3.000")
+  before = tab.stored(:unsent, "book")
+  for (kilos, words) in [
+    ("1.201", "from 2.999~kg to 3.000~kg on the Hold page, and a joint can’t gain."),
+    ("4.300", "The scale showed only 4.300~kg on the Roast page, tray and all."),
+  ] {
+    tab.click("Invoice")
+    tab.type("The joint", "Rib")
+    tab.type("Invoice price", "70")
+    correct_tray(tab, kilos)
+    expect tab.has_text(css(".field:has(#tray) .query"), tied(words))
+    expect tab.stored(:unsent, "book") == before
+  }
+}
+
+test "the heaviest joint can be weighed in the heaviest tray" {
+  tab = begin_sirloin("10")
+  write_weight(tab, "60")
+  expect tab.has_text(role(:alert), "up to 50.")
+  tab.click("In its tray")
+  tab.click("Write it down")
+  expect tab.is_visible(tied("50.000~kg of meat"))
+  correct_tray(tab, "9.999")
+  expect tab.has_text(role(:alert), tied("over 50~kg on the Weigh page."))
+  tab.click("Weigh")
+  expect tab.is_visible(tied("60.000~kg less 10.000~kg of tray is 50.000~kg"))
+}
+
 test "the practice joint offers neither a tray nor a tick" {
   tab = open_tab("/")
   tab.type("Tray", "0.800")

@@ -49,24 +49,27 @@ fn Draft.stockpot(self) -> Stockpot {
   Stockpot { grams, pence_per_kilo: read_pence(@worth) else fail worth_query }
 }
 
-pub fn query_for(refusal: Refusal, field: Str = "weight") -> Query {
-  Query { field, words: "{reason(refusal)} Nothing has been changed." }
+// `tray` is what came off the reading that was refused.
+pub fn query_for(refusal: Refusal, field: Str = "weight", tray: Int = 0) -> Query {
+  Query { field, words: "{reason(refusal, tray)} Nothing has been changed." }
 }
 
-fn reason(refusal: Refusal) -> Text {
+fn reason(refusal: Refusal, tray: Int) -> Text {
   match refusal {
-    :no_more_than_tray(tray) =>
-      "The tray alone is {weight_text(tray)}, so with meat in it the scale must show more than that."
+    :no_more_than_tray(grams) =>
+      "The tray alone is {weight_text(grams)}, so with meat in it the scale must show more than that."
     :too_heavy => "Without its tray, a joint can be 50{tie}kg at most."
     :heavier_than_before(grams) => "Can that be right? It was only {weight_text(grams)} at the weighing before, and a joint can’t gain. "
-      + "Look for a tray on the scale, or turn back and correct that weight."
+      + (if tray == 0 { "Look for a tray on the scale" } else { "Check the tray on the invoice" })
+      + ", or turn back and correct that weight."
     :lighter_than_after(grams) =>
       "It was still {weight_text(grams)} at the weighing after, and a joint can’t gain."
+        + if tray == 0 { "" } else { " If that one should be ticked too, tick it first." }
     :more_than_rested(fit) =>
-      "The carvings and what’s left can’t come to more than the rested weight. {advice(fit)}"
-    :no_meat(fit) => "Some meat must be either served or left. {advice(fit)}"
+      "The carvings and what’s left can’t come to more than the rested weight. {advice(fit, tray)}"
+    :no_meat(fit) => "Some meat must be either served or left. {advice(fit, tray)}"
     :not_plate_sized(fit) =>
-      "A plate is from {lightest_plate}{tie}g to {heaviest_plate}{tie}g of meat. {advice(fit)}"
+      "A plate is from {lightest_plate}{tie}g to {heaviest_plate}{tie}g of meat. {advice(fit, tray)}"
     :only_meat =>
       "Some meat must be either served or left. Nothing was left, and nothing else was served."
     :struck_out => "That carving has been struck out."
@@ -94,10 +97,15 @@ fn clash_reason(clash: Clash) -> Text {
   }
 }
 
-fn advice(fit: Fit) -> Text {
+fn advice(fit: Fit, tray: Int) -> Text {
   match fit {
-    :at_most(grams) => "The most that fits is {weight_text(grams)}."
-    :at_least(grams) => "The least that fits is {weight_text(grams)}."
+    :at_most(grams) => "The most that fits is {fit_text(grams, tray)}."
+    :at_least(grams) => "The least that fits is {fit_text(grams, tray)}."
     :no_weight => "There’s no room for this carving at any weight."
   }
+}
+
+fn fit_text(grams: Int, tray: Int) -> Text {
+  if tray == 0 { return weight_text(grams) }
+  "{weight_text(grams)}, which is {weight_text(grams + tray)} with the tray"
 }

@@ -20,12 +20,17 @@ pub view WeighingForm(entry: Entry, stage: Stage, edit typed: Draft) {
     toasts.show("Corrected.", kind: :success)
   }
 
+  // Another tab may have changed the tray since this was drawn.
+  fn tray_taken_off() -> Int {
+    if @typed.is_in_tray and kitchen.open_entry is some(saved) { saved.joint.tray } else { 0 }
+  }
+
   fn submit() {
     @query = none
     await save() catch problem {
       @query = match problem {
         Query(asked) => asked
-        Refusal(refusal) => query_for(refusal)
+        Refusal(refusal) => query_for(refusal, tray: tray_taken_off())
       }
     }
 
