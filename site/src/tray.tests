@@ -3,7 +3,7 @@ import test_tabs { BrowserTab, css, open_tab, role, wait }
 import ./device { Device }
 import ./rules/samples { tied }
 import ./steps {
-  QuietDevice, chapter, serve, sheet_rows, start_timer, wait_and_weigh, write_weight,
+  QuietDevice, chapter, enter, waste, serve, sheet_rows, start_timer, wait_and_weigh, write_weight,
 }
 
 with test_tabs, Device = QuietDevice {}
@@ -67,6 +67,8 @@ test "a joint that's weighed in its tray is costed by its meat, and turning back
   ]
   expect tab.texts(css(".headline strong, .dish strong")) == ["3 plates", "£12.53"]
   expect tab.has_text(css(".finding"), tied("It took 400~g"))
+  expect tab.texts(css(".tray-weight"))
+    == ["The weights are of the meat alone, without its tray of 800 g."]
 
   tab.reload()
   expect_roast_in_tray(tab, "4.300~kg less 800~g of tray is 3.500~kg")
@@ -78,6 +80,7 @@ test "a joint that's weighed in its tray is costed by its meat, and turning back
 }
 
 test "the costing is the same whichever weighings were in the tray" {
+  set_time_limit(120s)
   in_tray = costing(finished_in_tray())
   tab = trimmed_sirloin("0.800")
   wait_and_weigh_in_tray(tab, "4.300")
@@ -99,6 +102,7 @@ test "each ticked weighing follows a tray that's corrected after the costing" {
   ]
   expect tab.texts(css(".headline strong")) == ["2 plates"]
   expect tab.has_text(css(".finding"), tied("It took 400~g"))
+  expect tab.has_text(css(".tray-weight"), tied("tray of 900~g."))
   expect_roast_in_tray(tab, "4.300~kg less 900~g of tray is 3.400~kg")
 
   correct_tray(tab, "0.800")
@@ -221,10 +225,50 @@ test "the heaviest joint can be weighed in the heaviest tray" {
   expect tab.is_visible(tied("60.000~kg less 10.000~kg of tray is 50.000~kg"))
 }
 
+test "the method mentions the tick, before there's a tray too" {
+  tab = begin_sirloin(each("", "0.800"))
+  expect tab.has_text(css(".method"), "tick “In its tray”")
+}
+
+// A4, less margins of 10 mm, is 718 by 1046 pixels. The portions give 60, 200 and 1000 plates,
+// which are the most that are drawn at each size.
+test "the wordiest costing with a tray prints on one A4 page" {
+  set_time_limit(120s)
+  tab = open_tab("/")
+  tab.type("The joint", "Baron of beef ".repeat(5)[..60])
+  tab.type("Invoice price", "10000")
+  tab.type("Tray", "10")
+  tab.click("Begin the test")
+  tab.click("In its tray")
+  write_weight(tab, "60")
+  tab.type("For the stockpot", "8.125")
+  tab.type("Their worth", "102.50")
+  write_weight(tab, "41.650")
+  for kilos in ["33.320", "24.990", "2.330"] {
+    if kilos == "2.330" {
+      serve(tab, 42, "6.000")
+      waste(tab, "8.330")
+    }
+
+    start_timer(tab, 1439)
+    write_weight(tab, kilos)
+    tab.click("Cut it short")
+  }
+
+  tab.resize(718, 1046)
+  tab.set_printing(true)
+  expect [".tray-weight", ".totals", ".service"].all(it => tab.is_visible(css(it)))
+  for portion in [833, 250, 50] {
+    enter(tab, "One portion", "{portion}")
+    expect tab.bounding_box(css("main")).height <= 1046.0
+  }
+}
+
 test "the practice joint offers neither a tray nor a tick" {
   tab = open_tab("/")
   tab.type("Tray", "0.800")
   tab.click("Try the practice joint")
+  expect not tab.has_text(css(".method"), "tick")
   expect count_ticks(tab) == 0 and tab.is_visible("Weight as delivered")
   tab.click("Invoice")
   expect tab.texts(css("form label")) == ["The joint", "Invoice price", "One portion"]

@@ -55,11 +55,16 @@ pub table culprit(step: costing.Step) -> Str {
   :carve => "Carving"
 }
 
-pub fn method(stage: Stage) -> List<Text> {
+// A scale that was zeroed has taken the tray off already, so she mustn't do both.
+const tick_advice =
+  " Or put the tray’s weight on the invoice, start from an empty scale and tick “In its tray”."
+
+pub fn method(stage: Stage, pace: Pace) -> List<Text> {
   match stage {
     :weigh => [
       "Take the joint out of its wrapping, and pat it dry.",
-      "Set a clean tray on the scale and bring it to zero. Do the same at every weighing.",
+      "Set a clean tray on the scale and bring it to zero. Do the same at every weighing."
+        + if pace == :practice { "" } else { tick_advice },
       "Weigh the joint whole, fat, bone and all. Believe the scale, whatever the label says.",
     ]
     :trim => [

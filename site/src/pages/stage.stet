@@ -18,7 +18,7 @@ pub view StagePage(entry: Entry, stage: Stage, edit typed: Draft) {
     <h2 class="chapter">{recipe.heading(stage)}</h2>
   </header>
   <ol class="method">
-    for step in recipe.method(stage) { <li>{step}</li> }
+    for step in recipe.method(stage, entry.joint.pace) { <li>{step}</li> }
   </ol>
   if entry.joint.stage() == stage and entry.joint.timer is some(wait) {
     <Countdown id={entry.id} stage={stage} wait={wait}/>
