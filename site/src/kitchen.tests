@@ -210,6 +210,50 @@ test "a last weighing is refused if another tab carves while she's being asked" 
   expect tab.texts(css(".digits")) == ["3:00:00"]
 }
 
+fn set_tray(tab: BrowserTab, kilos: Str) {
+  tab.click("Invoice")
+  enter(tab, "Tray", kilos)
+  tab.click(css(".ribbon"))
+}
+
+test "a ticked weighing goes by the tray that another tab saved while she was being asked" {
+  tab = trimmed_topside()
+  set_tray(tab, "0.800")
+  steps.start_timer(tab, 90)
+  tab.click("In its tray")
+  write_weight(tab, "4.300")
+  while_frozen(tab, other => set_tray(other, "0.900"))
+  tab.click("Cut it short")
+  tab.click("Roast")
+  expect tab.is_visible(tied("4.300~kg less 900~g of tray is 3.400~kg"))
+  expect tab.is_visible(tied("3.400~kg of meat"))
+}
+
+test "the reading that's offered goes by a tray that this tab had missed" {
+  tab = rested_sirloin()
+  set_tray(tab, "0.800")
+  serve(tab, 21, "3.150")
+  steps.start_timer(tab, 180)
+  tab.click("In its tray")
+  while_frozen(tab, other => set_tray(other, "0.700"))
+  write_weight(tab, "1.000")
+  expect tab.has_text(role(:alert), tied("fits is 250~g, which is 950~g with the tray."))
+}
+
+test "a form follows another tab's tick, so sending it doesn't undo that" {
+  first = trimmed_topside()
+  set_tray(first, "0.800")
+  second = open_tab("/")
+  second.click(css(".ribbon"))
+  for tab in [first, second] { tab.click("Trim") }
+  second.click("In its tray")
+  second.type("Weight once trimmed", "5.200")
+  for tab in [second, first] { tab.click("Correct it") }
+  for tab in [first, second] {
+    expect tab.is_checked("In its tray") and tab.value("Weight once trimmed") == "5.200"
+  }
+}
+
 test "a saved book that can't be read is reported, and a new test still works" {
   tab = begin_topside()
   tab.store(:unsent, "book", "not a book")

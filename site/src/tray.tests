@@ -212,6 +212,33 @@ test "a tray that doesn't fit her readings is queried, and the whole invoice sta
   }
 }
 
+test "ticks outlast a cleared tray, even through a correction" {
+  tab = finished_in_tray()
+  before = costing(tab)
+  correct_tray(tab, "")
+  tab.reload()
+  expect tab.texts(css(".dish strong, .tray-weight")) == ["£9.79"]
+  tab.click("Roast")
+  expect tab.value("Weight out of the oven") == "4.300" and count_ticks(tab) == 0
+  expect tab.is_visible("This was ticked, but the invoice has no tray now, so nothing comes off.")
+  tab.click("Correct it")
+  correct_tray(tab, "0.800")
+  expect costing(tab) == before
+}
+
+test "a half-filled page keeps its tick, which counts only if it's on the page when it's sent" {
+  (tray, meat) = each(("0.900", "4.900~kg of meat"), ("", "5.800~kg of meat"))
+  tab = begin_sirloin("0.800")
+  tab.click("In its tray")
+  tab.type("Weight as delivered", "5.800")
+  tab.reload()
+  correct_tray(tab, tray)
+  tab.click("Weigh")
+  tab.click("Write it down")
+  correct_tray(tab, "0.900")
+  expect tab.is_visible(tied(meat))
+}
+
 test "the heaviest joint can be weighed in the heaviest tray" {
   tab = begin_sirloin("10")
   write_weight(tab, "60")
