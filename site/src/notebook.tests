@@ -16,10 +16,15 @@ const stages: List<Text> = ["Weigh", "Trim", "Roast", "Rest", "Hold"]
 // Waste has no plates.
 data Slice { plates: Int, grams: Int }
 
+// What the scale showed, and whether the tray was on it.
+data Shown { grams: Int, is_ticked: Bool }
+
 data Notebook {
   paid: Int = 6000,
   portion: Int = 200,
   weights: List<Int> = [],
+  tray: Int = 0,
+  shown: List<Shown> = [],
   slices: List<Slice> = [],
   kept: Int = 0,
   worth: Int = 0,
@@ -33,6 +38,7 @@ data Notebook {
 
 fn Notebook.makes_sense(self) -> Bool {
   if @weights != @weights.sorted().reversed() { return false }
+  if @weights.any(it => it < 0) or @weights[..min(@weights.size, 4)].has(0) { return false }
   if @slices.any(it => it.plates > 0 and not (it.plates * 50 <= it.grams <= it.plates * 1000)) {
     return false
   }
@@ -44,6 +50,10 @@ fn Notebook.makes_sense(self) -> Bool {
 
   [delivered, trimmed, ..] = @weights else return true
   trimmed + @kept <= delivered and @worth * delivered <= @paid * 1000
+}
+
+fn Notebook.take_off_tray(edit self) {
+  @weights = @shown.map(it => if it.is_ticked { it.grams - @tray } else { it.grams })
 }
 
 fn Notebook.credit(self) -> Int { @kept * @worth / 1000 }
@@ -123,6 +133,70 @@ test "the page agrees with a notebook, whatever is carved before the last weighi
   chef.correct_weight()
   chef.check_service()
   chef.check_costing()
+}
+
+test "the page agrees with a notebook, whatever becomes of the tray and the ticks" {
+  set_time_limit(120s)
+  var chef = Chef { tab: begin_topside(), notes: Notebook {}, dice: random.new(each(0..6)) }
+  for stage in 0..5 {
+    chef.correct_tray()
+    if stage == 4 { chef.carve_something() }
+    if stage >= 2 { chef.set_timer() }
+    chef.weigh_with_tray()
+    chef.correct_tick()
+  }
+
+  for _ in 0..2 { chef.correct_tray() }
+  chef.check_readings()
+  chef.check_costing()
+}
+
+fn Chef.correct_tray(edit self) {
+  var wanted = copy @notes
+  wanted.tray = if @dice.below(5) == 0 { 0 } else { @dice.below(2500) }
+  wanted.take_off_tray()
+  @tab.click("Invoice")
+  @tab.type("Tray", if wanted.tray == 0 { "" } else { "{wanted.tray} g" })
+  @send_correction(wanted)
+  @check_page()
+}
+
+// The joint loses up to a fifth of what's there, and is usually in its tray if it has one.
+fn Chef.weigh_with_tray(edit self) {
+  if @notes.minutes_left.take() is some(left) { @go_away(left) }
+  before = (@notes.weights.last() else 9000) - @notes.served() - @notes.wasted()
+  meat = before - @dice.below(before / 5 + 1)
+  is_ticked = @notes.tray > 0 and @dice.below(3) > 0
+  grams = if is_ticked { meat + @notes.tray } else { meat }
+  if is_ticked { @tab.click("In its tray") }
+  write_weight(@tab, "{grams} g")
+  @notes.shown.push(Shown { grams, is_ticked })
+  @notes.take_off_tray()
+  @check_page()
+}
+
+fn Chef.correct_tick(edit self) {
+  var wanted = copy @notes
+  stage = @dice.below(wanted.shown.size)
+  @tab.click(stages[stage])
+  if wanted.tray > 0 {
+    @tab.click("In its tray")
+    wanted.shown[stage].is_ticked = not wanted.shown[stage].is_ticked
+  }
+
+  wanted.take_off_tray()
+  @send_correction(wanted)
+  @check_page()
+}
+
+fn Chef.check_readings(self) {
+  for stage, shown in @notes.shown {
+    @tab.click(stages[stage])
+    expect @tab.value(css("#weight")) == (F64(shown.grams) / 1000.0).to_fixed(3)
+    if @notes.tray > 0 { expect @tab.is_checked("In its tray") == shown.is_ticked }
+  }
+
+  @tab.click("Costing")
 }
 
 // She often tries all that's unaccounted for, or a gram more.
