@@ -3,11 +3,20 @@ import json { Json }
 import ../parts/field { Query }
 import ../rules/carving { Fit, heaviest_plate, lightest_plate }
 import ../rules/joint { Clash, Joint, Reading, Refusal, Stage, Stockpot }
-import ../rules/measures { Grams, plain_kilos, plain_pounds, read_grams, read_pence, read_scale, tie, weight_text }
+import ../rules/measures {
+  Grams, plain_kilos, plain_pounds, read_grams, read_pence, read_scale, tie, weight_text,
+}
 import ../rules/practice { usual_minutes }
 import ./recipe
 
-pub data Draft { weight: Text = "", is_in_tray: Bool = false, kept: Text = "", worth: Text = "", minutes: Text = "" }
+pub data Draft {
+  weight: Text = "",
+  is_in_tray: Bool = false,
+  kept: Text = "",
+  worth: Text = "",
+  minutes: Text = "",
+}
+
 pub Draft is Json
 
 const weight_query = Query {
@@ -29,7 +38,11 @@ pub fn Draft.of(reading: Reading) -> Draft {
   weighed = Draft { weight: plain_kilos(reading.grams), is_in_tray: reading.is_in_tray }
   stockpot = reading.stockpot
   if stockpot.grams == 0 { return weighed }
-  Draft { ..weighed, kept: plain_kilos(stockpot.grams), worth: plain_pounds(stockpot.pence_per_kilo) }
+  Draft {
+    ..weighed,
+    kept: plain_kilos(stockpot.grams),
+    worth: plain_pounds(stockpot.pence_per_kilo),
+  }
 }
 
 pub fn Draft.reading(self, joint: Joint, stage: Stage) -> Reading {
@@ -39,7 +52,12 @@ pub fn Draft.reading(self, joint: Joint, stage: Stage) -> Reading {
   grams = read_scale(@weight) else fail weight_query
   if grams == 0 and stage != :hold { fail weight_query }
   if Grams.of(grams) is none and not is_in_tray { fail weight_query }
-  Reading { stage, grams, is_in_tray, stockpot: if stage == :trim { @stockpot() } else { Stockpot {} } }
+  Reading {
+    stage,
+    grams,
+    is_in_tray,
+    stockpot: if stage == :trim { @stockpot() } else { Stockpot {} },
+  }
 }
 
 fn Draft.stockpot(self) -> Stockpot {
@@ -56,20 +74,19 @@ pub fn query_for(refusal: Refusal, field: Str = "weight", tray: Int = 0) -> Quer
 
 fn reason(refusal: Refusal, tray: Int) -> Text {
   match refusal {
-    :no_more_than_tray(grams) =>
-      "The tray alone is {weight_text(grams)}, so with meat in it the scale must show more than that."
+    :no_more_than_tray(grams) => "The tray alone is {weight_text(grams)}, so with meat in it the scale must show more than that."
     :too_heavy => "Without its tray, a joint can be 50{tie}kg at most."
     :heavier_than_before(grams) => "Can that be right? It was only {weight_text(grams)} at the weighing before, and a joint can’t gain. "
       + (if tray == 0 { "Look for a tray on the scale" } else { "Check the tray on the invoice" })
       + ", or turn back and correct that weight."
-    :lighter_than_after(grams) =>
-      "It was still {weight_text(grams)} at the weighing after, and a joint can’t gain."
-        + if tray == 0 { "" } else { " If that one should be ticked too, tick it first." }
+    :lighter_than_after(
+      grams
+    ) => "It was still {weight_text(grams)} at the weighing after, and a joint can’t gain."
+      + if tray == 0 { "" } else { " If that one should be ticked too, tick it first." }
     :more_than_rested(fit) =>
       "The carvings and what’s left can’t come to more than the rested weight. {advice(fit, tray)}"
     :no_meat(fit) => "Some meat must be either served or left. {advice(fit, tray)}"
-    :not_plate_sized(fit) =>
-      "A plate is from {lightest_plate}{tie}g to {heaviest_plate}{tie}g of meat. {advice(fit, tray)}"
+    :not_plate_sized(fit) => "A plate is from {lightest_plate}{tie}g to {heaviest_plate}{tie}g of meat. {advice(fit, tray)}"
     :only_meat =>
       "Some meat must be either served or left. Nothing was left, and nothing else was served."
     :struck_out => "That carving has been struck out."
@@ -85,12 +102,14 @@ fn clash_reason(clash: Clash) -> Text {
   match clash {
     :fills_reading(stage, shown) =>
       "The scale showed only {weight_text(shown)} on the {recipe.title(stage)} page, tray and all."
-    :too_heavy(stage) => "That would put the joint over 50{tie}kg on the {recipe.title(stage)} page."
+    :too_heavy(stage) =>
+      "That would put the joint over 50{tie}kg on the {recipe.title(stage)} page."
     :gain(stage, before, after) =>
       "That would take the joint from {weight_text(before)} to {weight_text(after)} on the "
         + "{recipe.title(stage)} page, and a joint can’t gain. Check your readings and ticks."
     :too_little_trimmed => "That would mean less was trimmed off than was kept for the stockpot."
-    :dear_trimmings => "That tray would make the trimmings dearer by the kilo than the joint itself."
+    :dear_trimmings =>
+      "That tray would make the trimmings dearer by the kilo than the joint itself."
     :more_than_rested => "The carvings and what’s left would come to more than the rested weight."
     :no_meat => "Some meat must be either served or left, and that would leave none."
     :practice_joint => "The practice joint has no tray."

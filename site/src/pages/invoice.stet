@@ -4,7 +4,9 @@ import widgets/toasts
 import ../kitchen
 import ../parts/field { Field, Query }
 import ../rules/book { Entry }
-import ../rules/measures { Portion, Price, Tray, plain_kilos, plain_pounds, read_portion, read_price, read_tray, tie }
+import ../rules/measures {
+  Portion, Price, Tray, plain_kilos, plain_pounds, read_portion, read_price, read_tray, tie,
+}
 import ../rules/pricing { Terms }
 import ./draft { query_for }
 
@@ -67,8 +69,11 @@ pub view InvoicePage(entry: Entry) {
   var objection: Query? = none
 
   fn correct(invoice: Invoice) {
-    kitchen.correct_invoice(entry.id, invoice.name, invoice.paid, invoice.portion, invoice.tray) catch refusal {
-      @objection = query_for(refusal, field: if refusal is :wrong_tray(_) { "tray" } else { "paid" })
+    kitchen.correct_invoice(
+      entry.id, invoice.name, invoice.paid, invoice.portion, invoice.tray,
+    ) catch refusal {
+      @objection =
+        query_for(refusal, field: if refusal is :wrong_tray(_) { "tray" } else { "paid" })
       return
     }
 

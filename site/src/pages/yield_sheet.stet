@@ -41,7 +41,9 @@ pub view YieldSheet(entry: Entry) {
     }
     <data_table.Table table={@table} label="Yield sheet"/>
     if entry.joint.tray > 0 and entry.joint.weighings.any(it => it.is_in_tray) {
-      <p class="tray-weight">"The weights are of the meat alone, without its tray of {weight_text(entry.joint.tray)}."</p>
+      <p class="tray-weight">
+        "The weights are of the meat alone, without its tray of {weight_text(entry.joint.tray)}."
+      </p>
     }
     if totals_text(entry.joint) is some(totals) { <p class="totals">{totals}</p> }
     if @lines.last() is some(last) and last.portion_cost is some(cost) {

@@ -206,6 +206,31 @@ pub proof fn the_last_line_is_the_servable_meat(joint: Joint, portion: Portion) 
     and (last.step == :hold or last.grams_lost == joint.waste_grams())
 }
 
+// What the scale showed at a stage, less the tray if she ticked it.
+spec fn meat_entered(joint: Joint, stage: Stage) -> Int? {
+  entered = try joint.reading(stage)
+  if entered.is_in_tray { entered.grams - joint.tray } else { entered.grams }
+}
+
+// The same joint gets the same costing, whatever its tray and whichever weighings were in it. The
+// other may have no tray at all.
+pub proof fn a_tray_is_never_costed(one: Joint, other: Joint, portion: Portion) {
+  require one.paid == other.paid and one.stockpot == other.stockpot
+  require one.carvings == other.carvings
+  require every stage: Stage { meat_entered(one, stage) == meat_entered(other, stage) }
+
+  claim lines(one, portion) == lines(other, portion)
+  claim account(one) == account(other) and service(one) == service(other)
+  claim one.most_left() == other.most_left()
+}
+
+// With no tray, a joint is costed at just what she typed, whatever ticks it has kept.
+pub proof fn no_tray_takes_nothing_off(joint: Joint, stage: Stage) {
+  require joint.tray == 0
+
+  claim joint.weighing(stage)?.grams == joint.reading(stage)?.grams
+}
+
 // The sheet gives the yield after each step, and it never looks better than it did before.
 pub proof fn the_yield_never_rises(joint: Joint, portion: Portion, steps: Int) {
   require 0 <= steps < lines(joint, portion).size
