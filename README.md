@@ -30,6 +30,8 @@ It's written in Stet, whose pages are experimental, and has been tried only in C
   was edited by hand may not be caught.
 - **The page from before carvings can't keep them.** If it's still open in a tab and saves, it drops
   them, and it takes a book with a last weighing of 0 for a damaged one. Reload any such tab.
+- **The page from before trays can't keep them.** If it's still open in a tab and saves, every cost
+  stays right, but the trays and ticks are dropped, and each reading becomes the meat's own weight.
 - **There's no backup to download.** The printed sheet is the kitchen's lasting record.
 
 ## The tray
@@ -128,10 +130,18 @@ These hold for every input to the rules in site/src/rules, to `wait_text`, which
 - **Only your entries move the money.** The price changes only when it's corrected, and the stockpot
   only when the trim is written down or corrected.
 - **A joint never gains weight.** A heavier weighing is refused, and a refusal changes nothing,
-  including the timer. A weighing that's in turn, no heavier and within the limits of the stockpot
-  and the carvings is always taken.
+  including the timer. A weighing that's in turn, no heavier and within the limits of a joint's
+  weight, the stockpot and the carvings is always taken.
 - **A correction is taken just when it fits** between the other weights and within those limits. It
   leaves the other entries and the timer alone.
+- **A tray is never costed as meat.** A ticked weighing is judged and recorded as its reading less
+  the tray, which must leave some meat unless it's the last. Two joints that differ only in their
+  trays, and in which weighings were in them, get the same weights, plates and costs. With no tray,
+  a weighing counts as just what was typed. That an older book keeps its figures is only tested.
+- **A tray is added, corrected or cleared just when her readings would still keep every rule,** at
+  the price that's sent with it. Every reading and tick is kept, and no unticked weight, carving,
+  trimming or timer changes. A refusal changes neither the tray nor the price. The practice joint
+  never has a tray.
 - **Every gram of the rested joint is in one place:** served, waste, left or taken by the cupboard.
   None of those is below nothing, and some meat is always served or left.
 - **The cupboard is never blamed for what was carved.** Moving weight between served, waste and left
@@ -139,7 +149,8 @@ These hold for every input to the rules in site/src/rules, to `wait_text`, which
 - **A carving is added, corrected or struck out just when the rules allow.** Taken or refused, that
   changes no other carving, no weighing, no timer and no money, and nothing else changes a carving.
   A weight that's offered in its place, or in place of a weighing that the carvings rule out, is the
-  nearest that keeps the carving rules. If she's told that no weight fits, none does.
+  nearest weight of meat that keeps the carving rules. If she's told that no weight fits, none
+  does.
 - **The average plate** is rounded down to a gram, and its cost is the one that the costing gives at
   that portion.
 - **The practice scale's last reading is never refused for its weight,** however the joint is carved.
@@ -191,7 +202,10 @@ a yes. What the question says is only tested.
 - What the page shows: its costs, weights, plates, waits and drawings are read back against sums
   worked by hand. Ten random sessions, with corrections, refusals, minutes added and taken off, and a
   closed page, are also compared with a plain notebook's sums, in site/src/notebook.tests.
-  So are six that add, correct and strike out carvings, before the last weighing and after it.
+  So are six that add, correct and strike out carvings, before the last weighing and after it, and
+  six that change the tray and the ticks.
+- The sum under a tick, the reading that a query offers with the tray on, when the tick is offered,
+  what becomes of one that's out of sight, and the tray's line on the sheet.
 - That each page takes its figures from the right step, and how much at most is said to be left.
 - That the costing fits one A4 page, by its height in Chromium's print styles with margins of 10 mm.
 - The practice mark, on every page at every stage, on the screen and with the print styles.
