@@ -148,7 +148,7 @@ test "only the last weighing may show just the tray, and no tray comes off a car
 
   wait_and_weigh_in_tray(tab, "0.799")
   expect tab.has_text(role(:alert), tied("The tray alone is 800~g"))
-  expect tab.is_visible("Only what’s left. Write the tray’s 0.800 if you sold out.")
+  expect tab.is_visible("Only what’s left. Weigh the empty tray if you sold out.")
   write_weight(tab, "0.800")
   expect tab.is_visible(tied("In all: 3.150~kg served, no waste and nothing left."))
   expect sheet_rows(tab).last() == "Held | 3.150 kg | 250 g | 63% | 19 | £3.16"

@@ -64,9 +64,9 @@ fn record(id: Int, reading: Reading) {
 
 view WeighingFields(joint: Joint, stage: Stage, edit typed: Draft, query: Query?) {
   live if_sold_out = if @typed.is_in_tray and joint.tray > 0 {
-    "the tray’s {plain_kilos(joint.tray)}"
+    "Weigh the empty tray"
   } else {
-    "0"
+    "Write 0"
   }
 
   <Field
@@ -75,9 +75,7 @@ view WeighingFields(joint: Joint, stage: Stage, edit typed: Draft, query: Query?
     text={edit @typed.weight}
     query={query}
     after="kg"
-    hint={
-      if stage == :hold { "Only what’s left. Write {@if_sold_out} if you sold out." } else { "" }
-    }
+    hint={if stage == :hold { "Only what’s left. {@if_sold_out} if you sold out." } else { "" }}
   />
   if joint.tray > 0 {
     <div class="tray">
