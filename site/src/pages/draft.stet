@@ -74,15 +74,16 @@ pub fn query_for(refusal: Refusal, field: Str = "weight", tray: Int = 0) -> Quer
 
 fn reason(refusal: Refusal, tray: Int) -> Text {
   match refusal {
-    :no_more_than_tray(grams) => "The tray alone is {weight_text(grams)}, so with meat in it the scale must show more than that."
+    :no_more_than_tray(grams) =>
+      "The tray alone is {weight_text(grams)}, so with meat in it the scale must show more."
     :too_heavy => "Without its tray, a joint can be 50{tie}kg at most."
     :heavier_than_before(grams) => "Can that be right? It was only {weight_text(grams)} at the weighing before, and a joint can’t gain. "
       + (if tray == 0 { "Look for a tray on the scale" } else { "Check the tray on the invoice" })
       + ", or turn back and correct that weight."
-    :lighter_than_after(
-      grams
-    ) => "It was still {weight_text(grams)} at the weighing after, and a joint can’t gain."
-      + if tray == 0 { "" } else { " If that one should be ticked too, tick it first." }
+    :lighter_than_after(grams) => {
+      order = if tray == 0 { "" } else { " If that one should be ticked too, tick it first." }
+      "It was still {weight_text(grams)} at the weighing after, and a joint can’t gain.{order}"
+    }
     :more_than_rested(fit) =>
       "The carvings and what’s left can’t come to more than the rested weight. {advice(fit, tray)}"
     :no_meat(fit) => "Some meat must be either served or left. {advice(fit, tray)}"
