@@ -120,8 +120,9 @@ A finished wait reads "2 hr in all, on a timer of 1 hr 40 min", on its own page 
 
 ## What's proved
 
-These hold for every input to the rules in site/src/rules, to `wait_text`, which words a wait, and to
-`summarise`, which makes a row of the list of joints.
+These are proved of the rules behind the page, for every input. That the page hands those rules what
+she typed and ticked, and shows and saves their answers, is only tested. That goes for the figures
+on the sheet and in the list of joints, and for the word "Provisional" on the costing.
 
 - **The money adds up.** The meat's share and the stockpot's credit always come to what was paid,
   and the meat is never free. The stockpot gets no more than was trimmed off, at no more by the
@@ -134,10 +135,10 @@ These hold for every input to the rules in site/src/rules, to `wait_text`, which
   weight, the stockpot and the carvings is always taken.
 - **A correction is taken just when it fits** between the other weights and within those limits. It
   leaves the other entries and the timer alone.
-- **A tray is never costed as meat.** A ticked weighing is judged and recorded as its reading less
-  the tray, which must leave some meat unless it's the last. Two joints that differ only in their
-  trays, and in which weighings were in them, get the same weights, plates and costs. With no tray,
-  a weighing counts as just what was typed. That an older book keeps its figures is only tested.
+- **A tray is never costed as meat, if it's on the invoice and the weighing is ticked.** That
+  weighing counts as its reading less the tray, which must leave some meat unless it's the last. So
+  the same meat gets the same weights, plates and costs, in a tray or out of it. With no tray or no
+  tick, the whole reading counts as meat. That an older book keeps its figures is only tested.
 - **A tray is added, corrected or cleared just when her readings would still keep every rule,** at
   the price that's sent with it. Every reading and tick is kept, and no unticked weight, carving,
   trimming or timer changes. A refusal changes neither the tray nor the price. The practice joint
@@ -148,18 +149,17 @@ These hold for every input to the rules in site/src/rules, to `wait_text`, which
   changes neither the grams nor the plates that it took. The last step is always served + left.
 - **A carving is added, corrected or struck out just when the rules allow.** Taken or refused, that
   changes no other carving, no weighing, no timer and no money, and nothing else changes a carving.
-  A weight that's offered in its place, or in place of a weighing that the carvings rule out, is the
-  nearest weight of meat that keeps the carving rules. If she's told that no weight fits, none
-  does.
+- **When the carving rules refuse a weight, the one that's offered is the nearest that keeps them.**
+  If she's told that no weight fits, none does. Adding the tray to that offer is only tested.
 - **The average plate** is rounded down to a gram, and its cost is the one that the costing gives at
   that portion.
 - **The practice scale's last reading is never refused for its weight,** however the joint is carved.
-- **A timer is due when it should be.** That's its minutes after it starts, with a practice hour in
-  ten seconds. Added minutes count in full, from the bell or, if that has rung, from the press. A
-  timer can be taken back just while the clock is in its first minute. None of these changes
-  anything else, or touches the timer of another stage than the one named.
-- **Taking minutes off undoes exactly one press,** the latest that stands, just while the clock is in
-  that press's first minute. The timer is then the very one that the press found, and nothing else
+- **A timer runs for the minutes that were set,** with a practice hour in ten seconds. Added minutes
+  count in full, from the bell or, if that has rung, from the press. A timer can be taken back in
+  its first minute, and at no other time. Starting, adding and taking back change only that stage's
+  timer.
+- **Taking minutes off undoes exactly one press** of "Add 10 minutes": the latest that stands, and
+  only in the minute after it. The timer goes back to how it was before that press, and nothing else
   changes. A timer never has fewer minutes, or an earlier bell, than it was first set for.
 - **A joint is listed as practice just if it is,** whatever its name. It's "Final" just if it's real,
   finished and not provisional. The marks on its pages and its sheet are only tested.
@@ -171,12 +171,13 @@ These hold for every input to the rules in site/src/rules, to `wait_text`, which
 - **Every gram and every plate is counted.** Each one that's lost is put down to the step that took
   it. The yield is right to the nearest percent, and never rises. A portion's cost never falls from
   one step to the next, except at a trim that earns a credit.
-- **The menu price is the lowest that meets the margin** on the plate's cost as it's shown. Selling
-  every plate at that price makes the margin on what was really spent, less the credit. What any
-  other price makes is its true margin, rounded down to a tenth of a percent. Trying one term, such
-  as the VAT, leaves the others alone.
-- **Work on one joint disturbs no other,** whether it's begun, changed or torn out. Of those, only
-  tearing out takes away a joint, a weighing or a provisional mark.
+- **The menu price is the lowest that meets the margin** on the plate's cost as it's shown. If
+  every plate that the costing counts is sold at that price, she makes the margin on what was really
+  spent, less the credit. Those are plates of her stated portion, whatever size really went out.
+  The margin that's given for any other price is the true one, rounded down to a tenth of a percent.
+  Changing one term, such as the VAT, leaves the others alone.
+- **Beginning, changing or tearing out one joint disturbs no other.** Only tearing out takes away a
+  joint, a weighing or a provisional mark. Replacing the practice joint tears out the old one.
 - **A weight reads back unchanged** from the text that's put in its field.
 
 Two more are proved of every handler, on Stet's experimental model of a page. A joint is torn out
@@ -185,8 +186,9 @@ a yes. What the question says is only tested.
 
 ## Where the proofs stop
 
-- They don't cover what a view draws, or what kitchen.stet passes to the rules and saves. That file
-  could also save a whole new book, which would go around the claims about the old one.
+- They cover site/src/rules, the first figure of a wait in `wait_text`, and a listed joint's state
+  in `summarise`. kitchen.stet, which calls the rules and saves the book, could save a whole new one,
+  and that would go around the claims about the old one.
 - Time is whatever the device's clock says.
 - A saved book is checked at run time, as it's read, for the limits on weights and money, the order
   of the weights, the stockpot's limits and the carving rules. Its timers and ids are taken on trust,
