@@ -70,6 +70,13 @@ pub fn rested_sirloin() -> BrowserTab {
   tab
 }
 
+// Its menu price is £12.53.
+pub fn finished_sirloin() -> BrowserTab {
+  tab = rested_sirloin()
+  wait_and_weigh(tab, "3.000")
+  tab
+}
+
 pub fn serve(tab: BrowserTab, plates: Int, kilos: Str) {
   tab.click("Served")
   tab.type("Plates", "{plates}")
