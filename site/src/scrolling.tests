@@ -1,7 +1,7 @@
 // Scrolling changes nothing, wherever it starts.
 import test_tabs { BrowserTab, css, open_blank_tab, role }
 import ./device { Device }
-import ./steps { QuietDevice, finished_sirloin }
+import ./steps { QuietDevice, enter, finished_sirloin, rested_sirloin, serve, wait_and_weigh }
 
 with test_tabs, Device = QuietDevice {}
 
@@ -43,4 +43,45 @@ test "a swipe that starts on the margin scrolls the page, and the price stays" {
   tab.reload()
   tab.click("Title page")
   expect tab.has_text(css("tbody"), "£12.53")
+}
+
+test "scrolling by the wheel or the keys leaves the price alone, with the focus on any term" {
+  set_time_limit(120s)
+  tab = finished_sirloin()
+  before = (tab.stored(:unsent, "book"), tab.screen())
+  labels = tab.texts(css(".left label"))
+  expect labels.has("Target margin")
+  for label in labels {
+    for key in ["down", "pagedown"] { tab.press_in(label, key) }
+    tab.scroll_by(label, 0.0, 100.0)
+    expect (tab.stored(:unsent, "book"), tab.screen()) == before
+  }
+}
+
+// The controls are found on the page, so one that's added later is tried too.
+test "no swipe, from any control on any kind of page, changes what's saved or shown" {
+  set_time_limit(240s)
+  other = rested_sirloin()
+  serve(other, 2, "0.300")
+  wait_and_weigh(other, "3.000")
+  other.click("Invoice")
+  enter(other, "Tray", "0.800")
+  tab = on_touch_screen(other, 390)
+
+  for leaf in ["Costing", "Invoice", "Trim", "Hold", "Title page"] {
+    tab.click(leaf)
+    before = (tab.stored(:unsent, "book"), tab.screen())
+    page = tab.bounding_box(css("main"))
+    for box in tab.bounding_boxes(css("input, select, textarea, button, [role=slider]")) {
+      (x, y) = (box.x - page.x + box.width * 0.3, box.y - page.y + box.height / 2.0)
+      tab.hover(css("main"))
+      tab.scroll_by(css("main"), 0.0, y - scrolled(tab) - 500.0)
+
+      // The finger goes whichever way has room.
+      tab.finger_down(css("main"), x, y)
+      tab.finger_move(css("main"), x, if y > 400.0 { y - 100.0 } else { y + 100.0 })
+      tab.finger_up()
+      expect (tab.stored(:unsent, "book"), tab.screen()) == before
+    }
+  }
 }
