@@ -110,6 +110,8 @@ A finished wait reads "2 hr in all, on a timer of 1 hr 40 min", on its own page 
 - Only whole plates count. The end that's left over can't be sold, so the plates carry its cost.
 - The stockpot's credit is rounded down to a penny, and a portion's cost is rounded up.
 - The margin is gross profit on the price before VAT. The rest of the plate can be costed in.
+- The margin is a whole number from 0 to 95. It's typed like any other term, or stepped by the
+  buttons beside it. Scrolling changes nothing, wherever it starts, so the page has no slider.
 - Any weighing before the bell cuts its wait short, even if the meat was done early or the minutes
   were added later. So set the roast for the least it could need, and add more.
 - There's one practice joint at a time, and starting another replaces it, after a yes.
@@ -209,6 +211,8 @@ a yes. What the question says is only tested.
 - The sum under a tick, the reading that a query offers with the tray on, when the tick is offered,
   what becomes of one that's out of sight, and the tray's line on the sheet.
 - That each page takes its figures from the right step, and how much at most is said to be left.
+- That scrolling changes nothing: a swipe from each control, in Chromium's emulation of touch, and
+  the wheel and the keys from each term. No real phone was tried.
 - That the costing fits one A4 page, by its height in Chromium's print styles with margins of 10 mm.
 - The practice mark, on every page at every stage, on the screen and with the print styles.
 - That each figure is tied to its unit by a no-break space, and can still be pasted into a field.
@@ -229,5 +233,6 @@ In site/src, rules/ has the rules and their claims, kitchen.stet has the saved s
 the book's pages, and parts/ has the drawings and the field.
 
 The page uses Stet's look, tabs, dialog, toasts and data_table. It leaves out tooltips, since hints
-have to show on a touch screen. The three lines of money are a plain list under their bar, with
+have to show on a touch screen, and range_slider, which is two of the browser's sliders and so
+would move under a scrolling finger. The three lines of money are a plain list under their bar, with
 no columns for data_table to draw.

@@ -32,8 +32,9 @@ test "a swipe that starts on the margin scrolls the page, and the price stays" {
   set_time_limit(120s)
   tab = on_touch_screen(finished_sirloin(), each(320, 390, 768))
   for across in [0.5, 0.0, 1.0, 68.0 / 95.0] {
-    tab.reload()
+    // This brings the margin low on the screen, which leaves room for the swipe.
     tab.hover("Target margin")
+    tab.scroll_by("Target margin", 0.0, tab.bounding_box("Target margin").y - 700.0)
     before = scrolled(tab)
     swipe_up(tab, "Target margin", across)
     expect scrolled(tab) > before + 100.0
@@ -43,6 +44,9 @@ test "a swipe that starts on the margin scrolls the page, and the price stays" {
   tab.reload()
   tab.click("Title page")
   expect tab.has_text(css("tbody"), "£12.53")
+  tab.click(role(:button, "Sirloin"))
+  for _ in 0..2 { tab.tap("Raise the margin") }
+  expect tab.texts(css(".dish strong")) == ["£13.36"]
 }
 
 test "scrolling by the wheel or the keys leaves the price alone, with the focus on any term" {

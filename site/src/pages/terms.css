@@ -1,4 +1,2 @@
-.margin { grid-column: 1 / -1; display: flex; align-items: center; gap: .8rem }
-.margin label { flex: none; font: var(--label); letter-spacing: .12em; text-transform: uppercase; color: var(--faded) }
-.margin input { flex: 1; min-width: 0; height: 2.2rem; accent-color: var(--red) }
-.margin span { width: 3.1rem; font-size: 1.6rem; font-style: italic; text-align: right; color: var(--pen) }
+.steps { display: flex; align-items: start; gap: .6rem; padding-top: 1.1rem }
+.steps button { width: 3.4rem; font-size: 1.5rem; touch-action: manipulation }

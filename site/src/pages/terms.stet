@@ -1,23 +1,27 @@
 // The terms that the menu price depends on, which she can try different values for.
 import ../kitchen
 import ../parts/field { Field, Query }
-import ../rules/measures { Margin, plain_pounds, read_pence, read_portion, read_price, read_vat }
+import ../rules/measures {
+  Margin, plain_pounds, read_margin, read_pence, read_portion, read_price, read_vat,
+}
 import ../rules/pricing { Term, Terms }
 import ./invoice { portion_query }
 
 pub view TermsFields(id: Int, terms: Terms) {
   <div class="pair">
-    <div class="margin">
-      <label for="margin">"Target margin"</label>
-      <input
-        id="margin"
-        type="range"
-        min="0"
-        max="95"
-        value={Int(terms.margin)}
-        on.input={if Margin.of(value) is some(margin) { kitchen.set_term(id, :margin(margin)) }}
-      />
-      <span>"{terms.margin}%"</span>
+    // This isn't a slider, which would take its value from a finger that's only scrolling.
+    <TermField
+      entry_id={id}
+      id="margin"
+      label="Target margin"
+      after="%"
+      saved="{terms.margin}"
+      parse={margin_term}
+      advice="Write a whole number, from 0 to 95."
+    />
+    <div class="steps screen-only">
+      <MarginStep id={id} to={Margin.of(terms.margin - 1)} sign="−" label="Lower the margin"/>
+      <MarginStep id={id} to={Margin.of(terms.margin + 1)} sign="+" label="Raise the margin"/>
     </div>
     <TermField
       entry_id={id}
@@ -56,6 +60,17 @@ pub view TermsFields(id: Int, terms: Terms) {
       advice="Write pounds, such as 17.50."
     />
   </div>
+}
+
+view MarginStep(id: Int, to: Margin?, sign: Str, label: Str) {
+  <button
+    class="outlined"
+    aria-label={label}
+    disabled={to is none}
+    on.click={if to is some(margin) { kitchen.set_term(id, :margin(margin)) }}
+  >
+    {sign}
+  </button>
 }
 
 // A term is saved when she leaves its field or presses Enter, so half a number is never priced.
@@ -100,6 +115,7 @@ view TermField(
   />
 }
 
+fn margin_term(typed: Str) -> Term? { Term.margin(try read_margin(typed)) }
 fn portion_term(typed: Str) -> Term? { Term.portion(try read_portion(typed)) }
 fn vat_term(typed: Str) -> Term? { Term.vat(try read_vat(typed)) }
 

@@ -47,3 +47,27 @@ test "a price below the cost shows as a loss, and a blank rest of the plate cost
   enter(tab, "Rest of the plate", "")
   expect tab.is_visible("Your £6.00 makes 16.4%, which misses the target.")
 }
+
+test "any whole margin from 0 to 95 can be set, by typing or by the buttons alone" {
+  set_time_limit(120s)
+  tab = finished_topside()
+  enter(tab, "Target margin", "0")
+  expect tab.is_disabled("Lower the margin") and tab.texts(css(".dish strong")) == ["£5.02"]
+  for margin in 1..=95 {
+    tab.click("Raise the margin")
+    expect tab.value("Target margin") == "{margin}"
+  }
+
+  expect tab.is_disabled("Raise the margin") and tab.texts(css(".dish strong")) == ["£100.32"]
+  for typed in ["96", "-1", "67.5", ""] {
+    enter(tab, "Target margin", typed)
+    expect tab.texts(role(:alert)) == ["Write a whole number, from 0 to 95."]
+    expect tab.texts(css(".dish strong")) == ["£100.32"]
+  }
+
+  // A button steps from what she has just typed.
+  tab.type("Target margin", "69%")
+  tab.click("Lower the margin")
+  tab.reload()
+  expect tab.value("Target margin") == "68" and tab.texts(css(".dish strong")) == ["£15.68"]
+}

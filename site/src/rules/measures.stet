@@ -35,6 +35,7 @@ pub fn read_grams(typed: Str) -> Grams? { Grams.of(try read_scale(typed)) }
 pub fn read_weight(typed: Str) -> Weight? { Weight.of(try read_grams(typed)) }
 pub fn read_price(typed: Str) -> Price? { Price.of(try read_pence(typed)) }
 pub fn read_minutes(typed: Str) -> Minutes? { Minutes.of(try read_whole(typed, "min")) }
+pub fn read_margin(typed: Str) -> Margin? { Margin.of(try read_whole(typed, "%")) }
 pub fn read_vat(typed: Str) -> Vat? { Vat.of(try read_whole(typed, "%")) }
 pub fn read_portion(typed: Str) -> Portion? { Portion.of(try read_whole(typed, "g")) }
 pub fn read_plate_count(typed: Str) -> PlateCount? { PlateCount.of(try read_fixed(typed, 0)) }
