@@ -65,6 +65,9 @@ is bone, string or dry ends, and earns no credit. The last weighing is of what's
   weight that fits, if there is one. That includes correcting the rested weight.
 - A carving can be added, corrected, changed to the other kind or struck out at any time. That
   changes no other entry, no timer and no provisional mark.
+- While a field of the new carving is in view and isn't blank, "Write it down" at the last weighing
+  is queried, before anything else is asked. That writes nothing, and keeps the timer and all that's
+  typed. Correcting a last weighing isn't held up.
 - The costs wait for the last weighing. **Held** is then served + waste + left, and the cupboard took
   only the rest. If there's waste, a **Carved** step follows, at served + left, and its lost plates go
   down to "Carving". The last step gives the plates, yield, portion cost and menu price, and the
@@ -210,6 +213,7 @@ a yes. What the question says is only tested.
   six that change the tray and the ticks.
 - The sum under a tick, the reading that a query offers with the tray on, when the tick is offered,
   what becomes of one that's out of sight, and the tray's line on the sheet.
+- That a carving that's typed but not added holds up the last weighing.
 - That each page takes its figures from the right step, and how much at most is said to be left.
 - That scrolling changes nothing: a swipe from each control, in Chromium's emulation of touch, and
   the wheel and the keys from each term. No real phone was tried.

@@ -215,6 +215,9 @@ fn Chef.carve_something(edit self) {
     }
 
     @settle(wanted, ".carvings .query")
+
+    // One that was refused would hold up the last weighing.
+    for label in @tab.texts(css(".carvings label")) { @tab.type(label, "") }
   } else {
     position = @dice.below(wanted.slices.size)
     listed = wanted.slices.remove(position).text()

@@ -21,6 +21,11 @@ pub fn CarvingDraft.of(cut: Cut) -> CarvingDraft {
   }
 }
 
+// Waste has no field for plates, so any that were typed there are out of view.
+pub fn CarvingDraft.is_blank(self) -> Bool {
+  @weight.is_blank() and (@is_waste or @plates.is_blank())
+}
+
 // `form` is the name that was given to the CarvingFields.
 pub fn CarvingDraft.cut(self, form: Str) -> Cut {
   if @is_waste { return :waste(@grams(form)) }

@@ -1,6 +1,5 @@
 // The part of the Hold page where carvings are added, listed and corrected.
 import fields
-import storage
 import extra/data_table
 import widgets/dialog
 import widgets/toasts
@@ -13,12 +12,13 @@ import ../rules/measures { count_text, weight_text }
 import ./carving_form { CarvingDraft, CarvingFields, query_for_carving }
 import ./draft { query_for }
 
-pub view Carvings(entry: Entry) {
+// `typed` is the new carving.
+pub view Carvings(entry: Entry, edit typed: CarvingDraft) {
   var opened: Int? = none
 
   <section class="carvings" aria-label="Carvings" tabindex="-1">
     <h3>"Carvings"</h3>
-    <NewCarving entry={entry}/>
+    <NewCarving entry={entry} typed={edit @typed}/>
     <p class="left-over" role="status">{left_text(entry.joint)}</p>
     if not entry.joint.carvings.is_empty() {
       <CarvingList entry={entry} on.open={@opened = value}/>
@@ -36,22 +36,8 @@ fn left_text(joint: Joint) -> Text {
   if joint.stage() is none { "{weight} was left." } else { "At most {weight} is left." }
 }
 
-// What's typed is kept in the tab's storage until it's added.
-view NewCarving(entry: Entry) {
-  live kept = storage.slot(
-    "carving/{entry.id}/{entry.begun}",
-    CarvingDraft {},
-    area: :session,
-    shows_notice: false,
-  )
-  var typed = @kept.value
+view NewCarving(entry: Entry, edit typed: CarvingDraft) {
   var query: Query? = none
-
-  task keep_typed {
-    restart on @typed
-
-    @kept.set(@typed)
-  }
 
   fn submit() {
     kitchen.carve(entry.id, @typed.cut("new")) catch problem {

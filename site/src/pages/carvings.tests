@@ -46,6 +46,7 @@ test "what doesn't fit is refused with the weight that would, and the bell doesn
   expect_query(tab, "new-weight", "above 0")
   waste(tab, "3.400")
   expect_query(tab, "new-weight", "either served or left. The most that fits is 3.399~kg.")
+  tab.type("Weight of the waste", "")
   write_weight(tab, "0")
   expect_query(tab, "weight", "either served or left. The least that fits is 1~g.")
   expect tab.stored(:unsent, "book") == saved
@@ -53,6 +54,7 @@ test "what doesn't fit is refused with the weight that would, and the bell doesn
   serve(tab, 18, "3.000")
   waste(tab, "0.401")
   expect_query(tab, "new-weight", "more than the rested weight. The most that fits is 400~g.")
+  tab.type("Weight of the waste", "")
   write_weight(tab, "0.401")
   expect_query(tab, "weight", "more than the rested weight. The most that fits is 400~g.")
   serve(tab, 9, "0.450")

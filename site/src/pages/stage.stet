@@ -1,9 +1,11 @@
 import locale
+import storage
 import ../kitchen
 import ../parts/practice_scale { PracticeScale }
 import ../rules/book { Entry }
 import ../rules/joint { Reading, Stage, Weighing }
 import ../rules/practice
+import ./carving_form { CarvingDraft }
 import ./carvings { Carvings }
 import ./draft { Draft }
 import ./recipe
@@ -12,6 +14,21 @@ import ./weighing { WeighingForm }
 
 pub view StagePage(entry: Entry, stage: Stage, edit typed: Draft) {
   live needs_timer = entry.joint.stage() == stage and stage.has_wait() and entry.joint.timer is none
+
+  // A new carving is kept in the tab's storage until it's added.
+  live kept = storage.slot(
+    "carving/{entry.id}/{entry.begun}",
+    CarvingDraft {},
+    area: :session,
+    shows_notice: false,
+  )
+  var carving = @kept.value
+
+  task keep_carving {
+    restart on @carving
+
+    @kept.set(@carving)
+  }
 
   <header>
     <p class="kicker">"The {recipe.ordinal(stage)} weighing"</p>
@@ -25,7 +42,7 @@ pub view StagePage(entry: Entry, stage: Stage, edit typed: Draft) {
   } else if @needs_timer {
     <TimerForm id={entry.id} stage={stage} typed={edit @typed.minutes}/>
   }
-  if stage == :hold { <Carvings entry={entry}/> }
+  if stage == :hold { <Carvings entry={entry} typed={edit @carving}/> }
   if entry.joint.weighing(stage) is some(weighed) and entry.joint.reading(stage) is some(entered) {
     <FinishedStage key={entered} entry={entry} entered={entered} weighed={weighed}/>
   } else if not @needs_timer {
@@ -33,7 +50,12 @@ pub view StagePage(entry: Entry, stage: Stage, edit typed: Draft) {
         and practice.scale_reading(entry.joint, kitchen.now) is some(shown) {
       <PracticeScale reading={shown} on.use={@typed = Draft.of(shown)}/>
     }
-    <WeighingForm entry={entry} stage={stage} typed={edit @typed}/>
+    <WeighingForm
+      entry={entry}
+      stage={stage}
+      typed={edit @typed}
+      has_unadded_carving={stage == :hold and not @carving.is_blank()}
+    />
   }
   <p class="pencilled">{recipe.pencilled(stage)}</p>
 }

@@ -8,12 +8,25 @@ import ../rules/measures { duration_text, plain_kilos, read_scale, weight_text }
 import ./draft { Draft, query_for }
 import ./recipe
 
+const unadded_query = Query {
+  field: "weight",
+  words: "The carving above hasn’t been added. Add it, or empty its fields. Nothing has been changed.",
+}
+
 // The weighing that ends a stage. Once the stage is over, the same form corrects it.
-pub view WeighingForm(entry: Entry, stage: Stage, edit typed: Draft) {
+pub view WeighingForm(
+  entry: Entry,
+  stage: Stage,
+  edit typed: Draft,
+  has_unadded_carving: Bool = false,
+) {
   live is_over = entry.joint.weighing(stage) is not none
   var query: Query? = none
 
   fn save() {
+    // Its meat would be put down to the cupboard.
+    if has_unadded_carving { fail unadded_query }
+
     reading = @typed.reading(entry.joint, stage)
     if not @is_over { return await record(entry.id, reading) }
     kitchen.correct(entry.id, reading)
