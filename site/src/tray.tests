@@ -226,6 +226,60 @@ test "ticks outlast a cleared tray, even through a correction" {
   expect costing(tab) == before
 }
 
+fn price(tab: BrowserTab) -> Text {
+  tab.click("Costing")
+  tab.texts(css(".dish strong")).join("")
+}
+
+test "a tray that was cleared can be put back, once the later weighings are ticked" {
+  is_ticked_at_once = each(false, true)
+  tab = trimmed_sirloin("0.800")
+  wait_and_weigh_in_tray(tab, "4.300")
+  correct_tray(tab, "")
+  tab.click("Rest")
+  for kilos in ["4.200", "3.800"] {
+    if is_ticked_at_once { wait_and_weigh_in_tray(tab, kilos) } else { wait_and_weigh(tab, kilos) }
+  }
+
+  expect price(tab) == "£9.79"
+  if not is_ticked_at_once {
+    correct_tray(tab, "0.800")
+    expect tab.has_text(role(:alert), "Check your readings and ticks.")
+    for leaf in ["Rest", "Hold"] {
+      tab.click(leaf)
+      tab.click("In its tray")
+      tab.click("Correct it")
+    }
+
+    expect price(tab) == "£9.79"
+  }
+
+  correct_tray(tab, "0.800")
+  expect price(tab) == "£12.53"
+}
+
+test "ticks can be taken off while there's no tray, so it doesn't come off twice" {
+  tab = finished_in_tray()
+  correct_tray(tab, "")
+  if each(false, true) { tab.reload() }
+  for (leaf, kilos) in [("Hold", "3.000"), ("Rest", "3.400"), ("Roast", "3.500")] {
+    tab.click(leaf)
+    expect tab.is_checked("In its tray")
+    tab.click("In its tray")
+    tab.type(css("#weight"), kilos)
+    tab.click("Correct it")
+  }
+
+  expect price(tab) == "£12.53"
+  for leaf in ["Weigh", "Trim", "Roast", "Rest", "Hold"] {
+    tab.click(leaf)
+    expect count_ticks(tab) == 0
+  }
+
+  correct_tray(tab, "0.800")
+  expect price(tab) == "£12.53"
+}
+
 test "a half-filled page keeps its tick, which counts only if it's on the page when it's sent" {
   (tray, meat) = each(("0.900", "4.900~kg of meat"), ("", "5.800~kg of meat"))
   tab = begin_sirloin("0.800")
