@@ -56,6 +56,8 @@ fn Notebook.take_off_tray(edit self) {
   @weights = @shown.map(it => if it.is_ticked { it.grams - @tray } else { it.grams })
 }
 
+fn Notebook.has_ticks(self) -> Bool { @tray > 0 or @shown.any(it => it.is_ticked) }
+
 fn Notebook.credit(self) -> Int { @kept * @worth / 1000 }
 fn Notebook.served(self) -> Int { @slices.filter(it => it.plates > 0).sum(it => it.grams) }
 fn Notebook.wasted(self) -> Int { @slices.filter(it => it.plates == 0).sum(it => it.grams) }
@@ -153,7 +155,7 @@ test "the page agrees with a notebook, whatever becomes of the tray and the tick
 
 fn Chef.correct_tray(edit self) {
   var wanted = copy @notes
-  wanted.tray = if @dice.below(5) == 0 { 0 } else { @dice.below(2500) }
+  wanted.tray = if @dice.below(3) == 0 { 0 } else { @dice.below(2500) }
   wanted.take_off_tray()
   @tab.click("Invoice")
   @tab.type("Tray", if wanted.tray == 0 { "" } else { "{wanted.tray} g" })
@@ -161,12 +163,13 @@ fn Chef.correct_tray(edit self) {
   @check_page()
 }
 
-// The joint loses up to a fifth of what's there, and is usually in its tray if it has one.
+// The joint loses up to a fifth of what's there, and is usually ticked if it can be.
 fn Chef.weigh_with_tray(edit self) {
   if @notes.minutes_left.take() is some(left) { @go_away(left) }
   before = (@notes.weights.last() else 9000) - @notes.served() - @notes.wasted()
   meat = before - @dice.below(before / 5 + 1)
-  is_ticked = @notes.tray > 0 and @dice.below(3) > 0
+  @check_tick_is_offered()
+  is_ticked = @notes.has_ticks() and @dice.below(3) > 0
   grams = if is_ticked { meat + @notes.tray } else { meat }
   if is_ticked { @tab.click("In its tray") }
   write_weight(@tab, "{grams} g")
@@ -179,7 +182,8 @@ fn Chef.correct_tick(edit self) {
   var wanted = copy @notes
   stage = @dice.below(wanted.shown.size)
   @tab.click(stages[stage])
-  if wanted.tray > 0 {
+  @check_tick_is_offered()
+  if wanted.has_ticks() {
     @tab.click("In its tray")
     wanted.shown[stage].is_ticked = not wanted.shown[stage].is_ticked
   }
@@ -189,11 +193,18 @@ fn Chef.correct_tick(edit self) {
   @check_page()
 }
 
+fn Chef.check_tick_is_offered(self) {
+  expect @tab.is_visible(role(:checkbox, "In its tray")) == @notes.has_ticks()
+  expect @tab.is_visible("The invoice has no tray, so a tick takes nothing off.")
+    == (@notes.has_ticks() and @notes.tray == 0)
+}
+
 fn Chef.check_readings(self) {
   for stage, shown in @notes.shown {
     @tab.click(stages[stage])
     expect @tab.value(css("#weight")) == (F64(shown.grams) / 1000.0).to_fixed(3)
-    if @notes.tray > 0 { expect @tab.is_checked("In its tray") == shown.is_ticked }
+    @check_tick_is_offered()
+    if @notes.has_ticks() { expect @tab.is_checked("In its tray") == shown.is_ticked }
   }
 
   @tab.click("Costing")

@@ -46,6 +46,11 @@ pub fn Draft.of(reading: Reading) -> Draft {
 }
 
 pub fn Draft.reading(self, joint: Joint, stage: Stage) -> Reading {
+  // If a tray is on the invoice, or one that's given later would come off any weighing, the tick
+  // that's sent is the one that she set. Otherwise there's no tick on the page, and none is sent.
+  spec is_hers = joint.tray > 0 or any weighed in joint.weighings { weighed.is_in_tray }
+  claim if succeeds { result.is_in_tray == (is_hers and @is_in_tray) }
+
   // With no tray there's no tick on the page, so what she sends neither adds one nor removes one.
   is_in_tray = if joint.tray > 0 { @is_in_tray } else { joint.weighing(stage)?.is_in_tray == true }
 

@@ -332,6 +332,14 @@ pub fn Joint.correct(edit self, reading: Reading) {
   if reading.stage == :trim { @stockpot = reading.stockpot }
 }
 
+// With no tray, no rule stands in the way of changing a tick, and the change moves no weight.
+pub proof fn a_tick_is_free_without_a_tray(joint: Joint, stage: Stage, is_in_tray: Bool) {
+  claim if joint.tray == 0 and joint.reading(stage) is some(entered) {
+    changed = Reading { ..entered, is_in_tray }
+    joint.objection_to(changed) is none and joint.meat_in(changed) == joint.meat_in(entered)
+  }
+}
+
 // The price and the tray are judged together, since the stockpot's limit goes by both.
 pub fn Joint.correct_invoice(edit self, paid: Price, tray: Tray) {
   claim succeeds == (old self).takes_invoice(paid, tray)
