@@ -46,9 +46,9 @@ the page gives the sum. The joint's weight is the reading less the tray.
 - The tray can be added, corrected or cleared at any time. Readings and ticks are kept, and each
   ticked weighing follows. If that would break a rule about the weights, the stockpot or the
   carvings, the whole invoice is refused. A new price and a new tray are judged together.
-- Once the tray is cleared, a ticked weighing counts in full, and its page says so. Its tick is kept
-  out of sight, even through a correction, and comes back with the next tray. A weighing that's
-  first written down while there's no tray is unticked.
+- While any weighing is ticked, all five offer the tick, tray or no tray, including those still to
+  be written down. With no tray, a tick takes nothing off, and the page says so. A joint with no
+  tray and no tick offers none, and its next weighing is written down unticked.
 - A tick is corrected like a weight, one weighing at a time. So if several were forgotten, tick the
   latest first, or the joint would seem to gain.
 - The sheet gives the tray's weight if it came off any weighing. The practice joint has no tray.
@@ -144,6 +144,9 @@ on the sheet and in the list of joints, and for the word "Provisional" on the co
   weighing counts as its reading less the tray, which must leave some meat unless it's the last. So
   the same meat gets the same weights, plates and costs, in a tray or out of it. With no tray or no
   tick, the whole reading counts as meat. That an older book keeps its figures is only tested.
+- **While there's a tray or any weighing is ticked, the tick that a form sends is the one that it
+  holds,** and otherwise it sends none. With no tray, no rule refuses a change of tick, and it moves
+  no weight. That the page shows the tick then is only tested.
 - **A tray is added, corrected or cleared just when her readings would still keep every rule,** at
   the price that's sent with it. Every reading and tick is kept, and no unticked weight, carving,
   trimming or timer changes. A refusal changes neither the tray nor the price. The practice joint
@@ -191,9 +194,9 @@ a yes. What the question says is only tested.
 
 ## Where the proofs stop
 
-- They cover site/src/rules, the first figure of a wait in `wait_text`, and a listed joint's state
-  in `summarise`. kitchen.stet, which calls the rules and saves the book, could save a whole new one,
-  and that would go around the claims about the old one.
+- They cover site/src/rules, the first figure of a wait in `wait_text`, the tick in `Draft.reading`,
+  and a listed joint's state in `summarise`. kitchen.stet, which calls the rules and saves the book,
+  could save a whole new one, and that would go around the claims about the old one.
 - Time is whatever the device's clock says.
 - A saved book is checked at run time, as it's read, for the limits on weights and money, the order
   of the weights, the stockpot's limits and the carving rules. Its timers and ids are taken on trust,
@@ -212,7 +215,7 @@ a yes. What the question says is only tested.
   So are six that add, correct and strike out carvings, before the last weighing and after it, and
   six that change the tray and the ticks.
 - The sum under a tick, the reading that a query offers with the tray on, when the tick is offered,
-  what becomes of one that's out of sight, and the tray's line on the sheet.
+  and the tray's line on the sheet.
 - That a carving that's typed but not added holds up the last weighing.
 - That each page takes its figures from the right step, and how much at most is said to be left.
 - That scrolling changes nothing: a swipe from each control, in Chromium's emulation of touch, and

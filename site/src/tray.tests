@@ -219,8 +219,8 @@ test "ticks outlast a cleared tray, even through a correction" {
   tab.reload()
   expect tab.texts(css(".dish strong, .tray-weight")) == ["£9.79"]
   tab.click("Roast")
-  expect tab.value("Weight out of the oven") == "4.300" and count_ticks(tab) == 0
-  expect tab.is_visible("This was ticked, but the invoice has no tray now, so nothing comes off.")
+  expect tab.value("Weight out of the oven") == "4.300" and tab.is_checked("In its tray")
+  expect tab.is_visible("The invoice has no tray, so a tick takes nothing off.")
   tab.click("Correct it")
   correct_tray(tab, "0.800")
   expect costing(tab) == before

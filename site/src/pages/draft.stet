@@ -51,9 +51,7 @@ pub fn Draft.reading(self, joint: Joint, stage: Stage) -> Reading {
   spec is_hers = joint.tray > 0 or any weighed in joint.weighings { weighed.is_in_tray }
   claim if succeeds { result.is_in_tray == (is_hers and @is_in_tray) }
 
-  // With no tray there's no tick on the page, so what she sends neither adds one nor removes one.
-  is_in_tray = if joint.tray > 0 { @is_in_tray } else { joint.weighing(stage)?.is_in_tray == true }
-
+  is_in_tray = @is_in_tray and joint.offers_ticks()
   grams = read_scale(@weight) else fail weight_query
   if grams == 0 and stage != :hold { fail weight_query }
   if Grams.of(grams) is none and not is_in_tray { fail weight_query }

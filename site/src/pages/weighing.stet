@@ -90,18 +90,20 @@ view WeighingFields(joint: Joint, stage: Stage, edit typed: Draft, query: Query?
     after="kg"
     hint={if stage == :hold { "Only what’s left. {@if_sold_out} if you sold out." } else { "" }}
   />
-  if joint.tray > 0 {
+  if joint.offers_ticks() {
     <div class="tray">
       <label>
         <input type="checkbox" checked={edit @typed.is_in_tray} aria-describedby="tray-sum"/>
         "In its tray"
       </label>
       <p id="tray-sum">
-        if @typed.is_in_tray { {sum_text(@typed.weight, joint.tray)} }
+        if joint.tray == 0 {
+          "The invoice has no tray, so a tick takes nothing off."
+        } else if @typed.is_in_tray {
+          {sum_text(@typed.weight, joint.tray)}
+        }
       </p>
     </div>
-  } else if joint.weighing(stage)?.is_in_tray == true {
-    <p class="aside">"This was ticked, but the invoice has no tray now, so nothing comes off."</p>
   }
   if stage == :trim {
     <div class="pair">

@@ -187,6 +187,9 @@ pub fn Joint.reading(self, stage: Stage) -> Reading? {
   Reading { stage, grams, is_in_tray: weighed.is_in_tray, stockpot: @stockpot }
 }
 
+// Ticks outlast a cleared tray, and she has to be able to put them all right before the next one.
+pub fn Joint.offers_ticks(self) -> Bool { @tray > 0 or @weighings.any(it => it.is_in_tray) }
+
 // The joint's own weight at a reading. It's below 0 if the scale shows less than the tray.
 pub fn Joint.meat_in(self, reading: Reading) -> Int {
   claim result == @less_tray(reading)
