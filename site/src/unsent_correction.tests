@@ -1,7 +1,9 @@
 // A correction that isn't sent doesn't look done, and isn't dropped without a word.
-import test_tabs { BrowserTab, css }
+import test_tabs { BrowserTab, css, open_tab, role }
 import ./device { Device }
-import ./steps { QuietDevice, enter, finished_sirloin }
+import ./steps {
+  QuietDevice, enter, finished_sirloin, finished_topside, rested_sirloin, start_timer,
+}
 
 with test_tabs, Device = QuietDevice {}
 
@@ -42,4 +44,86 @@ test "an invoice price that isn't sent is marked, and she's told when it's dropp
   tab.click("Costing")
   expect (price(tab), says_dropped(tab))
     == if is_sent { ("£14.59", false) } else { ("£12.53", true) }
+}
+
+// The topside has a stockpot and a tray, and the practice joint is under way beside it.
+fn topside_with_everything() -> BrowserTab {
+  open_tab("/").click("Try the practice joint")
+  tab = finished_topside()
+  tab.click("Invoice")
+  enter(tab, "Tray", "0.100")
+  tab
+}
+
+// The fields are found on the page, so one that's added later is tried too.
+test "any field that differs from what's written is marked, however she then leaves its page" {
+  set_time_limit(120s)
+  leaf = each("Invoice", "Weigh", "Trim", "Roast", "Rest", "Hold")
+  tab = topside_with_everything()
+  book = tab.stored(:unsent, "book")
+  tab.click(leaf)
+  labels = tab.texts(css("form:has(.primary) label"))
+  expect labels.size >= 2
+
+  for label in labels {
+    for way_out in ["Costing", "Title page", css(".left .ribbon"), css(".ribbons .ribbon")] {
+      for is_put_back in [false, true] {
+        expect not says_not_yet(tab)
+        written = if label == "In its tray" { "" } else { tab.value(label) }
+        change(tab, label, "9{written}")
+        expect says_not_yet(tab)
+        if is_put_back { change(tab, label, written) }
+        expect says_not_yet(tab) == not is_put_back
+
+        tab.click(way_out)
+        expect says_dropped(tab) == not is_put_back and tab.stored(:unsent, "book") == book
+        if tab.is_visible(css(".practice-mark")) { tab.click("Title page") }
+        if not tab.is_visible("Title page") { tab.click(role(:button, "Topside")) }
+        tab.click(leaf)
+      }
+    }
+  }
+}
+
+fn change(tab: BrowserTab, label: Str, text: Str) {
+  if label == "In its tray" { tab.click(label) } else { tab.type(label, text) }
+}
+
+test "the same figure in other words doesn't differ, and a refused or unreadable one does" {
+  tab = topside_with_everything()
+  for (leaf, label, typed, differs) in [
+    ("Invoice", "Invoice price", "£60", false),
+    ("Invoice", "The joint", " Topside ", false),
+    ("Trim", "Weight once trimmed", "4400 g", false),
+    ("Trim", "Their worth", "3", false),
+    ("Trim", "Their worth", "", true),
+    ("Rest", "Weight once rested", "3.501", true),
+    ("Invoice", "Invoice price", "6", true),
+  ] {
+    tab.click(leaf)
+    tab.type(label, typed)
+    expect says_not_yet(tab) == differs
+    tab.click("Correct it")
+    expect says_not_yet(tab) == differs
+    tab.click("Costing")
+    expect says_dropped(tab) == differs
+  }
+}
+
+test "a half-filled stage, a new carving and another tab's correction aren't unsent corrections" {
+  tab = rested_sirloin()
+  start_timer(tab, 1)
+  for label in ["Plates", "Weight at the end of service"] { tab.type(label, "2") }
+  expect not says_not_yet(tab)
+
+  other = open_tab("/")
+  other.click(css(".ribbon"))
+  for (leaf, label) in [("Rest", "Weight once rested"), ("Invoice", "Invoice price")] {
+    for either in [tab, other] { either.click(leaf) }
+    enter(other, label, "3.30")
+    expect not says_not_yet(tab) and not says_dropped(tab)
+  }
+
+  tab.click("Hold")
+  expect not says_dropped(tab)
 }
