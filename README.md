@@ -120,6 +120,9 @@ A finished wait reads "2 hr in all, on a timer of 1 hr 40 min", on its own page 
 - There's one practice joint at a time, and starting another replaces it, after a yes.
 - A half-filled stage, new carving or new invoice is kept until its browser tab is closed. A
   correction that isn't sent is dropped, so an earlier page always opens at what's really written.
+- While a finished weighing or the invoice differs on screen from what's written, the page says so
+  beside "Correct it". Turning to another page drops it, and she's told, though not on a reload. The
+  same figure in other words, such as 3 for 3.000, doesn't differ. One that can't be read does.
 - If a save fails, the page says so, tries again every half minute, and has the browser ask before
   it's left. If another tab has saved meanwhile, that tab's work stands, and this one's stays unsaved.
 
@@ -217,6 +220,7 @@ a yes. What the question says is only tested.
 - The sum under a tick, the reading that a query offers with the tray on, when the tick is offered,
   and the tray's line on the sheet.
 - That a carving that's typed but not added holds up the last weighing.
+- That a correction that isn't sent is marked, and that she's told when it's dropped.
 - That each page takes its figures from the right step, and how much at most is said to be left.
 - That scrolling changes nothing: a swipe from each control, in Chromium's emulation of touch, and
   the wheel and the keys from each term. No real phone was tried.

@@ -63,6 +63,12 @@ pub fn Draft.reading(self, joint: Joint, stage: Stage) -> Reading {
   }
 }
 
+// Whether the stage is over, and this says something else than was written. "3" says "3.000".
+pub fn Draft.differs(self, joint: Joint, stage: Stage) -> Bool {
+  written = Draft.of(joint.reading(stage) else return false)
+  (@reading(joint, stage) != written.reading(joint, stage)) catch _ { true }
+}
+
 fn Draft.stockpot(self) -> Stockpot {
   if @kept.is_blank() and @worth.is_blank() { return Stockpot {} }
   grams = read_grams(@kept) else fail kept_query

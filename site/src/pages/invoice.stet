@@ -1,6 +1,5 @@
 import json { Json }
 import storage
-import widgets/toasts
 import ../kitchen
 import ../parts/field { Field, Query }
 import ../rules/book { Entry }
@@ -8,6 +7,7 @@ import ../rules/measures {
   Portion, Price, Tray, plain_kilos, plain_pounds, read_portion, read_price, read_tray, tie,
 }
 import ../rules/pricing { Terms }
+import ./correction { NotYetCorrected, correction }
 import ./draft { query_for }
 
 data Invoice { name: Text, paid: Price, portion: Portion, tray: Tray }
@@ -44,6 +44,15 @@ const tray_query = Query {
 
 const unnamed = "Joint of beef"
 
+fn InvoiceDraft.read(self) -> Invoice {
+  Invoice {
+    name: if @name.is_blank() { unnamed } else { @name.trim() },
+    paid: read_price(@paid) else fail price_query,
+    portion: read_portion(@portion) else fail portion_query,
+    tray: read_tray(@tray) else fail tray_query,
+  }
+}
+
 // What's typed is kept in the tab's storage until its test begins.
 pub view NewInvoice() {
   live kept = storage.slot("new-invoice", blank, area: :session, shows_notice: false)
@@ -66,6 +75,8 @@ pub view NewInvoice() {
 // This has to be given a new key whenever the invoice changes.
 pub view InvoicePage(entry: Entry) {
   var typed = InvoiceDraft.of(entry)
+  live differs = (@typed.read() != InvoiceDraft.of(entry).read()) catch _ { true }
+  live pending = correction("Invoice", @differs)
   var objection: Query? = none
 
   fn correct(invoice: Invoice) {
@@ -78,7 +89,7 @@ pub view InvoicePage(entry: Entry) {
     }
 
     @objection = none
-    toasts.show("Corrected.", kind: :success)
+    @pending.confirm()
   }
 
   <header>
@@ -93,6 +104,7 @@ pub view InvoicePage(entry: Entry) {
     button="Correct it"
     offers_tray={entry.joint.pace == :real}
     objection={@objection}
+    differs={@differs}
     on.save={correct(value)}
   />
 }
@@ -103,22 +115,14 @@ view InvoiceForm(
   button: Str,
   offers_tray: Bool = true,
   objection: Query? = none,
+  differs: Bool = false,
   on.save: Invoice,
 ) {
   var query: Query? = none
   live query_or_objection = if @query is none { objection } else { @query }
 
-  fn read() -> Invoice {
-    Invoice {
-      name: if @typed.name.is_blank() { unnamed } else { @typed.name.trim() },
-      paid: read_price(@typed.paid) else fail price_query,
-      portion: read_portion(@typed.portion) else fail portion_query,
-      tray: read_tray(@typed.tray) else fail tray_query,
-    }
-  }
-
   fn submit() {
-    invoice = read() catch asked {
+    invoice = @typed.read() catch asked {
       Window.focus(asked.field)
       @query = asked
       return
@@ -165,6 +169,9 @@ view InvoiceForm(
         hint="Its own weight, if you’ll weigh the joint in it. Or leave it blank."
       />
     }
-    <footer><button class="primary">{button}</button></footer>
+    <footer>
+      <button class="primary">{button}</button>
+      <NotYetCorrected differs={differs}/>
+    </footer>
   </form>
 }

@@ -1,10 +1,10 @@
 import widgets/dialog
-import widgets/toasts
 import ../kitchen
 import ../parts/field { Field, Query }
 import ../rules/book { Entry }
 import ../rules/joint { Joint, Reading, Refusal, Stage, StillWaiting }
 import ../rules/measures { duration_text, plain_kilos, read_scale, weight_text }
+import ./correction { NotYetCorrected, correction }
 import ./draft { Draft, query_for }
 import ./recipe
 
@@ -21,6 +21,8 @@ pub view WeighingForm(
   has_unadded_carving: Bool = false,
 ) {
   live is_over = entry.joint.weighing(stage) is not none
+  live differs = @typed.differs(entry.joint, stage)
+  live pending = correction(recipe.title(stage), @differs)
   var query: Query? = none
 
   fn save() {
@@ -30,7 +32,7 @@ pub view WeighingForm(
     reading = @typed.reading(entry.joint, stage)
     if not @is_over { return await record(entry.id, reading) }
     kitchen.correct(entry.id, reading)
-    toasts.show("Corrected.", kind: :success)
+    @pending.confirm()
   }
 
   // Another tab may have changed the tray since this was drawn.
@@ -56,6 +58,7 @@ pub view WeighingForm(
       <button class="primary">
         if @is_over { "Correct it" } else { "Write it down" }
       </button>
+      if @is_over { <NotYetCorrected differs={@differs}/> }
     </footer>
   </form>
 }

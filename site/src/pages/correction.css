@@ -1,0 +1,1 @@
+p { align-self: center }
