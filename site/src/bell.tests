@@ -1,5 +1,5 @@
-import test_tabs { wait }
-import ./steps { QuietDevice, start_timer, trimmed_topside }
+import test_tabs { css, wait }
+import ./steps { QuietDevice, come_back_after, start_timer, trimmed_topside }
 
 with test_tabs, Device = QuietDevice {}
 
@@ -28,6 +28,38 @@ test "taking minutes off rings a bell that's past, unless it rang before they we
   tab.click("Take 10 minutes off")
   wait(1s)
   expect Device.ring.calls.size == 1
+}
+
+test "a bell that comes back past still rings after a reload, unless it had rung" {
+  (added_at, rings_then) = each((90m - 15s, 1), (90m + 15s, 0))
+  first = trimmed_topside()
+  start_timer(first, 90)
+  tab = come_back_after(first, 89m)
+  wait(added_at - 89m)
+  tab.click("Add 10 minutes")
+  wait(30s)
+  tab.reload()
+  expect Device.ring.calls.size == 1 - rings_then
+  tab.click("Take 10 minutes off")
+  wait(1m)
+  expect Device.ring.calls.size == 1
+}
+
+test "a bell that comes back past still rings after another joint's has" {
+  first = trimmed_topside()
+  start_timer(first, 90)
+  first.close()
+  wait(89m + 5s)
+  tab = trimmed_topside()
+  start_timer(tab, 1)
+  tab.click(css(".ribbon"))
+  wait(40s)
+  tab.click("Add 10 minutes")
+  wait(30s)
+  expect Device.ring.calls.size == 1
+  tab.click("Take 10 minutes off")
+  wait(1m)
+  expect Device.ring.calls.size == 2
 }
 
 test "after minutes are taken off, the bell rings at its old time" {
