@@ -91,7 +91,9 @@ It can be carved. Its scale weighs only what's left, and its cupboard takes a sh
 - **Take 10 minutes off** undoes the latest press of "Add 10 minutes" that still stands, in that
   press's own first minute, even after a reload. The timer is then as if the press had never been
   made. It never takes off the minutes first set, or touches another wait or one that's been weighed.
-  If the bell that comes back is already past, it rings then, unless it rang before the press.
+  If the bell that comes back is already past, it rings then, once, unless it rang before the press.
+  A reload or another joint's bell makes no difference. A bell that was due before the press counts
+  as rung, even if the page was closed or silent then.
 - Both minutes are real ones, by the device's clock, on the practice joint too.
 - A weighing before the bell, as the timer then stands, makes the costing provisional.
 
@@ -233,6 +235,7 @@ a yes. What the question says is only tested.
 - Writing figures as text. Every weight, every sum under £10,000, every length up to two days and
   every second of a day's countdown is tried.
 - The countdown, what the practice scale reads, when the bell rings, and the warning when it can't.
+  Twelve random sessions count two joints' rings, through reloads and minutes added and taken off.
 - Saving, through a reload, a closed page, two tabs, a tab that has missed another's work, full
   storage, a damaged save and an older page's save. Keeping a half-filled page.
 

@@ -2,19 +2,32 @@
 import widgets/toasts
 import ./device { Device }
 import ./kitchen
+import ./rules/book { Entry }
 
-// A timer is known by when it's due, so one that's given more minutes rings again.
-live run_out = kitchen.timers.filter(it => not it.is_running(kitchen.now)).map(it => it.due)
-var already_rung: List<Moment> = []
+// A timer that's given more minutes has a new bell, and so rings again.
+data DueBell { entry_id: Int, due: Moment }
+
+live run_out = kitchen.entries.filter_map(entry => bell_run_out(entry, kitchen.now))
+var already_rung: List<DueBell> = []
 
 task ring_when_due {
   restart on @run_out
 
-  if @run_out.any(due => not @already_rung.has(due)) { Device.ring() }
+  if @run_out.any(bell => not @already_rung.has(bell)) { Device.ring() }
+  @already_rung = @run_out + kitchen.entries.flat_map(rung_before_a_press)
+}
 
-  // Taking minutes off can bring back a bell that has rung, and it mustn't ring twice.
-  put_off = kitchen.timers.flat_map(it => it.extensions).map(it => it.due_before)
-  @already_rung = @run_out + put_off.filter(due => due <= kitchen.now)
+fn bell_run_out(entry: Entry, now: Moment) -> DueBell? {
+  wait = try entry.joint.timer
+  if wait.is_running(now) { none } else { DueBell { entry_id: entry.id, due: wait.due } }
+}
+
+// Taking minutes off can bring one of these back, and it mustn't ring twice. A bell that was put
+// off in time has never rung, however long ago it was due.
+fn rung_before_a_press(entry: Entry) -> List<DueBell> {
+  wait = entry.joint.timer else return []
+  late_presses = wait.extensions.filter(press => press.at >= press.due_before)
+  late_presses.map(press => DueBell { entry_id: entry.id, due: press.due_before })
 }
 
 live is_waiting = kitchen.timers.any(it => it.is_running(kitchen.now))
