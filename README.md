@@ -63,6 +63,7 @@ is bone, string or dry ends, and earns no credit. The last weighing is of what's
   always served or left. So even before the last weighing, the whole joint can't be waste.
 - An entry, a correction or a striking out that would break either rule is refused, with the nearest
   weight that fits, if there is one. That includes correcting the rested weight.
+- A query goes once another entry, in this tab or another, changes its answer. What's typed stays.
 - A carving can be added, corrected, changed to the other kind or struck out at any time. That
   changes no other entry, no timer and no provisional mark.
 - While a field of the new carving is in view and isn't blank, "Write it down" at the last weighing
@@ -229,6 +230,7 @@ a yes. What the question says is only tested.
 - That the costing fits one A4 page, by its height in Chromium's print styles with margins of 10 mm.
 - The practice mark, on every page at every stage, on the screen and with the print styles.
 - That each figure is tied to its unit by a no-break space, and can still be pasted into a field.
+- That a query goes when it's no longer the answer, and not before.
 - Which reason a refusal gives, and that a refused invoice keeps its old name and portion too.
 - A practice wait's length, and the rest of any wait's sentence, which are compared with a
   stopwatch on generated runs.

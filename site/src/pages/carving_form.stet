@@ -2,9 +2,7 @@
 import json { Json }
 import ../parts/field { Field, Query }
 import ../rules/carving { Cut }
-import ../rules/joint { Refusal }
 import ../rules/measures { Weight, plain_kilos, read_plate_count, read_weight }
-import ./draft { query_for }
 
 // A carving as it's typed.
 pub data CarvingDraft { is_waste: Bool = false, plates: Text = "", weight: Text = "" }
@@ -36,10 +34,6 @@ pub fn CarvingDraft.cut(self, form: Str) -> Cut {
 
 fn CarvingDraft.grams(self, form: Str) -> Weight {
   read_weight(@weight) else fail Query { field: "{form}-weight", words: weight_advice }
-}
-
-pub fn query_for_carving(refusal: Refusal, form: Str) -> Query {
-  query_for(refusal, field: "{form}-weight")
 }
 
 pub view CarvingFields(form: HtmlName, edit typed: CarvingDraft, edit query: Query?) {

@@ -7,10 +7,11 @@ import ../kitchen
 import ../parts/field { Query }
 import ../rules/book { Entry }
 import ../rules/carving { Carving }
-import ../rules/joint { Joint, Refusal }
+import ../rules/joint { Joint }
 import ../rules/measures { count_text, weight_text }
-import ./carving_form { CarvingDraft, CarvingFields, query_for_carving }
+import ./carving_form { CarvingDraft, CarvingFields }
 import ./draft { query_for }
+import ./stale_query { DropStaleQuery }
 
 // `typed` is the new carving.
 pub view Carvings(entry: Entry, edit typed: CarvingDraft) {
@@ -25,7 +26,7 @@ pub view Carvings(entry: Entry, edit typed: CarvingDraft) {
     }
   </section>
   if entry.joint.carvings.first_where(it => it.id == @opened) is some(carving) {
-    <Correction key={carving} id={entry.id} carving={carving} on.close={@opened = none}/>
+    <Correction key={carving} entry={entry} carving={carving} on.close={@opened = none}/>
   }
 }
 
@@ -39,13 +40,13 @@ fn left_text(joint: Joint) -> Text {
 view NewCarving(entry: Entry, edit typed: CarvingDraft) {
   var query: Query? = none
 
-  fn submit() {
-    kitchen.carve(entry.id, @typed.cut("new")) catch problem {
-      asked = match problem {
-        Query(unread) => unread
-        Refusal(refusal) => query_for_carving(refusal, "new")
-      }
+  fn add() {
+    cut = @typed.cut("new")
+    kitchen.carve(entry.id, cut) catch refusal { fail query_for(:carving(cut), refusal) }
+  }
 
+  fn submit() {
+    add() catch asked {
       Window.focus(asked.field)
       @query = asked
       return
@@ -55,6 +56,7 @@ view NewCarving(entry: Entry, edit typed: CarvingDraft) {
     @typed = CarvingDraft {}
   }
 
+  <DropStaleQuery joint={entry.joint} query={edit @query}/>
   <form on.submit={submit()}>
     <CarvingFields form="new" typed={edit @typed} query={edit @query}/>
     <footer><button class="outlined">"Add the carving"</button></footer>
@@ -98,7 +100,7 @@ view CarvingList(entry: Entry, on.open: Int) {
 }
 
 // This has to be given a new key whenever the carving changes.
-view Correction(id: Int, carving: Carving, on.close) {
+view Correction(entry: Entry, carving: Carving, on.close) {
   var typed = CarvingDraft.of(carving.cut)
   var query: Query? = none
 
@@ -108,14 +110,12 @@ view Correction(id: Int, carving: Carving, on.close) {
   }
 
   fn correct() {
-    kitchen.correct_carving(id, carving.id, @typed.cut("old")) catch problem {
-      match problem {
-        Query(unread) => ask(unread)
-        // Another tab got there first, and this dialog goes with its carving.
-        Refusal(:struck_out) => toasts.show(query_for(:struck_out).words, kind: :error)
-        Refusal(refusal) => ask(query_for_carving(refusal, "old"))
-      }
+    cut = @typed.cut("old") catch unread { return ask(unread) }
+    kitchen.correct_carving(entry.id, carving.id, cut) catch refusal {
+      asked = query_for(:carving_correction(carving.id, cut), refusal)
 
+      // If another tab has struck it out, this dialog goes with its carving.
+      if refusal == :struck_out { toasts.show(asked.words, kind: :error) } else { ask(asked) }
       return
     }
 
@@ -124,14 +124,15 @@ view Correction(id: Int, carving: Carving, on.close) {
   }
 
   fn strike_out() {
-    kitchen.strike_out_carving(id, carving.id) catch refusal {
-      return ask(query_for_carving(refusal, "old"))
+    kitchen.strike_out_carving(entry.id, carving.id) catch refusal {
+      return ask(query_for(:striking_out(carving.id), refusal))
     }
 
     toasts.show("Struck out.", kind: :success)
     on.close()
   }
 
+  <DropStaleQuery joint={entry.joint} query={edit @query}/>
   <dialog.Dialog aria-labelledby="correction" on.close={on.close()}>
     <form on.submit={correct()}>
       <h2 id="correction">"Correct a carving"</h2>

@@ -1,6 +1,7 @@
 // What she has typed on a stage's page, and the queries that it can raise.
 import json { Json }
 import ../parts/field { Query }
+import ../rules/attempt { Attempt }
 import ../rules/carving { Fit, heaviest_plate, lightest_plate }
 import ../rules/joint { Clash, Joint, Reading, Refusal, Stage, Stockpot }
 import ../rules/measures {
@@ -76,9 +77,17 @@ fn Draft.stockpot(self) -> Stockpot {
   Stockpot { grams, pence_per_kilo: read_pence(@worth) else fail worth_query }
 }
 
-// `tray` is what came off the reading that was refused.
-pub fn query_for(refusal: Refusal, field: Str = "weight", tray: Int = 0) -> Query {
-  Query { field, words: "{reason(refusal, tray)} Nothing has been changed." }
+// `tray` is the one on the invoice, which matters only to a ticked reading.
+pub fn query_for(refused: Attempt, refusal: Refusal, tray: Int = 0) -> Query {
+  field = match refused {
+    :reading(_) => "weight"
+    :carving(_) => "new-weight"
+    :carving_correction(_, _) | :striking_out(_) => "old-weight"
+    :invoice(_, _) => if refusal is :wrong_tray(_) { "tray" } else { "paid" }
+  }
+
+  taken_off = if refused is :reading(reading) and reading.is_in_tray { tray } else { 0 }
+  Query { field, words: "{reason(refusal, taken_off)} Nothing has been changed.", refused }
 }
 
 fn reason(refusal: Refusal, tray: Int) -> Text {

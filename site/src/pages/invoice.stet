@@ -9,6 +9,7 @@ import ../rules/measures {
 import ../rules/pricing { Terms }
 import ./correction { NotYetCorrected, correction }
 import ./draft { query_for }
+import ./stale_query { DropStaleQuery }
 
 data Invoice { name: Text, paid: Price, portion: Portion, tray: Tray }
 
@@ -83,8 +84,7 @@ pub view InvoicePage(entry: Entry) {
     kitchen.correct_invoice(
       entry.id, invoice.name, invoice.paid, invoice.portion, invoice.tray,
     ) catch refusal {
-      @objection =
-        query_for(refusal, field: if refusal is :wrong_tray(_) { "tray" } else { "paid" })
+      @objection = query_for(:invoice(invoice.paid, invoice.tray), refusal)
       return
     }
 
@@ -99,6 +99,7 @@ pub view InvoicePage(entry: Entry) {
   <p>
     "Correct any of these, and every figure will follow. Your readings and the timer stay as they are."
   </p>
+  <DropStaleQuery joint={entry.joint} query={edit @objection}/>
   <InvoiceForm
     typed={edit @typed}
     button="Correct it"

@@ -2,10 +2,11 @@ import widgets/dialog
 import ../kitchen
 import ../parts/field { Field, Query }
 import ../rules/book { Entry }
-import ../rules/joint { Joint, Reading, Refusal, Stage, StillWaiting }
+import ../rules/joint { Joint, Reading, Stage, StillWaiting }
 import ../rules/measures { duration_text, plain_kilos, read_scale, weight_text }
 import ./correction { NotYetCorrected, correction }
 import ./draft { Draft, query_for }
+import ./stale_query { DropStaleQuery }
 import ./recipe
 
 const unadded_query = Query {
@@ -25,33 +26,36 @@ pub view WeighingForm(
   live pending = correction(recipe.title(stage), @differs)
   var query: Query? = none
 
-  fn save() {
-    // Its meat would be put down to the cupboard.
-    if has_unadded_carving { fail unadded_query }
+  task drop_unadded_query {
+    restart on has_unadded_carving
 
-    reading = @typed.reading(entry.joint, stage)
+    if not has_unadded_carving and @query == unadded_query { @query = none }
+  }
+
+  fn save(reading: Reading) {
     if not @is_over { return await record(entry.id, reading) }
     kitchen.correct(entry.id, reading)
     @pending.confirm()
   }
 
-  // Another tab may have changed the tray since this was drawn.
-  fn tray_taken_off() -> Int {
-    if @typed.is_in_tray and kitchen.open_entry is some(saved) { saved.joint.tray } else { 0 }
+  fn send() {
+    // Its meat would be put down to the cupboard.
+    if has_unadded_carving { fail unadded_query }
+
+    reading = @typed.reading(entry.joint, stage)
+    await save(reading) catch refusal {
+      // Another tab may have changed the tray since this was drawn.
+      fail query_for(:reading(reading), refusal, tray: kitchen.open_entry?.joint.tray else 0)
+    }
   }
 
   fn submit() {
     @query = none
-    await save() catch problem {
-      @query = match problem {
-        Query(asked) => asked
-        Refusal(refusal) => query_for(refusal, tray: tray_taken_off())
-      }
-    }
-
+    await send() catch asked { @query = asked }
     if @query is some(asked) { Window.focus(asked.field) }
   }
 
+  <DropStaleQuery joint={entry.joint} query={edit @query}/>
   <form on.submit={await submit()}>
     <WeighingFields joint={entry.joint} stage={stage} typed={edit @typed} query={@query}/>
     <footer>

@@ -1,7 +1,9 @@
 // A line to write on, with room under it for a query about what was written.
+import ../rules/attempt { Attempt }
 
-// `field` is the id of the field that's at fault.
-pub data Query { field: Text, words: Text }
+// `field` is the id of the field that's at fault. `refused` is none if the query doesn't depend on
+// her other entries.
+pub data Query { field: Text, words: Text, refused: Attempt? = none }
 
 pub view Field(
   id: HtmlName,
