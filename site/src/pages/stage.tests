@@ -90,6 +90,28 @@ test "a rest of twenty seconds is under a minute" {
   expect tab.is_visible("Provisional price")
 }
 
+test "a wait isn't cut short by more than its timer if the clock is put back" {
+  tab = begin_topside()
+  for kilos in ["5", "4.4"] { write_weight(tab, kilos) }
+  wait_and_weigh(tab, "3.5")
+  start_timer(tab, 30)
+
+  // A tab's clock can't be put back, so every moment that's saved goes an hour forward.
+  tab.store(:unsent, "book", tab.stored(:unsent, "book").map(it => it.replace("T09:", "T10:")))
+  expect tab.texts(css(".digits")) == ["1:30:00"]
+  write_weight(tab, "3.35")
+  tab.click("Cut it short")
+  wait_and_weigh(tab, "2.9")
+  expect_wait(tab, :rest, "under a minute in all, on a timer of 30~min, cut short by 30~min")
+  expect tab.is_visible("Provisional price")
+  expect tab.is_visible(tied("The rest was cut short by 30~min. A full wait may cost you more."))
+}
+
+test "a rest that's weighed at 24 of its 30 minutes is cut short by 6" {
+  tab = topside_with(:rest, set_for: 30, added_at: [], weighed_at: 24m)
+  expect_wait(tab, :rest, "24~min in all, on a timer of 30~min, cut short by 6~min")
+}
+
 test "lingering at the practice bell adds nothing, before or after the extra minutes" {
   tab = open_tab("/")
   tab.click("Try the practice joint")
