@@ -114,6 +114,12 @@ pub fn wait_text(weighed: Weighing) -> Text? {
       }
   }
 
+  // Whatever the clock did, it's never cut short by more than its timer's minutes.
+  claim if weighed.timer is some(timed) and timed.minutes > 0 and weighed.was_cut_short() {
+    short_by = min(timed.left(weighed.at), 1m * timed.minutes)
+    result is some(words) and words.ends_with(", cut short by {duration_text(short_by)}")
+  }
+
   wait = try weighed.timer
   minutes = wait.waited(weighed.at) / 1m
   in_all = if minutes == 0 { "under a minute" } else { minutes_text(minutes) }

@@ -1,6 +1,10 @@
 import test_tabs { css, wait }
 import ../device { Device }
-import ../rules/samples { tied }
+import ../rules/joint { Reading }
+import ../rules/measures { Minutes, minutes_text }
+import ../rules/samples { noon, tied }
+import ../rules/timer { Pace }
+import ./recipe
 import ../steps {
   QuietDevice, finished_topside, start_timer, trimmed_topside, wait_and_weigh, write_weight,
 }
@@ -81,4 +85,28 @@ test "every wait that was cut short is named, and a full one isn't" {
   expect tab.texts(css(".caveat")) == [
     "The roast was cut short by 1 hr 30 min. The hold was cut short by 3 hr. A full wait may cost you more.",
   ]
+}
+
+// The clock may read up to two days either side of the timer's start.
+type Seconds = Int where -172_800 <= it <= 172_800
+
+test "the costing and the sheet give the same shortfall, which is never more than the timer" (
+  pace: Pace,
+  minutes: Minutes,
+  added_at: List<Seconds>,
+  weighed_at: Seconds,
+) {
+  var sample = Joint(6000, pace)
+  for stage in [Stage.weigh, Stage.trim] { sample.weigh(Reading { stage, grams: 5000 }, noon) }
+  sample.start_timer(:roast, minutes, noon)
+  for at in added_at { sample.extend_timer(:roast, 10, noon + 1s * at) }
+  sample.weigh(Reading { stage: :roast, grams: 3500 }, noon + 1s * weighed_at)
+
+  written = recipe.wait_text(sample.weighings[2]) else panic("the roast was timed")
+  (_, short_by) = written.cut_text(", cut short by ")
+  expect (short_by is not none) == sample.is_provisional()
+  if short_by is some(length) {
+    expect List.filled_by(minutes + 10 * added_at.size, i => minutes_text(i + 1)).has(length)
+    expect short_waits(sample) == "The roast was cut short by {length}."
+  }
 }
