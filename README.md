@@ -106,7 +106,9 @@ A finished wait reads "2 hr in all, on a timer of 1 hr 40 min", on its own page 
   rounded down to a minute. Anything less reads "under a minute", even if the clock was put back.
   A timer that was taken back doesn't count.
 - The second is the minutes first set, and all that were added.
-- If the timer was still running, ", cut short by 6 min" follows, rounded up.
+- If the timer was still running, ", cut short by 6 min" follows, rounded up. A wait is never written
+  down as cut short by more than its timer's minutes, even if the clock was put back. The countdown,
+  the bell and the provisional mark still go by the clock.
 - The practice joint counts in its own fast time, which stops at each bell.
 
 ## Where the brief was silent
@@ -182,6 +184,8 @@ on the sheet and in the list of joints, and for the word "Provisional" on the co
   waits was timed, and lasted at least the minutes that were set and added.
 - **A real joint's wait is given as the time that it took,** in whole minutes from the timer's start
   to the weighing. Neither adding minutes nor making a correction moves those two moments.
+- **A wait is never written down as cut short by more than its timer's minutes,** in the sentence for
+  its page and the sheet. That the costing's caveat gives the same figure is only tested.
 - **Every gram and every plate is counted.** Each one that's lost is put down to the step that took
   it. The yield is right to the nearest percent, and never rises. A portion's cost never falls from
   one step to the next, except at a trim that earns a credit.
@@ -200,9 +204,9 @@ a yes. What the question says is only tested.
 
 ## Where the proofs stop
 
-- They cover site/src/rules, the first figure of a wait in `wait_text`, the tick in `Draft.reading`,
-  and a listed joint's state in `summarise`. kitchen.stet, which calls the rules and saves the book,
-  could save a whole new one, and that would go around the claims about the old one.
+- They cover site/src/rules, a wait's length and shortfall in `wait_text`, the tick in
+  `Draft.reading`, and a listed joint's state in `summarise`. kitchen.stet, which calls the rules and
+  saves the book, could save a whole new one, and that would go around the claims about the old one.
 - Time is whatever the device's clock says.
 - A saved book is checked at run time, as it's read, for the limits on weights and money, the order
   of the weights, the stockpot's limits and the carving rules. Its timers and ids are taken on trust,

@@ -125,7 +125,7 @@ pub fn wait_text(weighed: Weighing) -> Text? {
   in_all = if minutes == 0 { "under a minute" } else { minutes_text(minutes) }
   length = "{in_all} in all, on a timer of {minutes_text(wait.minutes)}"
   if weighed.was_cut_short() {
-    "{length}, cut short by {duration_text(wait.left(weighed.at))}"
+    "{length}, cut short by {duration_text(wait.shortfall(weighed.at))}"
   } else {
     length
   }

@@ -74,10 +74,14 @@ test "a wait is written as a stopwatch would have it, whatever is done to the ti
 }
 
 test "a wait is under a minute if the clock is put back to before it began" {
-  (pace, short_by) = each((Pace.real, tied("1~hr 31~min")), (Pace.practice, tied("7~hr 30~min")))
-  weighed = Weighing { grams: 3500, at: noon - 1m, timer: Timer(90, pace, noon) }
+  weighed = Weighing {
+    grams: 3500,
+    at: noon - 1m,
+    timer: Timer(90, each(Pace.real, Pace.practice), noon),
+  }
+
   expect wait_text(weighed)
-    == tied("under a minute in all, on a timer of 1~hr 30~min, cut short by {short_by}")
+    == tied("under a minute in all, on a timer of 1~hr 30~min, cut short by 1~hr 30~min")
 }
 
 fn roast_if_weighed(take sample: Joint, now: Moment) -> Text? {

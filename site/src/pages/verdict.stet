@@ -60,7 +60,9 @@ fn short_waits(joint: Joint) -> Text {
   for stage in Stage.all {
     weighed = joint.weighing(stage) else continue
     if weighed.was_cut_short() and weighed.timer is some(wait) {
-      sentences.push("The {stage.name} was cut short by {duration_text(wait.left(weighed.at))}.")
+      sentences.push(
+        "The {stage.name} was cut short by {duration_text(wait.shortfall(weighed.at))}."
+      )
     }
   }
 

@@ -75,6 +75,10 @@ pub fn Timer.waited(self, now: Moment) -> Duration {
   }
 }
 
+// What a weighing now cuts the wait short by. More than its minutes can be left only if the clock
+// has been put back.
+pub fn Timer.shortfall(self, now: Moment) -> Duration { min(@left(now), 1m * @minutes) }
+
 // How much of the wait is still to come, from 0 to 1.
 pub fn Timer.share_left(self, now: Moment) -> F64 {
   min(@left(now).float_seconds() / (F64(@minutes) * 60.0), 1.0)
