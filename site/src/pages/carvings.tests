@@ -250,6 +250,8 @@ test "a joint that's carved a gram at a time is listed in pages, and its oldest 
   expect not tab.overflows_horizontally(css("html"))
   tab.click(css(".carvings button", text: "136"))
   expect listed_carvings(tab).size == 24
+  waste(tab, "0.001")
+  expect tab.has_text(role(:alert), "no room for this carving")
   strike_out(tab, "Waste, 1 g")
-  expect tab.texts(css(".left-over")) == ["At most 2 g is left."]
+  expect tab.texts(css(".left-over")) == ["At most 2 g is left."] and tab.count(css(".query")) == 0
 }
