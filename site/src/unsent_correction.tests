@@ -2,7 +2,8 @@
 import test_tabs { BrowserTab, css, open_tab, role }
 import ./device { Device }
 import ./steps {
-  QuietDevice, enter, finished_sirloin, finished_topside, rested_sirloin, start_timer,
+  QuietDevice, begin_topside, enter, finished_sirloin, finished_topside, rested_sirloin,
+  start_timer,
 }
 
 with test_tabs, Device = QuietDevice {}
@@ -126,4 +127,14 @@ test "a half-filled stage, a new carving and another tab's correction aren't uns
 
   tab.click("Hold")
   expect not says_dropped(tab)
+}
+
+test "on a phone, the button has the form's whole width until the reminder comes beside it" {
+  set_time_limit(120s)
+  tab = begin_topside()
+  tab.resize(320, 844)
+  tab.click("Invoice")
+  expect tab.bounding_box("Correct it").width == tab.bounding_box(css("form")).width
+  tab.type("Invoice price", "70")
+  expect says_not_yet(tab) and not tab.overflows_horizontally(css("html"))
 }

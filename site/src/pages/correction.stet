@@ -9,7 +9,7 @@ task tell_of_dropped {
 
   page = @dropped_from else return
   _ = await toasts.show_with_button(
-    "Your correction on the {page} page was dropped, since you hadn’t pressed “Correct it”.",
+    "Your correction on the {page} page was dropped. It hadn’t been written down.",
     "OK",
     kind: :warning,
   )

@@ -64,7 +64,8 @@ pub fn Draft.reading(self, joint: Joint, stage: Stage) -> Reading {
   }
 }
 
-// Whether the stage is over, and this says something else than was written. "3" says "3.000".
+// Whether the stage is over, and this says something other than what was written. It goes by the
+// figures, so "3" doesn't differ from "3.000".
 pub fn Draft.differs(self, joint: Joint, stage: Stage) -> Bool {
   written = Draft.of(joint.reading(stage) else return false)
   (@reading(joint, stage) != written.reading(joint, stage)) catch _ { true }
