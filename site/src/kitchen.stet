@@ -32,8 +32,7 @@ task keep_time {
     running = @timers.filter(it => it.is_running(@now))
     tick = if running.any(it => it.pace == :practice) { 70ms } else { 500ms }
 
-    // A bell rings at its very moment, so a press that comes after that moment comes after the
-    // ring.
+    // This wakes at the bell, so that no press can slip in between its time and its ring.
     await sleep(min(tick, running.map(it => it.due - @now).min() else tick))
   }
 }
