@@ -32,6 +32,17 @@ It's written in Stet, whose pages are experimental, and has been tried only in C
   them, and it takes a book with a last weighing of 0 for a damaged one. Reload any such tab.
 - **The page from before trays can't keep them.** If it's still open in a tab and saves, every cost
   stays right, but the trays and ticks are dropped, and each reading becomes the meat's own weight.
+- **A wait can't be weighed until its timer is started,** so one whose timer you forgot is written
+  down too short. Set the timer for 1 minute and weigh at its bell. The costs will be right and the
+  costing won't be provisional, so write the true wait on the printed sheet.
+- **An empty tray that's lighter than the one on the invoice is refused.** Correct the tray first,
+  and then write down the last weighing. If you type the invoice's guess instead, a later correction
+  of the tray shows the difference as meat that was left, until you correct that weighing too.
+- **A term that's still being typed is lost on a reload.** Press Enter or leave its field to save it.
+- **A joint that you abandoned at its bell keeps the browser tab's title,** which goes on saying that
+  its time's up. Weigh that joint or tear it out, and the title counts down the next bell.
+- **The practice scale's trim is refused if the practice price is lowered far enough,** since its
+  trimmings are then dearer by the kilo than the joint. Lower their worth, or put the price back.
 - **There's no backup to download.** The printed sheet is the kitchen's lasting record.
 
 ## The tray
