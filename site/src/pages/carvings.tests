@@ -141,6 +141,24 @@ test "a correction opens at what's written, and one that isn't sent is dropped" 
   expect tab.count(css("dialog")) == 0
 }
 
+test "a correction's query stays in its dialog, and Escape leaves the new carving as it's typed" {
+  tab = rested_sirloin()
+  serve(tab, 6, "0.960")
+  tab.type("Plates", "2")
+  tab.type("Their meat, in all", "0.300")
+  open_carving(tab, "6 plates, 960 g")
+  tab.type(css("#old-weight"), "3.401")
+  tab.click("Correct the carving")
+  expect tab.has_text(css("dialog .query"), tied("The most that fits is 3.400~kg"))
+  expect tab.count(css(".query")) == 1 and tab.is_focused(css("#old-weight"))
+
+  tab.press("escape")
+  expect tab.count(css("dialog, .query, .toast")) == 0
+  expect listed_carvings(tab) == ["6 plates, 960 g"]
+  expect tab.texts(css(".left-over")) == ["At most 2.440 kg is left."]
+  expect tab.value("Plates") == "2" and tab.value("Their meat, in all") == "0.300"
+}
+
 test "carvings outlast a timer that's set again and a reload, and a short hold outlasts them" {
   var tab = rested_sirloin()
   waste(tab, "0.100")
