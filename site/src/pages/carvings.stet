@@ -4,14 +4,14 @@ import extra/data_table
 import widgets/dialog
 import widgets/toasts
 import ../kitchen
-import ../parts/field { Query }
+import ../rules/attempt { Attempt }
 import ../rules/book { Entry }
 import ../rules/carving { Carving }
 import ../rules/joint { Joint }
 import ../rules/measures { count_text, weight_text }
-import ./carving_form { CarvingDraft, CarvingFields }
-import ./draft { query_for }
-import ./stale_query { DropStaleQuery }
+import ./carving_form { CarvingDraft, CarvingFields, CarvingForm }
+import ./querying { Refused, querying }
+import ./refusal_words { explain }
 
 // `typed` is the new carving.
 pub view Carvings(entry: Entry, edit typed: CarvingDraft) {
@@ -38,27 +38,24 @@ fn left_text(joint: Joint) -> Text {
 }
 
 view NewCarving(entry: Entry, edit typed: CarvingDraft) {
-  var query: Query? = none
+  live form = querying()
 
   fn add() {
-    cut = @typed.cut("new")
-    kitchen.carve(entry.id, cut) catch refusal { fail query_for(:carving(cut), refusal) }
-  }
-
-  fn submit() {
-    add() catch asked {
-      Window.focus(asked.field)
-      @query = asked
-      return
+    cut = @typed.cut(:adding)
+    kitchen.carve(entry.id, cut) catch refusal {
+      fail Refused { attempt: :carving(cut), refusal, field: CarvingForm.adding.weight_id }
     }
 
-    @query = none
     @typed = CarvingDraft {}
   }
 
-  <DropStaleQuery joint={entry.joint} query={edit @query}/>
-  <form on.submit={submit()}>
-    <CarvingFields form="new" typed={edit @typed} query={edit @query}/>
+  <form on.submit={@form.send(add)}>
+    <CarvingFields
+      form={:adding}
+      typed={edit @typed}
+      query={@form.query}
+      on.choose={@form.clear()}
+    />
     <footer><button class="outlined">"Add the carving"</button></footer>
   </form>
 }
@@ -102,21 +99,18 @@ view CarvingList(entry: Entry, on.open: Int) {
 // This has to be given a new key whenever the carving changes.
 view Correction(entry: Entry, carving: Carving, on.close) {
   var typed = CarvingDraft.of(carving.cut)
-  var query: Query? = none
-
-  fn ask(asked: Query) {
-    Window.focus(asked.field)
-    @query = asked
-  }
+  live form = querying()
 
   fn correct() {
-    cut = @typed.cut("old") catch unread { return ask(unread) }
+    cut = @typed.cut(:correcting)
+    attempt = Attempt.carving_correction(carving.id, cut)
     kitchen.correct_carving(entry.id, carving.id, cut) catch refusal {
-      asked = query_for(:carving_correction(carving.id, cut), refusal)
-
       // If another tab has struck it out, this dialog goes with its carving.
-      if refusal == :struck_out { toasts.show(asked.words, kind: :error) } else { ask(asked) }
-      return
+      if refusal == :struck_out {
+        return toasts.show(explain(refusal, attempt, entry.joint), kind: :error)
+      }
+
+      fail Refused { attempt, refusal, field: CarvingForm.correcting.weight_id }
     }
 
     toasts.show("Corrected.", kind: :success)
@@ -124,22 +118,29 @@ view Correction(entry: Entry, carving: Carving, on.close) {
   }
 
   fn strike_out() {
+    attempt = Attempt.striking_out(carving.id)
     kitchen.strike_out_carving(entry.id, carving.id) catch refusal {
-      return ask(query_for(:striking_out(carving.id), refusal))
+      fail Refused { attempt, refusal, field: CarvingForm.correcting.weight_id }
     }
 
     toasts.show("Struck out.", kind: :success)
     on.close()
   }
 
-  <DropStaleQuery joint={entry.joint} query={edit @query}/>
   <dialog.Dialog aria-labelledby="correction" on.close={on.close()}>
-    <form on.submit={correct()}>
+    <form on.submit={@form.send(correct)}>
       <h2 id="correction">"Correct a carving"</h2>
-      <CarvingFields form="old" typed={edit @typed} query={edit @query}/>
+      <CarvingFields
+        form={:correcting}
+        typed={edit @typed}
+        query={@form.query}
+        on.choose={@form.clear()}
+      />
       <footer>
         <button class="primary">"Correct the carving"</button>
-        <button type="button" class="outlined" on.click={strike_out()}>"Strike it out"</button>
+        <button type="button" class="outlined" on.click={@form.send(strike_out)}>
+          "Strike it out"
+        </button>
         <button type="button" class="link" on.click={on.close()}>"Leave it"</button>
       </footer>
     </form>

@@ -1,14 +1,9 @@
-// What she has typed on a stage's page, and the queries that it can raise.
+// What she has typed on a stage's page, and how it's read.
 import json { Json }
 import ../parts/field { Query }
-import ../rules/attempt { Attempt }
-import ../rules/carving { Fit, heaviest_plate, lightest_plate }
-import ../rules/joint { Clash, Joint, Reading, Refusal, Stage, Stockpot }
-import ../rules/measures {
-  Grams, plain_kilos, plain_pounds, read_grams, read_pence, read_scale, tie, weight_text,
-}
+import ../rules/joint { Joint, Reading, Stage, Stockpot }
+import ../rules/measures { Grams, plain_kilos, plain_pounds, read_grams, read_pence, read_scale }
 import ../rules/practice { usual_minutes }
-import ./recipe
 
 pub data Draft {
   weight: Text = "",
@@ -76,75 +71,4 @@ fn Draft.stockpot(self) -> Stockpot {
   grams = read_grams(@kept) else fail kept_query
   if grams == 0 { return Stockpot {} }
   Stockpot { grams, pence_per_kilo: read_pence(@worth) else fail worth_query }
-}
-
-// `tray` is the one on the invoice, which matters only to a ticked reading.
-pub fn query_for(refused: Attempt, refusal: Refusal, tray: Int = 0) -> Query {
-  field = match refused {
-    :reading(_) => "weight"
-    :carving(_) => "new-weight"
-    :carving_correction(_, _) | :striking_out(_) => "old-weight"
-    :invoice(_, _) => if refusal is :wrong_tray(_) { "tray" } else { "paid" }
-  }
-
-  taken_off = if refused is :reading(reading) and reading.is_in_tray { tray } else { 0 }
-  Query { field, words: "{reason(refusal, taken_off)} Nothing has been changed.", refused }
-}
-
-fn reason(refusal: Refusal, tray: Int) -> Text {
-  match refusal {
-    :no_more_than_tray(grams) =>
-      "The tray alone is {weight_text(grams)}, so with meat in it the scale must show more."
-    :too_heavy => "Without its tray, a joint can be 50{tie}kg at most."
-    :heavier_than_before(grams) => "Can that be right? It was only {weight_text(grams)} at the weighing before, and a joint can’t gain. "
-      + (if tray == 0 { "Look for a tray on the scale" } else { "Check the tray on the invoice" })
-      + ", or turn back and correct that weight."
-    :lighter_than_after(grams) => {
-      order = if tray == 0 { "" } else { " If that one should be ticked too, tick it first." }
-      "It was still {weight_text(grams)} at the weighing after, and a joint can’t gain.{order}"
-    }
-    :more_than_rested(fit) =>
-      "The carvings and what’s left can’t come to more than the rested weight. {advice(fit, tray)}"
-    :no_meat(fit) => "Some meat must be either served or left. {advice(fit, tray)}"
-    :not_plate_sized(fit) => "A plate is from {lightest_plate}{tie}g to {heaviest_plate}{tie}g of meat. {advice(fit, tray)}"
-    :only_meat =>
-      "Some meat must be either served or left. Nothing was left, and nothing else was served."
-    :struck_out => "That carving has been struck out."
-    :more_than_came_off(grams) => "That means {weight_text(grams)} was trimmed off, which is less than was kept for the stockpot."
-    :trimmings_dearer_than_joint =>
-      "That would make the trimmings dearer by the kilo than the joint itself."
-    :wrong_tray(clash) => clash_reason(clash)
-    :out_of_turn => "This stage isn’t waiting to be weighed."
-  }
-}
-
-fn clash_reason(clash: Clash) -> Text {
-  match clash {
-    :fills_reading(stage, shown) =>
-      "The scale showed only {weight_text(shown)} on the {recipe.title(stage)} page, tray and all."
-    :too_heavy(stage) =>
-      "That would put the joint over 50{tie}kg on the {recipe.title(stage)} page."
-    :gain(stage, before, after) =>
-      "That would take the joint from {weight_text(before)} to {weight_text(after)} on the "
-        + "{recipe.title(stage)} page, and a joint can’t gain. Check your readings and ticks."
-    :too_little_trimmed => "That would mean less was trimmed off than was kept for the stockpot."
-    :dear_trimmings =>
-      "That tray would make the trimmings dearer by the kilo than the joint itself."
-    :more_than_rested => "The carvings and what’s left would come to more than the rested weight."
-    :no_meat => "Some meat must be either served or left, and that would leave none."
-    :practice_joint => "The practice joint has no tray."
-  }
-}
-
-fn advice(fit: Fit, tray: Int) -> Text {
-  match fit {
-    :at_most(grams) => "The most that fits is {fit_text(grams, tray)}."
-    :at_least(grams) => "The least that fits is {fit_text(grams, tray)}."
-    :no_weight => "There’s no room for this carving at any weight."
-  }
-}
-
-fn fit_text(grams: Int, tray: Int) -> Text {
-  if tray == 0 { return weight_text(grams) }
-  "{weight_text(grams)}, which is {weight_text(grams + tray)} with the tray"
 }

@@ -8,8 +8,7 @@ import ../rules/measures {
 }
 import ../rules/pricing { Terms }
 import ./correction { NotYetCorrected, correction }
-import ./draft { query_for }
-import ./stale_query { DropStaleQuery }
+import ./querying { Refused, querying }
 
 data Invoice { name: Text, paid: Price, portion: Portion, tray: Tray }
 
@@ -58,6 +57,7 @@ fn InvoiceDraft.read(self) -> Invoice {
 pub view NewInvoice() {
   live kept = storage.slot("new-invoice", blank, area: :session, shows_notice: false)
   var typed = @kept.value
+  live form = querying()
 
   task keep_typed {
     restart on @typed
@@ -65,12 +65,18 @@ pub view NewInvoice() {
     @kept.set(@typed)
   }
 
-  fn begin(invoice: Invoice) {
+  fn begin() {
+    invoice = @typed.read()
     kitchen.begin(invoice.name, invoice.paid, invoice.portion, invoice.tray)
     @kept.set(blank)
   }
 
-  <InvoiceForm typed={edit @typed} button="Begin the test" on.save={begin(value)}/>
+  <InvoiceForm
+    typed={edit @typed}
+    button="Begin the test"
+    query={@form.query}
+    on.submit={@form.send(begin)}
+  />
 }
 
 // This has to be given a new key whenever the invoice changes.
@@ -78,17 +84,15 @@ pub view InvoicePage(entry: Entry) {
   var typed = InvoiceDraft.of(entry)
   live differs = (@typed.read() != InvoiceDraft.of(entry).read()) catch _ { true }
   live pending = correction("Invoice", @differs)
-  var objection: Query? = none
+  live form = querying()
 
-  fn correct(invoice: Invoice) {
-    kitchen.correct_invoice(
-      entry.id, invoice.name, invoice.paid, invoice.portion, invoice.tray,
-    ) catch refusal {
-      @objection = query_for(:invoice(invoice.paid, invoice.tray), refusal)
-      return
+  fn correct() {
+    Invoice { name, paid, portion, tray } = @typed.read()
+    kitchen.correct_invoice(entry.id, name, paid, portion, tray) catch refusal {
+      field = if refusal is :wrong_tray(_) { "tray" } else { "paid" }
+      fail Refused { attempt: :invoice(paid, tray), refusal, field, takes_focus: false }
     }
 
-    @objection = none
     @pending.confirm()
   }
 
@@ -99,41 +103,25 @@ pub view InvoicePage(entry: Entry) {
   <p>
     "Correct any of these, and every figure will follow. Your readings and the timer stay as they are."
   </p>
-  <DropStaleQuery joint={entry.joint} query={edit @objection}/>
   <InvoiceForm
     typed={edit @typed}
     button="Correct it"
     offers_tray={entry.joint.pace == :real}
-    objection={@objection}
+    query={@form.query}
     differs={@differs}
-    on.save={correct(value)}
+    on.submit={@form.send(correct)}
   />
 }
 
-// `objection` is a query that comes from outside the form, after it has been sent.
 view InvoiceForm(
   edit typed: InvoiceDraft,
   button: Str,
+  query: Query?,
   offers_tray: Bool = true,
-  objection: Query? = none,
   differs: Bool = false,
-  on.save: Invoice,
+  on.submit,
 ) {
-  var query: Query? = none
-  live query_or_objection = if @query is none { objection } else { @query }
-
-  fn submit() {
-    invoice = @typed.read() catch asked {
-      Window.focus(asked.field)
-      @query = asked
-      return
-    }
-
-    @query = none
-    on.save(invoice)
-  }
-
-  <form on.submit={submit()}>
+  <form on.submit={on.submit()}>
     <Field
       id="name"
       label="The joint"
@@ -147,7 +135,7 @@ view InvoiceForm(
         id="paid"
         label="Invoice price"
         text={edit @typed.paid}
-        query={@query_or_objection}
+        query={query}
         before="£"
         hint="For the whole joint."
       />
@@ -155,7 +143,7 @@ view InvoiceForm(
         id="portion"
         label="One portion"
         text={edit @typed.portion}
-        query={@query}
+        query={query}
         after="g"
         hint="Carved, on the plate."
       />
@@ -165,7 +153,7 @@ view InvoiceForm(
         id="tray"
         label="Tray"
         text={edit @typed.tray}
-        query={@query_or_objection}
+        query={query}
         after="kg"
         hint="Its own weight, if you’ll weigh the joint in it. Or leave it blank."
       />

@@ -4,6 +4,7 @@ import ../parts/field { Field, Query }
 import ../rules/joint { Stage }
 import ../rules/measures { countdown_text, minutes_text, read_minutes }
 import ../rules/timer { Timer }
+import ./querying { querying }
 
 const extra_minutes = 10
 
@@ -13,23 +14,19 @@ const minutes_query = Query {
 }
 
 pub view TimerForm(id: Int, stage: Stage, edit typed: Text) {
-  var query: Query? = none
+  live form = querying()
 
-  fn submit() {
-    minutes = read_minutes(@typed) else {
-      @query = minutes_query
-      return Window.focus("minutes")
-    }
-
+  fn start() {
+    minutes = read_minutes(@typed) else fail minutes_query
     kitchen.start_timer(id, stage, minutes)
   }
 
-  <form on.submit={submit()}>
+  <form on.submit={@form.send(start)}>
     <Field
       id="minutes"
       label="Set the timer for"
       text={edit @typed}
-      query={@query}
+      query={@form.query}
       after="minutes"
       hint={
         read_minutes(@typed).map(it => "That’s {minutes_text(it)}. You can add more as it runs.")

@@ -5,8 +5,8 @@ import ../rules/book { Entry }
 import ../rules/joint { Joint, Reading, Stage, StillWaiting }
 import ../rules/measures { duration_text, plain_kilos, read_scale, weight_text }
 import ./correction { NotYetCorrected, correction }
-import ./draft { Draft, query_for }
-import ./stale_query { DropStaleQuery }
+import ./draft { Draft }
+import ./querying { Refused, querying }
 import ./recipe
 
 const unadded_query = Query {
@@ -24,13 +24,9 @@ pub view WeighingForm(
   live is_over = entry.joint.weighing(stage) is not none
   live differs = @typed.differs(entry.joint, stage)
   live pending = correction(recipe.title(stage), @differs)
-  var query: Query? = none
 
-  task drop_unadded_query {
-    restart on has_unadded_carving
-
-    if not has_unadded_carving and @query == unadded_query { @query = none }
-  }
+  // That carving's meat would be put down to the cupboard.
+  live form = querying(hold_up: if has_unadded_carving { unadded_query } else { none })
 
   fn save(reading: Reading) {
     if not @is_over { return await record(entry.id, reading) }
@@ -38,26 +34,15 @@ pub view WeighingForm(
     @pending.confirm()
   }
 
-  fn send() {
-    // Its meat would be put down to the cupboard.
-    if has_unadded_carving { fail unadded_query }
-
+  fn enter() {
     reading = @typed.reading(entry.joint, stage)
     await save(reading) catch refusal {
-      // Another tab may have changed the tray since this was drawn.
-      fail query_for(:reading(reading), refusal, tray: kitchen.open_entry?.joint.tray else 0)
+      fail Refused { attempt: :reading(reading), refusal, field: "weight" }
     }
   }
 
-  fn submit() {
-    @query = none
-    await send() catch asked { @query = asked }
-    if @query is some(asked) { Window.focus(asked.field) }
-  }
-
-  <DropStaleQuery joint={entry.joint} query={edit @query}/>
-  <form on.submit={await submit()}>
-    <WeighingFields joint={entry.joint} stage={stage} typed={edit @typed} query={@query}/>
+  <form on.submit={await @form.send(enter)}>
+    <WeighingFields joint={entry.joint} stage={stage} typed={edit @typed} query={@form.query}/>
     <footer>
       <button class="primary">
         if @is_over { "Correct it" } else { "Write it down" }

@@ -1,9 +1,7 @@
 // A line to write on, with room under it for a query about what was written.
-import ../rules/attempt { Attempt }
 
-// `field` is the id of the field that's at fault. `refused` is none if the query doesn't depend on
-// her other entries.
-pub data Query { field: Text, words: Text, refused: Attempt? = none }
+// `field` is the id of the field that's at fault.
+pub data Query { field: Text, words: Text }
 
 pub view Field(
   id: HtmlName,

@@ -10,6 +10,11 @@ pub type Attempt =
   | striking_out(id: Int)
   | invoice(paid: Price, tray: Tray)
 
+// What comes off the weight that she typed, which is nothing unless it's a ticked reading.
+pub fn Attempt.tray_on_scale(self, joint: Joint) -> Tray {
+  if self is :reading(reading) and reading.is_in_tray { joint.tray } else { 0 }
+}
+
 // How the joint would refuse this, if it would. It's tried on a copy.
 pub fn Attempt.refusal(self, take trial: Joint) -> Refusal? {
   {
