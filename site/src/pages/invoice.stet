@@ -89,7 +89,7 @@ pub view InvoicePage(entry: Entry) {
   fn correct() {
     Invoice { name, paid, portion, tray } = @typed.read()
     kitchen.correct_invoice(entry.id, name, paid, portion, tray) catch refusal {
-      field = if refusal is :wrong_tray(_) { "tray" } else { "paid" }
+      field = if refusal is :trimmings_dearer_than_joint { "paid" } else { "tray" }
       fail Refused { attempt: :invoice(paid, tray), refusal, field, takes_focus: false }
     }
 

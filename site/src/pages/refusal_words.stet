@@ -1,7 +1,7 @@
 // What she's told when the joint refuses an entry.
 import ../rules/attempt { Attempt }
 import ../rules/carving { Fit, heaviest_plate, lightest_plate }
-import ../rules/joint { Clash, Joint, Refusal }
+import ../rules/joint { Joint, Refusal, Stage }
 import ../rules/measures { tie, weight_text }
 import ./recipe
 
@@ -32,26 +32,29 @@ fn reason(refusal: Refusal, tray: Int) -> Text {
     :more_than_came_off(grams) => "That means {weight_text(grams)} was trimmed off, which is less than was kept for the stockpot."
     :trimmings_dearer_than_joint =>
       "That would make the trimmings dearer by the kilo than the joint itself."
-    :wrong_tray(clash) => clash_reason(clash)
+    :wrong_tray(stage, meat, rule) => tray_reason(stage, meat, rule)
+    :tray_on_practice_joint => "The practice joint has no tray."
     :out_of_turn => "This stage isn’t waiting to be weighed."
   }
 }
 
-fn clash_reason(clash: Clash) -> Text {
-  match clash {
-    :fills_reading(stage, shown) =>
-      "The scale showed only {weight_text(shown)} on the {recipe.title(stage)} page, tray and all."
-    :too_heavy(stage) =>
-      "That would put the joint over 50{tie}kg on the {recipe.title(stage)} page."
-    :gain(stage, before, after) =>
-      "That would take the joint from {weight_text(before)} to {weight_text(after)} on the "
-        + "{recipe.title(stage)} page, and a joint can’t gain. Check your readings and ticks."
-    :too_little_trimmed => "That would mean less was trimmed off than was kept for the stockpot."
-    :dear_trimmings =>
+// On the invoice she's changing the tray and not a weight, so the same rules are put another way.
+fn tray_reason(stage: Stage, meat: Int, rule: Refusal) -> Text {
+  page = "the {recipe.title(stage)} page"
+  match rule {
+    :no_more_than_tray(tray) =>
+      "The scale showed only {weight_text(meat + tray)} on {page}, tray and all."
+    :too_heavy => "That would put the joint over 50{tie}kg on {page}."
+    :heavier_than_before(before) =>
+      "That would take the joint from {weight_text(before)} to {weight_text(meat)} on {page}, "
+        + "and a joint can’t gain. Check your readings and ticks."
+    :more_than_came_off(_) => "That would mean less was trimmed off than was kept for the stockpot."
+    :trimmings_dearer_than_joint =>
       "That tray would make the trimmings dearer by the kilo than the joint itself."
-    :more_than_rested => "The carvings and what’s left would come to more than the rested weight."
-    :no_meat => "Some meat must be either served or left, and that would leave none."
-    :practice_joint => "The practice joint has no tray."
+    :more_than_rested(_) =>
+      "The carvings and what’s left would come to more than the rested weight."
+    :no_meat(_) => "Some meat must be either served or left, and that would leave none."
+    else => panic("a tray can break no other rule")
   }
 }
 

@@ -1,7 +1,7 @@
 // A joint that's weighed in its tray.
 import json
 import ./carving { Cut }
-import ./joint { Clash, Joint, Reading, Stage, Stockpot }
+import ./joint { Joint, Reading, Refusal, Stage, Stockpot }
 import ./measures { Tray }
 import ./samples { bare, joint_with_tray, noon, ticked }
 
@@ -86,39 +86,54 @@ test "a new tray moves every ticked weighing at once, and keeps the readings and
 }
 
 // The tray that `fits` is taken, and the one a gram beyond it is refused, price and all.
-fn expect_limit(start: Joint, fits: Tray, refused: Tray, clash: Clash) {
+fn expect_limit(start: Joint, fits: Tray, refused: Tray, refusal: Refusal) {
   var sample = copy start
-  expect sample.correct_invoice(6001, refused) fails :wrong_tray(found) and found == clash
+  expect sample.correct_invoice(6001, refused) fails found and found == refusal
   expect sample == start
   sample.correct_invoice(6001, fits)
   expect sample.tray == fits and sample.paid == 6001
 }
 
 test "a tray is refused if it would leave no joint, too heavy a one or one that gains" {
-  expect_limit(joint_with_tray(rested), 4199, 4200, :fills_reading(:rest, 4200))
-  expect_limit(joint_with_tray([ticked(:weigh, 50_500)]), 500, 499, :too_heavy(:weigh))
+  expect_limit(joint_with_tray(rested), 4199, 4200, :wrong_tray(:rest, 0, :no_more_than_tray(4200)))
+  expect_limit(
+    joint_with_tray([ticked(:weigh, 50_500)]),
+    500,
+    499,
+    :wrong_tray(:weigh, 50_001, :too_heavy),
+  )
   expect_limit(
     joint_with_tray(trimmed + [ticked(:roast, 4800)]),
     300,
     299,
-    :gain(:roast, 4500, 4501),
+    :wrong_tray(:roast, 4501, :heavier_than_before(4500)),
   )
-  expect_limit(joint_with_tray(rested + [bare(:hold, 3000)]), 1200, 1201, :gain(:hold, 2999, 3000))
+  expect_limit(
+    joint_with_tray(rested + [bare(:hold, 3000)]),
+    1200,
+    1201,
+    :wrong_tray(:hold, 3000, :heavier_than_before(2999)),
+  )
 }
 
 test "a tray is refused if it would leave no room for the carvings, or no meat" {
   var sample = joint_with_tray(rested)
   sample.carve(Cut.waste(3000))
-  expect_limit(sample, 1199, 1200, :no_meat)
+  expect_limit(sample, 1199, 1200, :wrong_tray(:rest, 3000, :no_meat(:at_least(3001))))
 
   sample.correct_carving(1, Cut.served(20, 3000))
-  expect_limit(sample, 1200, 1201, :more_than_rested)
+  expect_limit(sample, 1200, 1201, :wrong_tray(:rest, 2999, :more_than_rested(:at_least(3000))))
 
   sample.weigh(ticked(:hold, 800), noon)
-  expect_limit(sample, 800, 801, :fills_reading(:hold, 800))
+  expect_limit(sample, 800, 801, :wrong_tray(:hold, -1, :no_more_than_tray(801)))
   sample.correct(bare(:rest, 3400))
-  expect_limit(sample, 400, 399, :more_than_rested)
-  expect_limit(joint_with_tray(rested + [ticked(:hold, 900)]), 899, 900, :no_meat)
+  expect_limit(sample, 400, 399, :wrong_tray(:rest, 3400, :more_than_rested(:at_least(3401))))
+  expect_limit(
+    joint_with_tray(rested + [ticked(:hold, 900)]),
+    899,
+    900,
+    :wrong_tray(:hold, 0, :no_meat(:at_least(1))),
+  )
 }
 
 test "a tray is refused if it would give the stockpot too much, at the price that comes with it" {
@@ -129,8 +144,8 @@ test "a tray is refused if it would give the stockpot too much, at the price tha
   }
 
   var sample = joint_with_tray([ticked(:weigh, 5800), trim])
-  expect_limit(sample, 900, 901, :too_little_trimmed)
-  expect_limit(sample, 800, 799, :dear_trimmings)
+  expect_limit(sample, 900, 901, :wrong_tray(:trim, 4500, :more_than_came_off(399)))
+  expect_limit(sample, 800, 799, :wrong_tray(:trim, 4500, :trimmings_dearer_than_joint))
   expect sample.correct_invoice(5999, 800) fails :trimmings_dearer_than_joint
 
   // In each pair, one of the two would be refused by itself.
@@ -141,5 +156,5 @@ test "a tray is refused if it would give the stockpot too much, at the price tha
 
 test "the practice joint takes no tray" {
   var sample = Joint(6000, :practice)
-  expect sample.correct_invoice(6000, 1) fails :wrong_tray(:practice_joint)
+  expect sample.correct_invoice(6000, 1) fails :tray_on_practice_joint
 }

@@ -152,22 +152,22 @@ spec fn Joint.has_room_for_carvings(self, stage: Stage, grams: Int) -> Bool {
   }
 }
 
-// The carvings lie between the last two weighings. If there are none, those two are just
-// neighbours, and are queried as any others are.
-fn Joint.objection_from_carvings(self, stage: Stage, grams: Grams) -> Refusal? {
-  rested = try @weighing(:rest)
-  (served, waste) = (@served_grams(), @waste_grams())
-  if stage == :hold and grams + served == 0 { return :no_meat(:at_least(1)) }
+// The carvings lie between the last two weighings, and these judge each of those beside the other.
+// If there are no carvings, the two are just neighbours, and are queried as any others are.
+fn Joint.objection_to_rested(self, rested: Int, left: Int?) -> Refusal? {
   if @carvings.is_empty() { return none }
 
-  if stage == :hold and grams > rested.grams - served - waste {
-    return :more_than_rested(:at_most(rested.grams - served - waste))
-  }
-
-  if stage != :rest { return none }
-  accounted = served + waste + (@weighing(:hold)?.grams else 0)
-  least = max(accounted, waste + 1)
-  if grams < accounted { return :more_than_rested(:at_least(least)) }
-  if grams < least { return :no_meat(:at_least(least)) }
+  accounted = @served_grams() + @waste_grams() + (left else 0)
+  least = max(accounted, @waste_grams() + 1)
+  if rested < accounted { return :more_than_rested(:at_least(least)) }
+  if rested < least { return :no_meat(:at_least(least)) }
   none
+}
+
+fn Joint.objection_to_left(self, rested: Int, left: Int) -> Refusal? {
+  if left + @served_grams() == 0 { return :no_meat(:at_least(1)) }
+  if @carvings.is_empty() { return none }
+
+  room = rested - @served_grams() - @waste_grams()
+  if left > room { :more_than_rested(:at_most(room)) } else { none }
 }

@@ -13,19 +13,10 @@ pub type Refusal =
   | struck_out
   | more_than_came_off(grams: Int)
   | trimmings_dearer_than_joint
-  | wrong_tray(Clash)
+  // With a new tray, the weighing at `stage` would be of `meat` grams, and would break this rule.
+  | wrong_tray(stage: Stage, meat: Int, rule: Refusal)
+  | tray_on_practice_joint
   | out_of_turn
-
-// Which rule a new tray would make her readings break.
-pub type Clash =
-  | fills_reading(stage: Stage, shown: Int)
-  | too_heavy(stage: Stage)
-  | gain(stage: Stage, before: Int, after: Int)
-  | too_little_trimmed
-  | dear_trimmings
-  | more_than_rested
-  | no_meat
-  | practice_joint
 
 spec fn is_nearest(fit: Fit, tried: Int, is_taken: fn(Int) -> Bool) -> Bool {
   match fit {

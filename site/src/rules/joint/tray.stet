@@ -87,30 +87,31 @@ spec fn Joint.weight_with(self, tray: Int, position: Int) -> Int {
   shown - if weighed.is_in_tray { tray } else { 0 }
 }
 
-// The weights all move at once, so each is judged beside the others as they would then be.
+// These are the rules of `objection_to`. The weights all move at once, so each is judged beside the
+// others as they would then be.
 fn Joint.objection_to_invoice(self, paid: Price, tray: Tray) -> Refusal? {
-  if @pace == :practice and tray > 0 { return :wrong_tray(:practice_joint) }
+  if @pace == :practice and tray > 0 { return :tray_on_practice_joint }
 
   weights = @weighings.map(it => it.meat_with(@tray, tray))
-  for position, grams in weights {
+  for position, meat in weights {
     stage = Stage.all[position]
-    if grams < stage.least_grams() { return :wrong_tray(:fills_reading(stage, grams + tray)) }
-    if Grams.of(grams) is none { return :wrong_tray(:too_heavy(stage)) }
-    if weights.get(position - 1) is some(before) and grams > before {
-      return :wrong_tray(:gain(stage, before, grams))
-    }
+    broken =
+      objection_to_size(stage, meat, tray) else objection_to_gain(weights.get(position - 1), meat)
+    if broken is some(rule) { return :wrong_tray(stage, meat, rule) }
   }
 
   [delivered, trimmed, ..] = weights else return none
-  if @stockpot.grams > delivered - trimmed { return :wrong_tray(:too_little_trimmed) }
-  if @stockpot.is_dearer(paid, Grams(delivered)) {
-    if @stockpot.is_dearer(paid, @weighings[0].grams) { return :trimmings_dearer_than_joint }
-    return :wrong_tray(:dear_trimmings)
+  if @stockpot.objection(paid, Grams(delivered), Grams(trimmed)) is some(rule) {
+    // The tray isn't blamed for a price that would be too low with the old tray too.
+    if rule is :trimmings_dearer_than_joint and @stockpot.is_dearer(paid, @weighings[0].grams) {
+      return rule
+    }
+
+    return :wrong_tray(:trim, trimmed, rule)
   }
 
-  room = (try weights.get(Int(Stage.rest))) - @served_grams() - @waste_grams()
-  left = weights.get(Int(Stage.hold)) else room
-  if room < 0 or left > room { return :wrong_tray(:more_than_rested) }
-  if @served_grams() + left == 0 { return :wrong_tray(:no_meat) }
-  none
+  (rested, left) = (try weights.get(Int(Stage.rest)), weights.get(Int(Stage.hold)))
+  if @objection_to_rested(rested, left) is some(rule) { return :wrong_tray(:rest, rested, rule) }
+  meat = try left
+  :wrong_tray(:hold, meat, try @objection_to_left(rested, meat))
 }

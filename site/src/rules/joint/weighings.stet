@@ -103,25 +103,31 @@ pub fn Joint.objection_to(self, reading: Reading) -> Refusal? {
     )
   }
 
-  meat = @meat_in(reading)
-  if meat < reading.stage.least_grams() { return :no_more_than_tray(@tray) }
-  grams = Grams.of(meat) else return :too_heavy
-  if @objection_from_carvings(reading.stage, grams) is some(refusal) { return refusal }
+  (stage, meat) = (reading.stage, @meat_in(reading))
+  if objection_to_size(stage, meat, @tray) is some(refusal) { return refusal }
 
-  position = Int(reading.stage)
-  if @weighings.get(position - 1) is some(before) and grams > before.grams {
-    return :heavier_than_before(before.grams)
+  left = @weighing(:hold)?.grams
+  if stage == :rest and @objection_to_rested(meat, left) is some(refusal) { return refusal }
+  if stage == :hold
+      and @weighing(:rest) is some(rested)
+      and @objection_to_left(rested.grams, meat) is some(refusal) {
+    return refusal
+  }
+
+  (position, grams) = (Int(stage), Grams(meat))
+  if objection_to_gain(@weighings.get(position - 1)?.grams, meat) is some(refusal) {
+    return refusal
   }
 
   if @weighings.get(position + 1) is some(after) and grams < after.grams {
     return :lighter_than_after(after.grams)
   }
 
-  if reading.stage == :weigh and @weighing(:trim) is some(trimmed) {
+  if stage == :weigh and @weighing(:trim) is some(trimmed) {
     return @stockpot.objection(@paid, grams, trimmed.grams)
   }
 
-  if reading.stage == :trim and @weighing(:weigh) is some(delivered) {
+  if stage == :trim and @weighing(:weigh) is some(delivered) {
     return reading.stockpot.objection(@paid, delivered.grams, grams)
   }
 
@@ -133,6 +139,13 @@ spec fn is_joint_sized(position: Int, grams: Int) -> Bool {
   0 < grams <= 50_000 or (grams == 0 and position == Int(Stage.hold))
 }
 
-fn Stage.least_grams(self) -> Int {
-  if self == :hold { 0 } else { 1 }
+fn objection_to_size(stage: Stage, meat: Int, tray: Tray) -> Refusal? {
+  least = if stage == :hold { 0 } else { 1 }
+  if meat < least { return :no_more_than_tray(tray) }
+  if Grams.of(meat) is none { return :too_heavy }
+  none
+}
+
+fn objection_to_gain(before: Int?, meat: Int) -> Refusal? {
+  if before is some(grams) and meat > grams { :heavier_than_before(Grams(grams)) } else { none }
 }
