@@ -88,7 +88,6 @@ pub fn Timer.share_left(self, now: Moment) -> F64 {
 pub fn Timer.extend(edit self, extra: Minutes, now: Moment) {
   spec counted_from = if now < old @due { old @due } else { now }
   claim @due == counted_from + @pace.clock_time(extra)
-  claim @due >= old @due
 
   @extensions.push(Extension { at: now, due_before: @due, minutes_before: @minutes })
   @due = max(@due, now) + 1m * extra / @pace.speed

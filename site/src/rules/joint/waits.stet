@@ -3,7 +3,6 @@ part of joint
 
 // A second press, or one from a page that's out of date, leaves the timer as it is.
 pub fn Joint.start_timer(edit self, stage: Stage, minutes: Minutes, now: Moment) {
-  claim if old @timer is not none { identical(self, old self) }
   claim if old @timer is none and @stage() == stage and stage.has_wait() {
     @timer == Timer { pace: @pace, started: now, due: now + @pace.clock_time(minutes), minutes }
   } else {

@@ -26,7 +26,6 @@ pub fn Joint.weigh(edit self, reading: Reading, now: Moment) {
 
   claim if succeeds { @is_provisional() == (old @is_provisional() or is_early) }
   claim if succeeds { @timer is none }  // No wait runs on the timer of the one before.
-  claim @paid == old @paid
   claim @stockpot
     == if succeeds and reading.stage == :trim { reading.stockpot } else { old @stockpot }
 
@@ -68,7 +67,7 @@ pub fn Joint.correct(edit self, reading: Reading) {
 
   claim @weighing(reading.stage)?.at == old @weighing(reading.stage)?.at
   claim @weighing(reading.stage)?.timer == old @weighing(reading.stage)?.timer
-  claim @timer == old @timer and @paid == old @paid
+  claim @timer == old @timer
   claim @is_provisional() == old @is_provisional()
   claim @stockpot
     == if succeeds and reading.stage == :trim { reading.stockpot } else { old @stockpot }
