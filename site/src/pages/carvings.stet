@@ -34,7 +34,7 @@ fn left_text(joint: Joint) -> Text {
   grams = joint.most_left() else panic("only a rested joint has a Hold page")
   if grams == 0 { return "Nothing is left." }
   weight = weight_text(grams)
-  if joint.stage() is none { "{weight} was left." } else { "At most {weight} is left." }
+  if joint.is_finished() { "{weight} was left." } else { "At most {weight} is left." }
 }
 
 view NewCarving(entry: Entry, edit typed: CarvingDraft) {

@@ -6,9 +6,8 @@ import widgets/dialog
 import ../kitchen
 import ../rules/book { Entry }
 import ../rules/costing
-import ../rules/measures { count_text, tie }
+import ../rules/measures { cost_text, count_text, tie }
 import ../rules/timer { Pace }
-import ./figure { cost_text }
 import ./recipe
 
 // The figures are none until the test is over.
@@ -32,7 +31,7 @@ fn summarise(entry: Entry) -> Summary {
   claim result.state.starts_with("Practice") == (entry.joint.pace == :practice)
   claim (result.state == "Final")
     == (entry.joint.pace == :real
-      and entry.joint.stage() is none
+      and entry.joint.is_finished()
       and not entry.joint.is_provisional())
 
   joint = entry.joint
@@ -41,7 +40,7 @@ fn summarise(entry: Entry) -> Summary {
     name: entry.name,
     pace: joint.pace,
     begun: entry.begun,
-    state: state_text(joint.pace, joint.stage() is none, joint.is_provisional()),
+    state: state_text(joint.pace, joint.is_finished(), joint.is_provisional()),
     portion: entry.terms.portion,
   }
 
@@ -57,7 +56,7 @@ fn summarise(entry: Entry) -> Summary {
   }
 }
 
-table state_text(pace: Pace, is_over: Bool, is_provisional: Bool) -> Str {
+table state_text(pace: Pace, is_finished: Bool, is_provisional: Bool) -> Str {
   :real     | false | _     => "Under way"
   :real     | true  | true  => "Provisional"
   :real     | true  | false => "Final"

@@ -4,7 +4,7 @@ import ../parts/drawing { Drawing }
 import ../rules/book { Entry }
 import ../rules/costing { Line }
 import ../rules/joint { Joint }
-import ../rules/measures { count_text, money_text, tie, weight_text }
+import ../rules/measures { cost_text, count_text, tie, weight_text }
 import ./recipe
 import ./tally { Money, Plates }
 
@@ -40,14 +40,14 @@ fn share_of(lines: [Line], grams: Int?) -> F64 { F64(grams else return 1.0) / F6
 // What was there just before the latest weighing.
 fn grams_before(joint: Joint) -> Int? {
   earlier = try joint.weighings.get(joint.weighings.size - 2)
-  if joint.stage() is not none { return earlier.grams }
+  if not joint.is_finished() { return earlier.grams }
   earlier.grams - joint.served_grams() - joint.waste_grams()
 }
 
 fn drawing_label(joint: Joint) -> Text {
   weight = weight_text(joint.most_left() else return "The joint, on the scale")
   if joint.carvings.is_empty() { return "The joint, at {weight}" }
-  "What’s left of the joint, {weight}{if joint.stage() is none { "" } else { " at most" }}"
+  "What’s left of the joint, {weight}{if joint.is_finished() { "" } else { " at most" }}"
 }
 
 // The colour follows the timer, and says nothing about whether the meat is cooked.
@@ -76,8 +76,6 @@ view CostLadder(lines: [Line], portion: Int, is_provisional: Bool) {
   </ol>
 }
 
-pub fn cost_text(pence: Int?) -> Text { pence.map(money_text) else "—" }
-
 fn caption(lines: [Line]) -> Text {
   line = lines.last() else return "On to the scale with it."
   weight = weight_text(line.grams)
@@ -92,7 +90,7 @@ fn caption(lines: [Line]) -> Text {
 // This says why the drawing is smaller than the weight in the caption.
 fn carved_caption(joint: Joint) -> Text {
   (served, waste) = (joint.served_grams(), joint.waste_grams())
-  if joint.stage() is none {
+  if joint.is_finished() {
     if served == 0 { "" } else { " Of that, {weight_text(served)} was served." }
   } else {
     if served + waste == 0 { "" } else { " You’ve carved {weight_text(served + waste)} since." }

@@ -10,7 +10,7 @@ const book_title = "The Roast Yield Test"
 // A ribbon for each unfinished joint but the open one, and the next bell in the tab's title.
 pub view Reminders() {
   live others =
-    kitchen.entries.filter(it => it.joint.stage() is not none and it.id != kitchen.open_entry?.id)
+    kitchen.entries.filter(it => not it.joint.is_finished() and it.id != kitchen.open_entry?.id)
 
   <title>{tab_title(kitchen.entries, kitchen.now)}</title>
   if not @others.is_empty() {

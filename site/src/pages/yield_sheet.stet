@@ -5,8 +5,7 @@ import extra/data_table
 import ../rules/book { Entry }
 import ../rules/costing { Line }
 import ../rules/joint { Joint }
-import ../rules/measures { count_text, money_text, weight_text }
-import ./figure { cost_text }
+import ../rules/measures { cost_text, count_text, money_text, weight_text }
 import ./recipe
 
 data Row { stage: Text, wait: Text, weight: Text, lost: Text, left: Text, plates: Int, cost: Text }

@@ -42,11 +42,7 @@ pub fn lines(joint: Joint, portion: Portion) -> List<Line> {
 }
 
 fn step_count(joint: Joint) -> Size {
-  if joint.stage() is none and joint.waste_grams() > 0 {
-    Step.all.size
-  } else {
-    joint.weighings.size
-  }
+  if joint.is_finished() and joint.waste_grams() > 0 { Step.all.size } else { joint.weighings.size }
 }
 
 fn line_at(joint: Joint, portion: Portion, position: Int) -> Line {
@@ -129,7 +125,7 @@ pub fn service(joint: Joint) -> Service? {
   claim never panics
 
   plates = joint.plates_served()
-  if joint.stage() is not none or plates == 0 { return none }
+  if not joint.is_finished() or plates == 0 { return none }
 
   average = Portion(joint.served_grams() / plates)
   servable = line_at(joint, average, step_count(joint) - 1)

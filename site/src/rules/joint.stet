@@ -105,11 +105,17 @@ pub fn Joint.new(paid: Price, pace: Pace, tray: Tray = 0) -> Joint {
   Joint { paid, pace, tray }
 }
 
-// The stage that's waiting for its weighing, or none once the test is over.
+// The stage that's waiting for its weighing, or none once the test is finished.
 pub fn Joint.stage(self) -> Stage? {
   claim every stage: Stage { (result == stage) == (Int(stage) == @weighings.size) }
 
   Stage.all.get(@weighings.size)
+}
+
+pub fn Joint.is_finished(self) -> Bool {
+  claim result == (@stage() is none)
+
+  @weighings.size == Stage.all.size
 }
 
 pub fn Joint.weighing(self, stage: Stage) -> Weighing? { @weighings.get(Int(stage)) }

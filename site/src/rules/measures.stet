@@ -84,6 +84,9 @@ pub fn money_text(pence: Int) -> Text {
   "£{(pence / 100).with_commas()}.{(pence % 100).zero_pad(2)}"
 }
 
+// There's no cost where there's no whole plate.
+pub fn cost_text(pence: Int?) -> Text { pence.map(money_text) else "—" }
+
 pub fn percent_text(tenths: Int) -> Text {
   "{if tenths < 0 { "−" } else { "" }}{tenths.abs() / 10}.{tenths.abs() % 10}%"
 }

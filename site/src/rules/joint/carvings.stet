@@ -85,7 +85,7 @@ pub fn Joint.strike_out_carving(edit self, id: Int) {
   spec found = old @carvings.find_where(it => it.id == id)
   spec meat = old @served_grams() + (old @most_left() else 0)
   claim fails
-    == (@stage() is none and found is some(at) and old @carvings[at].cut.served_grams() == meat)
+    == (@is_finished() and found is some(at) and old @carvings[at].cut.served_grams() == meat)
   claim if succeeds and found is some(at) {
     @carvings == old @carvings[..at] + old @carvings[at + 1..]
   } else {
