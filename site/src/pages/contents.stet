@@ -7,6 +7,7 @@ import ../kitchen
 import ../rules/book { Entry }
 import ../rules/costing
 import ../rules/measures { cost_text, count_text, tie }
+import ../rules/outcome { Outcome }
 import ../rules/timer { Pace }
 import ./recipe
 
@@ -44,15 +45,13 @@ fn summarise(entry: Entry) -> Summary {
     portion: entry.terms.portion,
   }
 
-  lines = costing.lines(joint, entry.terms.portion)
-  held = lines.first_where(line => line.step == :hold) else return unfinished
-  servable = lines[lines.size - 1]
+  outcome = Outcome.of(joint, entry.terms) else return unfinished
   Summary {
     ..unfinished,
-    yield_percent: costing.yield_percent(lines),
-    cupboard_plates: held.plates_lost,
-    portion_cost: servable.portion_cost,
-    menu_price: servable.portion_cost.map(cost => entry.terms.menu_price(cost)),
+    yield_percent: costing.yield_percent(outcome.lines),
+    cupboard_plates: outcome.held.plates_lost,
+    portion_cost: outcome.servable.portion_cost,
+    menu_price: outcome.menu_price,
   }
 }
 

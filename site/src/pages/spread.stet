@@ -4,6 +4,7 @@ import widgets/tabs
 import ../kitchen
 import ../rules/book { Entry }
 import ../rules/joint { Stage }
+import ../rules/outcome { Outcome }
 import ./draft { Draft }
 import ./figure { Figure }
 import ./invoice { InvoiceDraft, InvoicePage }
@@ -36,6 +37,7 @@ pub view Spread(entry: Entry) {
   live latest = entry.joint.stage().map(it => Leaf.stage(it)) else Leaf.costing
   live unreached =
     List.filled_by(leaves.size, i => i).filter(i => i > entry.joint.weighings.size + 1)
+  live outcome = Outcome.of(entry.joint, entry.terms)
   var shown = @latest
   live kept =
     storage.slot(draft_key(entry), Draft.fresh(entry.joint), area: :session, shows_notice: false)
@@ -68,7 +70,7 @@ pub view Spread(entry: Entry) {
       match @shown {
         :invoice => <InvoicePage key={InvoiceDraft.of(entry)} entry={entry}/>
         :stage(which) => <StagePage key={which} entry={entry} stage={which} typed={edit @typed}/>
-        :costing => <CostingPage entry={entry}/>
+        :costing => if @outcome is some(outcome) { <CostingPage entry={entry} outcome={outcome}/> }
       }
       if @shown != @latest {
         <Ribbon label="Back to your place" joint={entry.joint} on.follow={@shown = @latest}/>
@@ -76,5 +78,7 @@ pub view Spread(entry: Entry) {
     </tabs.Panel>
     <section class="leaf right"><Figure entry={entry}/></section>
   </div>
-  if @shown == :costing { <YieldSheet entry={entry}/> }
+  if @shown == :costing and @outcome is some(outcome) {
+    <YieldSheet entry={entry} outcome={outcome}/>
+  }
 }

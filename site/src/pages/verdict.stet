@@ -3,15 +3,12 @@ import ../rules/book { Entry }
 import ../rules/costing { Line, Service }
 import ../rules/joint { Joint, Stage }
 import ../rules/measures { count_text, duration_text, money_text, percent_text, weight_text }
+import ../rules/outcome { Outcome }
 import ../rules/pricing { Terms }
 import ./terms { TermsFields }
 
-pub view CostingPage(entry: Entry) {
-  live lines = costing.lines(entry.joint, entry.terms.portion)
-
-  [delivered, _, _, rested, held, ..] = @lines else return
-  servable = @lines[@lines.size - 1]
-  price = servable.portion_cost.map(cost => entry.terms.menu_price(cost))
+pub view CostingPage(entry: Entry, outcome: Outcome) {
+  Outcome { delivered, held, servable, menu_price, .. } = outcome
 
   <header>
     <p class="kicker">"At the end of service"</p>
@@ -27,11 +24,18 @@ pub view CostingPage(entry: Entry) {
       <strong>{plates_text(held.plates_lost)}</strong>
       "."
     </p>
-    <p>{cupboard_detail(entry.joint, rested, held, price)}</p>
+    <p>{cupboard_detail(entry.joint, outcome)}</p>
     if servable.step == :carve { <p>{carving_detail(servable)}</p> }
   </div>
-  if servable.portion_cost is some(cost) and delivered.portion_cost is some(raw_cost) {
-    <Chalkboard terms={entry.terms} cost={cost} is_provisional={entry.joint.is_provisional()}/>
+  if menu_price is some(price)
+      and servable.portion_cost is some(cost)
+      and delivered.portion_cost is some(raw_cost) {
+    <Chalkboard
+      terms={entry.terms}
+      cost={cost}
+      price={price}
+      is_provisional={entry.joint.is_provisional()}
+    />
     <p class="jotting">{comparison(entry.terms, raw_cost, cost)}</p>
   } else {
     <p class="caveat">"There isn’t one whole portion left to price. Try a smaller one."</p>
@@ -40,13 +44,13 @@ pub view CostingPage(entry: Entry) {
   <TermsFields id={entry.id} terms={entry.terms}/>
 }
 
-view Chalkboard(terms: Terms, cost: Int, is_provisional: Bool) {
+view Chalkboard(terms: Terms, cost: Int, price: Int, is_provisional: Bool) {
   <div class="chalkboard" role="status">
     <p class="dish">
       <span>
         if is_provisional { "Provisional price" } else { "Menu price" }
       </span>
-      <strong>{money_text(terms.menu_price(cost))}</strong>
+      <strong>{money_text(price)}</strong>
     </p>
     <p class="small-print">
       "The least that makes {terms.margin}% on a plate costing {money_text(cost + terms.sides)}, "
@@ -69,7 +73,8 @@ fn short_waits(joint: Joint) -> Text {
   sentences.join(" ")
 }
 
-fn cupboard_detail(joint: Joint, rested: Line, held: Line, menu_price: Int?) -> Text {
+fn cupboard_detail(joint: Joint, outcome: Outcome) -> Text {
+  Outcome { rested, held, menu_price, .. } = outcome
   if held.grams_lost == 0 {
     if joint.carvings.is_empty() { return "The joint came out as heavy as it went in." }
     return "It took nothing: every gram was carved or left."
@@ -101,8 +106,8 @@ fn service_text(served: Service) -> Text {
 fn comparison(terms: Terms, raw_cost: Int, true_cost: Int) -> Text {
   if terms.charged is some(charged) {
     made = terms.margin_at(charged, true_cost)
-    outcome = if made >= terms.margin * 10 { "meets" } else { "misses" }
-    return "Your {money_text(charged)} makes {percent_text(made)}, which {outcome} the target."
+    judged = if made >= terms.margin * 10 { "meets" } else { "misses" }
+    return "Your {money_text(charged)} makes {percent_text(made)}, which {judged} the target."
   }
 
   price = terms.menu_price(raw_cost)

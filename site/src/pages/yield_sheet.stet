@@ -3,16 +3,16 @@ import fields
 import locale
 import extra/data_table
 import ../rules/book { Entry }
-import ../rules/costing { Line }
+import ../rules/costing { Line, Step }
 import ../rules/joint { Joint }
 import ../rules/measures { cost_text, count_text, money_text, weight_text }
+import ../rules/outcome { Outcome }
 import ./recipe
 
 data Row { stage: Text, wait: Text, weight: Text, lost: Text, left: Text, plates: Int, cost: Text }
 Row is fields.Fields
 
-pub view YieldSheet(entry: Entry) {
-  live lines = costing.lines(entry.joint, entry.terms.portion)
+pub view YieldSheet(entry: Entry, outcome: Outcome) {
   live columns = [
     data_table.column("stage", "Stage", sortable: false),
     data_table.column("wait", "Wait", sortable: false, cell_class: "sentence"),
@@ -22,7 +22,7 @@ pub view YieldSheet(entry: Entry) {
     figures("plates", "Plates"),
     figures("cost", "A portion"),
   ]
-  live table = data_table.table(rows(entry.joint, @lines), row => row.stage, @columns)
+  live table = data_table.table(rows(entry.joint, outcome.lines), row => row.stage, @columns)
 
   <section class="loose-sheet">
     <header class="row">
@@ -45,11 +45,11 @@ pub view YieldSheet(entry: Entry) {
       </p>
     }
     if totals_text(entry.joint) is some(totals) { <p class="totals">{totals}</p> }
-    if @lines.last() is some(last) and last.portion_cost is some(cost) {
+    if outcome.servable.portion_cost is some(cost) {
       <p class="aside">
         "The working: {money_text(costing.account(entry.joint).meat)} of meat ÷ "
-        "{count_text(last.plates, "whole plate")} is {money_text(cost)}, rounded up to the penny. "
-        "That leaves {weight_text(last.grams % entry.terms.portion)} over"
+        "{count_text(outcome.servable.plates, "whole plate")} is {money_text(cost)}, rounded up to the penny. "
+        "That leaves {weight_text(outcome.servable.grams % entry.terms.portion)} over"
         if entry.joint.plates_served() == 0 { " for the cook." } else { "." }
       </p>
     }
@@ -75,11 +75,15 @@ fn figures(field: Str, label: Str) -> data_table.Column {
 fn rows(joint: Joint, lines: [Line]) -> List<Row> {
   List.filled_by(lines.size, i => Row {
     stage: recipe.condition(lines[i].step),
-    wait: if lines[i].step == :carve { "—" } else { recipe.wait_text(joint.weighings[i]) else "—" },
+    wait: wait_at(joint, lines[i].step) else "—",
     weight: weight_text(lines[i].grams),
     lost: if i == 0 { "—" } else { weight_text(lines[i].grams_lost) },
     left: "{costing.yield_percent(lines[..i + 1])}%",
     plates: lines[i].plates,
     cost: cost_text(lines[i].portion_cost),
   })
+}
+
+fn wait_at(joint: Joint, step: Step) -> Text? {
+  recipe.wait_text(try joint.weighing(try step.stage()))
 }

@@ -21,6 +21,16 @@ pub fn account(joint: Joint) -> Account {
 // The stages, and then the carving, which is a step of its own only if something was wasted.
 pub type Step = weigh | trim | roast | rest | hold | carve
 
+// The stage whose weighing ends a step. The carving has no weighing of its own.
+pub table Step.stage(self) -> Stage? {
+  :weigh => :weigh
+  :trim  => :trim
+  :roast => :roast
+  :rest  => :rest
+  :hold  => :hold
+  :carve => none
+}
+
 // How things stood at the end of one step, and what that step alone took.
 pub data Line {
   key step: Step,
