@@ -1,6 +1,9 @@
 // The steps that the page tests share. They enter the same joint as rules/samples.tests.
 import test_tabs { BrowserTab, css, open_tab, wait }
 import ./device { Device }
+import ./pages/recipe
+import ./rules/joint { Stage }
+import ./rules/samples { tied }
 
 // The real device needs Chromium, where a test takes far longer.
 pub data QuietDevice {}
@@ -40,6 +43,15 @@ pub fn trimmed_practice_joint() -> BrowserTab {
   tab.click("Try the practice joint")
   for kilos in ["5", "4.4"] { write_weight(tab, kilos) }
   tab
+}
+
+// Only the fields that are given are typed in. This ends on the invoice.
+pub fn correct_invoice(tab: BrowserTab, name: Str? = none, price: Str? = none, tray: Str? = none) {
+  tab.click("Invoice")
+  if name is some(text) { tab.type("The joint", text) }
+  if price is some(text) { tab.type("Invoice price", text) }
+  if tray is some(text) { tab.type("Tray", text) }
+  tab.click("Correct it")
 }
 
 pub fn start_timer(tab: BrowserTab, minutes: Int) {
@@ -126,3 +138,12 @@ pub fn enter(tab: BrowserTab, label: Str, text: Str) {
 }
 
 pub fn chapter(tab: BrowserTab) -> Text { tab.texts(css(".chapter")).join(", ") }
+pub fn countdown(tab: BrowserTab) -> Text { tab.texts(css(".digits, .state")).join(" ") }
+
+// The wait is on its own page and on the sheet. This ends on the costing.
+pub fn expect_wait_written(tab: BrowserTab, stage: Stage, words: Str) {
+  tab.click(recipe.title(stage))
+  expect tab.has_text(css(".left .jotting"), "The wait was {tied(words)}.")
+  tab.click("Costing")
+  expect tab.texts(css("tbody td:nth-child(2)"))[Int(stage)] == words.replace("~", " ")
+}

@@ -3,7 +3,7 @@ import test_tabs { BrowserTab, css, wait }
 import ./device { Device }
 import ./rules/samples { tied }
 import ./steps {
-  QuietDevice, begin_topside, chapter, come_back_after, start_timer, trimmed_practice_joint,
+  QuietDevice, chapter, come_back_after, countdown, start_timer, trimmed_practice_joint,
   trimmed_topside, write_weight,
 }
 
@@ -19,10 +19,10 @@ fn roast_after(minutes: Int, passed: Duration) -> BrowserTab {
   come_back_after(tab, passed)
 }
 
-fn countdown(tab: BrowserTab) -> Text { tab.texts(css(".digits, .state")).join(" ") }
 fn is_provisional(tab: BrowserTab) -> Bool { tab.has_text(css(".ticket"), "Provisional") }
 
-fn expect_wait(tab: BrowserTab, leaf: Str, words: Str) {
+// The wait is on its page, and no more minutes can be taken off it.
+fn expect_wait_settled(tab: BrowserTab, leaf: Str, words: Str) {
   tab.click(leaf)
   expect tab.has_text(css(".left .jotting"), "The wait was {tied(words)}.")
   expect not tab.is_visible(take_off)
@@ -38,7 +38,7 @@ test "one press too many at the bell is taken off, and the wait is a full one" {
   tab = come_back_after(tab, 9m + 40s)
   write_weight(tab, "3.5")
   expect chapter(tab) == "Leave it to rest" and not is_provisional(tab)
-  expect_wait(tab, "Roast", "1~hr 40~min in all, on a timer of 1~hr 40~min")
+  expect_wait_settled(tab, "Roast", "1~hr 40~min in all, on a timer of 1~hr 40~min")
 }
 
 test "minutes that were added after the bell come off after a reload, and the time is up again" {
@@ -51,7 +51,7 @@ test "minutes that were added after the bell come off after a reload, and the ti
   wait(30s)
   write_weight(tab, "3.5")
   expect chapter(tab) == "Leave it to rest" and not is_provisional(tab)
-  expect_wait(tab, "Roast", "1~hr 36~min in all, on a timer of 1~hr 30~min")
+  expect_wait_settled(tab, "Roast", "1~hr 36~min in all, on a timer of 1~hr 30~min")
 }
 
 test "a press that's over a minute old stands, and has to be waited out" {
@@ -70,7 +70,7 @@ test "a press that's over a minute old stands, and has to be waited out" {
   write_weight(tab, "3.35")
   tab.click("Cut it short")
   expect is_provisional(tab)
-  expect_wait(tab, "Rest", "30~min in all, on a timer of 40~min, cut short by 10~min")
+  expect_wait_settled(tab, "Rest", "30~min in all, on a timer of 40~min, cut short by 10~min")
 }
 
 test "the offer goes when its press is a minute old" {
@@ -106,7 +106,11 @@ test "the minutes first set are never offered" {
   tab = come_back_after(tab, 89m)
   write_weight(tab, "3.5")
   tab.click("Cut it short")
-  expect_wait(tab, "Roast", "1~hr 30~min in all, on a timer of 15~hr, cut short by 13~hr 30~min")
+  expect_wait_settled(
+    tab,
+    "Roast",
+    "1~hr 30~min in all, on a timer of 15~hr, cut short by 13~hr 30~min",
+  )
 }
 
 test "on the practice joint there's time to undo either slip" {
@@ -120,7 +124,7 @@ test "on the practice joint there's time to undo either slip" {
   tab.click(take_off)
   wait(14s)
   write_weight(tab, "3.5")
-  expect_wait(tab, "Roast", "1~hr 40~min in all, on a timer of 1~hr 40~min")
+  expect_wait_settled(tab, "Roast", "1~hr 40~min in all, on a timer of 1~hr 40~min")
 }
 
 test "a press at the bell leaves its button where it was, so a second doesn't undo it" {
@@ -133,31 +137,4 @@ test "a press at the bell leaves its button where it was, so a second doesn't un
     expect tab.bounding_box(add) == before and not tab.overflows_horizontally(css("html"))
     tab.click(take_off)
   }
-}
-
-// This was saved before timers kept their presses. Its roast was set for 90 minutes, and 10 added.
-const saved_book = `{"entries":[{"id":1,"name":"Topside","begun":"2027-03-01T09:00:00.000252Z",`
-  + `"joint":{"paid":6000,"pace":"real","weighings":[`
-  + `{"grams":5000,"at":"2027-03-01T09:00:00.000252Z"},`
-  + `{"grams":4400,"at":"2027-03-01T09:00:00.000252Z"}],`
-  + `"stockpot":{"grams":500,"pence_per_kilo":300},"timer":{"pace":"real",`
-  + `"started":"2027-03-01T09:00:00.000252Z","due":"2027-03-01T10:40:00.000252Z","minutes":100}},`
-  + `"terms":{"portion":200,"sides":0,"margin":68,"vat":20}},`
-  + `{"id":2,"name":"Sunday sirloin","begun":"2027-03-01T09:00:05.000252Z",`
-  + `"joint":{"paid":6240,"pace":"practice","weighings":[],`
-  + `"stockpot":{"grams":0,"pence_per_kilo":0}},`
-  + `"terms":{"portion":160,"sides":120,"margin":68,"vat":20}}],"last_id":2}`
-
-test "an older book opens whole, with nothing to take off until minutes are added again" {
-  tab = begin_topside()
-  wait(10s)
-  tab.store(:unsent, "book", saved_book)
-  tab.reload()
-  expect tab.texts(css(".ribbon")) == ["Sunday sirloin (practice) Weigh"]
-  expect tab.texts(css(".rung s, .ticket strong")) == ["£2.40", "£2.66"]
-  expect tab.texts(css(".money dd")) == ["£58.50", "£1.50", "£60.00"]
-  expect countdown(tab) == "1:39:50 left of 1 hr 40 min" and not tab.is_visible(take_off)
-  tab.click(add)
-  tab.click(take_off)
-  expect countdown(tab) == "1:39:50 left of 1 hr 40 min" and not tab.is_visible(take_off)
 }

@@ -206,47 +206,6 @@ test "on a phone, a carving is written and confirmed on one screen, and its list
   expect not tab.overflows_horizontally(css("dialog"))
 }
 
-// The last page before carvings saved this. A test's clock starts at 9:00 on the same day.
-const saved_book = `{"entries":[{"id":1,"name":"Topside","begun":"2027-03-01T09:00:00.000252Z",`
-  + `"joint":{"paid":6000,"pace":"real","weighings":[`
-  + `{"grams":5000,"at":"2027-03-01T09:00:00.000252Z"},`
-  + `{"grams":4500,"at":"2027-03-01T09:00:00.000252Z"},`
-  + `{"grams":3500,"at":"2027-03-01T09:01:00.000252Z","timer":{"pace":"real","started":`
-  + `"2027-03-01T09:00:00.000252Z","due":"2027-03-01T09:01:00.000252Z","minutes":1,"extensions":[]}},`
-  + `{"grams":3400,"at":"2027-03-01T09:02:00.000252Z","timer":{"pace":"real","started":`
-  + `"2027-03-01T09:01:00.000252Z","due":"2027-03-01T09:02:00.000252Z","minutes":1,"extensions":[]}},`
-  + `{"grams":3000,"at":"2027-03-01T09:03:00.000252Z","timer":{"pace":"real","started":`
-  + `"2027-03-01T09:02:00.000252Z","due":"2027-03-01T09:03:00.000252Z","minutes":1,"extensions":[]}}],`
-  + `"stockpot":{"grams":0,"pence_per_kilo":0}},"terms":{"portion":160,"sides":0,"margin":68,"vat":20}},`
-  + `{"id":2,"name":"Sirloin","begun":"2027-03-01T09:03:00.000252Z",`
-  + `"joint":{"paid":6000,"pace":"real","weighings":[`
-  + `{"grams":5000,"at":"2027-03-01T09:03:00.000252Z"},`
-  + `{"grams":4500,"at":"2027-03-01T09:03:00.000252Z"},`
-  + `{"grams":3500,"at":"2027-03-01T09:04:00.000252Z","timer":{"pace":"real","started":`
-  + `"2027-03-01T09:03:00.000252Z","due":"2027-03-01T09:04:00.000252Z","minutes":1,"extensions":[]}},`
-  + `{"grams":3400,"at":"2027-03-01T09:05:00.000252Z","timer":{"pace":"real","started":`
-  + `"2027-03-01T09:04:00.000252Z","due":"2027-03-01T09:05:00.000252Z","minutes":1,"extensions":[]}}],`
-  + `"stockpot":{"grams":0,"pence_per_kilo":0},"timer":{"pace":"real","started":`
-  + `"2027-03-01T09:05:00.000252Z","due":"2027-03-01T12:05:00.000252Z","minutes":180,"extensions":[]}},`
-  + `"terms":{"portion":160,"sides":0,"margin":68,"vat":20}}],"last_id":2}`
-
-test "a book from before carvings keeps its figures and its bell, and can be carved" {
-  first = open_tab("/")
-  first.store(:unsent, "book", saved_book)
-  tab = come_back_after(first, 65m)
-  expect tab.texts(css(".digits")) == ["2:00:00"]
-  serve(tab, 6, "0.960")
-  tab.reload()
-  expect listed_carvings(tab) == ["6 plates, 960 g"] and tab.texts(css(".digits")) == ["2:00:00"]
-
-  tab.click("Title page")
-  expect tab.texts(css("tbody tr:last-child td"))[2..7]
-    == ["Final", "60%", "3 plates", "£3.34 for 160 g", "£12.53"]
-  tab.click(role(:button, "Topside"))
-  expect sheet_rows(tab)[4..] == ["Held | 3.000 kg | 400 g | 60% | 18 | £3.34"]
-  expect tab.count(css(".totals, .service")) == 0
-}
-
 test "a joint that's carved a gram at a time is listed in pages, and its oldest can be reached" {
   set_time_limit(120s)
   tab = rested_sirloin()

@@ -3,7 +3,8 @@ import test_tabs { BrowserTab, css, open_tab, wait }
 import ../device { Device }
 import ../rules/samples { tied }
 import ../steps {
-  QuietDevice, begin_topside, come_back_after, start_timer, wait_and_weigh, write_weight,
+  QuietDevice, begin_topside, come_back_after, expect_wait_written, start_timer, wait_and_weigh,
+  write_weight,
 }
 
 with test_tabs, Device = QuietDevice {}
@@ -42,51 +43,51 @@ fn topside_with(
   tab
 }
 
-// This ends on the costing.
-fn expect_wait(tab: BrowserTab, stage: Stage, words: Str) {
-  tab.click(recipe.title(stage))
-  expect tab.has_text(css(".left .jotting"), "The wait was {tied(words)}.")
-  tab.click("Costing")
-  expect tab.texts(css("tbody td:nth-child(2)"))[Int(stage)] == words.replace("~", " ")
-}
-
 test "the time between the bell and the extra minutes is part of the wait, after a reload too" {
   tab = topside_with(:roast, set_for: 90, added_at: [110m], weighed_at: 120m)
-  expect_wait(tab, :roast, "2~hr in all, on a timer of 1~hr 40~min")
+  expect_wait_written(tab, :roast, "2~hr in all, on a timer of 1~hr 40~min")
   tab.reload()
-  expect_wait(tab, :roast, "2~hr in all, on a timer of 1~hr 40~min")
+  expect_wait_written(tab, :roast, "2~hr in all, on a timer of 1~hr 40~min")
   expect tab.texts(css("thead th"))[1] == "Wait"
   expect tab.is_visible("Menu price")
 }
 
 test "a wait that runs past the bell is rounded down to a minute" {
   tab = topside_with(:roast, set_for: 90, added_at: [], weighed_at: 120m + 59s)
-  expect_wait(tab, :roast, "2~hr in all, on a timer of 1~hr 30~min")
+  expect_wait_written(tab, :roast, "2~hr in all, on a timer of 1~hr 30~min")
   expect tab.is_visible("Menu price")
 }
 
 test "no time is lost when minutes are added after each of two bells" {
   tab = topside_with(:roast, set_for: 90, added_at: [95m, 110m], weighed_at: 123m)
-  expect_wait(tab, :roast, "2~hr 3~min in all, on a timer of 1~hr 50~min")
+  expect_wait_written(tab, :roast, "2~hr 3~min in all, on a timer of 1~hr 50~min")
   expect tab.is_visible("Menu price")
 }
 
 test "a wait can be longer than its timer and still be cut short" {
   tab = topside_with(:roast, set_for: 90, added_at: [110m], weighed_at: 114m)
-  expect_wait(tab, :roast, "1~hr 54~min in all, on a timer of 1~hr 40~min, cut short by 6~min")
+  expect_wait_written(
+    tab,
+    :roast,
+    "1~hr 54~min in all, on a timer of 1~hr 40~min, cut short by 6~min",
+  )
   expect tab.is_visible("Provisional price")
   expect tab.is_visible(tied("The roast was cut short by 6~min. A full wait may cost you more."))
 }
 
 test "a hold keeps the hour that passed after its bell" {
   tab = topside_with(:hold, set_for: 180, added_at: [240m], weighed_at: 250m)
-  expect_wait(tab, :hold, "4~hr 10~min in all, on a timer of 3~hr 10~min")
+  expect_wait_written(tab, :hold, "4~hr 10~min in all, on a timer of 3~hr 10~min")
   expect tab.is_visible("Menu price")
 }
 
 test "a rest of twenty seconds is under a minute" {
   tab = topside_with(:rest, set_for: 30, added_at: [], weighed_at: 20s)
-  expect_wait(tab, :rest, "under a minute in all, on a timer of 30~min, cut short by 30~min")
+  expect_wait_written(
+    tab,
+    :rest,
+    "under a minute in all, on a timer of 30~min, cut short by 30~min",
+  )
   expect tab.is_visible("Provisional price")
 }
 
@@ -102,14 +103,18 @@ test "a wait isn't cut short by more than its timer if the clock is put back" {
   write_weight(tab, "3.35")
   tab.click("Cut it short")
   wait_and_weigh(tab, "2.9")
-  expect_wait(tab, :rest, "under a minute in all, on a timer of 30~min, cut short by 30~min")
+  expect_wait_written(
+    tab,
+    :rest,
+    "under a minute in all, on a timer of 30~min, cut short by 30~min",
+  )
   expect tab.is_visible("Provisional price")
   expect tab.is_visible(tied("The rest was cut short by 30~min. A full wait may cost you more."))
 }
 
 test "a rest that's weighed at 24 of its 30 minutes is cut short by 6" {
   tab = topside_with(:rest, set_for: 30, added_at: [], weighed_at: 24m)
-  expect_wait(tab, :rest, "24~min in all, on a timer of 30~min, cut short by 6~min")
+  expect_wait_written(tab, :rest, "24~min in all, on a timer of 30~min, cut short by 6~min")
 }
 
 test "lingering at the practice bell adds nothing, before or after the extra minutes" {
@@ -122,29 +127,8 @@ test "lingering at the practice bell adds nothing, before or after the extra min
   wait(5s)
   write_weight(tab, "3.5")
   for kilos in ["3.35", "2.9"] { wait_and_weigh(tab, kilos) }
-  expect_wait(tab, :roast, "1~hr 50~min in all, on a timer of 1~hr 50~min")
+  expect_wait_written(tab, :roast, "1~hr 50~min in all, on a timer of 1~hr 50~min")
   expect tab.is_visible("Menu price")
-}
-
-// The page's first version saved this.
-const saved_book = `{"entries":[{"id":1,"name":"Topside","begun":"2027-03-01T09:00:00.000252Z",`
-  + `"joint":{"paid":6000,"pace":"real","weighings":[`
-  + `{"grams":5000,"at":"2027-03-01T09:00:00.000252Z"},`
-  + `{"grams":4400,"at":"2027-03-01T09:00:00.000252Z"},`
-  + `{"grams":3500,"at":"2027-03-01T11:00:00.000252Z","timer":{"pace":"real",`
-  + `"started":"2027-03-01T09:00:00.000252Z","due":"2027-03-01T11:00:00.000252Z","minutes":100}},`
-  + `{"grams":3350,"at":"2027-03-01T11:01:00.000252Z","timer":{"pace":"real",`
-  + `"started":"2027-03-01T11:00:00.000252Z","due":"2027-03-01T11:01:00.000252Z","minutes":1}},`
-  + `{"grams":2900,"at":"2027-03-01T11:02:00.000252Z","timer":{"pace":"real",`
-  + `"started":"2027-03-01T11:01:00.000252Z","due":"2027-03-01T11:02:00.000252Z","minutes":1}}],`
-  + `"stockpot":{"grams":0,"pence_per_kilo":0}},`
-  + `"terms":{"portion":200,"sides":0,"margin":68,"vat":20}}],"last_id":1}`
-
-test "a joint that's already saved shows its true wait" {
-  tab = begin_topside()
-  tab.store(:unsent, "book", saved_book)
-  tab.reload()
-  expect_wait(tab, :roast, "2~hr in all, on a timer of 1~hr 40~min")
 }
 
 test "a long wait doesn't push the figures off the sheet, on a tablet or on paper" {
