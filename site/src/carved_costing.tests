@@ -25,7 +25,8 @@ fn finished_rib() -> BrowserTab {
   tab
 }
 
-fn finished_sirloin() -> BrowserTab {
+// It has 15 plates served and 650 g left. Its menu price is £11.25.
+fn carved_sirloin() -> BrowserTab {
   tab = rested_sirloin()
   serve(tab, 6, "1.020")
   serve(tab, 9, "1.530")
@@ -73,7 +74,7 @@ test "a rib's bone goes down to the carving, and the servable meat sets the pric
 }
 
 test "after the last weighing, each change to a carving moves the figures and no other entry" {
-  tab = finished_sirloin()
+  tab = carved_sirloin()
   tab.click("Rest")
   tab.type("Weight once rested", "3.199")
   tab.click("Correct it")
@@ -127,7 +128,7 @@ test "a cupboard that took nothing from a carved joint is said to" {
 }
 
 test "a heavy hand is costed as if its average had been typed, and changes no other figure" {
-  tab = finished_sirloin()
+  tab = carved_sirloin()
   words = "15~plates went out, averaging 170~g. At that size, a portion costs £3.34."
   expect tab.is_visible(tied(words))
   expect tab.is_visible(tied("In all: 2.550~kg served, no waste and 650~g left."))
@@ -145,39 +146,4 @@ test "a light hand that sold out leaves nothing for the cook" {
     "In all: 3.150 kg served, no waste and nothing left.",
   ]
   expect tab.has_text(css(".loose-sheet .aside"), tied("That leaves 110~g over."))
-}
-
-// A4, less margins of 10 mm, is 718 by 1046 pixels. The portions give 60, 200 and 1000 plates,
-// which are the most that are drawn at each size.
-test "the wordiest costing prints on one A4 page, however many carvings it has" {
-  set_time_limit(120s)
-  tab = open_tab("/")
-  tab.click("Try the practice joint")
-  tab.click("Invoice")
-  tab.type("The joint", "Baron of beef ".repeat(5)[..60])
-  tab.type("Invoice price", "10000")
-  tab.click("Correct it")
-  tab.click("Weigh")
-  write_weight(tab, "50")
-  tab.type("For the stockpot", "8.125")
-  tab.type("Their worth", "102.50")
-  write_weight(tab, "41.650")
-  for kilos in ["33.320", "24.990", "2.330"] {
-    if kilos == "2.330" {
-      for _ in 0..6 { serve(tab, 7, "1.000") }
-      waste(tab, "8.330")
-    }
-
-    start_timer(tab, 1439)
-    write_weight(tab, kilos)
-    tab.click("Cut it short")
-  }
-
-  tab.resize(718, 1046)
-  tab.set_printing(true)
-  expect tab.is_visible(css(".totals")) and tab.is_visible(css(".service"))
-  for portion in [833, 250, 50] {
-    enter(tab, "One portion", "{portion}")
-    expect tab.bounding_box(css("main")).height <= 1046.0
-  }
 }

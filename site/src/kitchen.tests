@@ -210,19 +210,14 @@ test "a last weighing is refused if another tab carves while she's being asked" 
   expect tab.texts(css(".digits")) == ["3:00:00"]
 }
 
-fn set_tray(tab: BrowserTab, kilos: Str) {
-  tab.click("Invoice")
-  enter(tab, "Tray", kilos)
-  tab.click(css(".ribbon"))
-}
-
 test "a ticked weighing goes by the tray that another tab saved while she was being asked" {
   tab = trimmed_topside()
-  set_tray(tab, "0.800")
+  steps.correct_invoice(tab, tray: "0.800")
+  tab.click(css(".ribbon"))
   steps.start_timer(tab, 90)
   tab.click("In its tray")
   write_weight(tab, "4.300")
-  while_frozen(tab, other => set_tray(other, "0.900"))
+  while_frozen(tab, other => steps.correct_invoice(other, tray: "0.900"))
   tab.click("Cut it short")
   tab.click("Roast")
   expect tab.is_visible(tied("4.300~kg less 900~g of tray is 3.400~kg"))
@@ -231,18 +226,19 @@ test "a ticked weighing goes by the tray that another tab saved while she was be
 
 test "the reading that's offered goes by a tray that this tab had missed" {
   tab = rested_sirloin()
-  set_tray(tab, "0.800")
+  steps.correct_invoice(tab, tray: "0.800")
+  tab.click(css(".ribbon"))
   serve(tab, 21, "3.150")
   steps.start_timer(tab, 180)
   tab.click("In its tray")
-  while_frozen(tab, other => set_tray(other, "0.700"))
+  while_frozen(tab, other => steps.correct_invoice(other, tray: "0.700"))
   write_weight(tab, "1.000")
   expect tab.has_text(role(:alert), tied("fits is 250~g, which is 950~g with the tray."))
 }
 
 test "a form follows another tab's tick, so sending it doesn't undo that" {
   first = trimmed_topside()
-  set_tray(first, "0.800")
+  steps.correct_invoice(first, tray: "0.800")
   second = open_tab("/")
   second.click(css(".ribbon"))
   for tab in [first, second] { tab.click("Trim") }

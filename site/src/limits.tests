@@ -3,8 +3,8 @@ import test_tabs { BrowserTab, css, open_tab, role, wait }
 import ./device { Device }
 import ./rules/samples { tied }
 import ./steps {
-  QuietDevice, chapter, come_back_after, enter, finished_sirloin, rested_sirloin, serve,
-  start_timer, wait_and_weigh, write_weight,
+  QuietDevice, chapter, come_back_after, correct_invoice, enter, finished_sirloin, rested_sirloin,
+  serve, start_timer, wait_and_weigh, write_weight,
 }
 
 with test_tabs, Device = QuietDevice {}
@@ -49,8 +49,7 @@ test "an empty tray that's lighter than the invoice's is refused until the tray 
   tab = sold_out_with_a_guessed_tray()
   write_weight(tab, "0.800")
   expect tab.has_text(role(:alert), tied("The tray alone is 900~g"))
-  tab.click("Invoice")
-  enter(tab, "Tray", "0.800")
+  correct_invoice(tab, tray: "0.800")
   tab.click("Hold")
   expect tab.value("Weight at the end of service") == "0.800" and tab.is_checked("In its tray")
   expect tab.count(css(".query")) == 0
@@ -62,8 +61,7 @@ test "an empty tray that's lighter than the invoice's is refused until the tray 
 test "a guess that's typed for the empty tray becomes meat, until that weighing is corrected too" {
   tab = sold_out_with_a_guessed_tray()
   write_weight(tab, "0.900")
-  tab.click("Invoice")
-  enter(tab, "Tray", "0.800")
+  correct_invoice(tab, tray: "0.800")
   tab.click("Costing")
   expect tab.texts(css(".dish strong, .totals"))
     == ["£11.25", "In all: 3.150 kg served, no waste and 100 g left."]
@@ -107,8 +105,7 @@ test "a joint that was abandoned at its bell keeps the title until it's torn out
 test "the practice scale's trim is refused at a low price, until its worth is lowered too" {
   tab = open_tab("/")
   tab.click("Try the practice joint")
-  tab.click("Invoice")
-  enter(tab, "Invoice price", "10.00")
+  correct_invoice(tab, price: "10.00")
   tab.click("Weigh")
   for _ in 0..2 {
     for button in ["Copy the reading", "Write it down"] { tab.click(button) }

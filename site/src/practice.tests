@@ -1,7 +1,9 @@
 // A practice joint is never shown or printed as a real one, nor a real one as practice.
 import test_tabs { BrowserTab, css, open_tab, role, wait }
 import ./device { Device }
-import ./steps { QuietDevice, begin_topside, serve, start_timer, wait_and_weigh, write_weight }
+import ./steps {
+  QuietDevice, begin_topside, correct_invoice, serve, start_timer, wait_and_weigh, write_weight,
+}
 
 with test_tabs, Device = QuietDevice {}
 
@@ -16,14 +18,6 @@ fn begin_practice() -> BrowserTab {
   tab
 }
 
-fn correct_invoice(tab: BrowserTab, name: Str) {
-  tab.click("Invoice")
-  tab.type("The joint", name)
-  tab.type("Invoice price", "60.00")
-  tab.click("Correct it")
-  tab.click("Weigh")
-}
-
 fn listed_as(tab: BrowserTab, name: Str) -> Text {
   tab.click("Title page")
   state = tab.texts(css("tbody td"))[2]
@@ -34,7 +28,8 @@ fn listed_as(tab: BrowserTab, name: Str) -> Text {
 test "a renamed practice joint still says that it's practice, provisional or not" {
   is_cut_short = each(false, true)
   tab = begin_practice()
-  correct_invoice(tab, "Sunday sirloin")
+  correct_invoice(tab, name: "Sunday sirloin", price: "60.00")
+  tab.click("Weigh")
   for kilos in ["5.000", "4.500"] { write_weight(tab, kilos) }
   wait_and_weigh(tab, "3.500")
   if is_cut_short {
@@ -58,7 +53,8 @@ test "a renamed practice joint still says that it's practice, provisional or not
 
 test "a real joint that's named like the practice one is final" {
   tab = begin_topside()
-  correct_invoice(tab, "Practice topside")
+  correct_invoice(tab, name: "Practice topside", price: "60.00")
+  tab.click("Weigh")
   for kilos in ["5.000", "4.500"] { write_weight(tab, kilos) }
   expect listed_as(tab, "Practice topside") == "Under way"
   for kilos in ["3.500", "3.400", "3.000"] { wait_and_weigh(tab, kilos) }
@@ -106,7 +102,8 @@ test "at every stage, each page and printout says practice just if the joint is"
   set_time_limit(120s)
   is_practice = each(true, false)
   tab = if is_practice { begin_practice() } else { begin_topside() }
-  correct_invoice(tab, "Sirloin")
+  correct_invoice(tab, name: "Sirloin", price: "60.00")
+  tab.click("Weigh")
   for stage in 0..5 {
     if stage >= 2 { start_timer(tab, 900) }
     expect_everywhere(tab, is_practice)

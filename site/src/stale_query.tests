@@ -3,8 +3,8 @@ import test_tabs { BrowserTab, css, open_tab, role, wait }
 import ./device { Device }
 import ./rules/samples { tied }
 import ./steps {
-  QuietDevice, enter, open_carving, rested_sirloin, serve, sheet_rows, start_timer, strike_out,
-  waste, write_weight,
+  QuietDevice, correct_invoice, enter, open_carving, rested_sirloin, serve, sheet_rows, start_timer,
+  strike_out, waste, write_weight,
 }
 
 with test_tabs, Device = QuietDevice {}
@@ -81,15 +81,13 @@ fn Change.make(self, tab: BrowserTab) {
     :add => waste(tab, "0.050")
     :lighten => correct_carving(tab, "18 plates, 3.000 kg", "weight", "2.990")
     :count => correct_carving(tab, "18 plates, 3.000 kg", "plates", "17")
-    :rest => correct(tab, "Rest", "Weight once rested", "3.300")
-    :tray => correct(tab, "Invoice", "Tray", "0.750")
-    :price => correct(tab, "Invoice", "Invoice price", "70")
+    :rest => {
+      tab.click("Rest")
+      enter(tab, "Weight once rested", "3.300")
+    }
+    :tray => correct_invoice(tab, tray: "0.750")
+    :price => correct_invoice(tab, price: "70")
   }
-}
-
-fn correct(tab: BrowserTab, leaf: Str, label: Str, text: Str) {
-  tab.click(leaf)
-  enter(tab, label, text)
 }
 
 fn typed(tab: BrowserTab) -> List<Text> {
@@ -103,7 +101,7 @@ test "any form's query stays just while it's still the answer, whatever another 
   set_time_limit(120s)
   form = Form.all[each(0..Form.all.size)]
   other = rested_sirloin()
-  correct(other, "Invoice", "Tray", "0.800")
+  correct_invoice(other, tray: "0.800")
   other.click("Roast")
   other.click("In its tray")
   enter(other, "Weight out of the oven", "4.300")

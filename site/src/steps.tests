@@ -1,4 +1,7 @@
-// The steps that the page tests share. They enter the same joint as rules/samples.tests.
+// The steps that the page tests share, and the three joints that they start from:
+// - The topside is `joint_after` in rules/samples.tests, with its stockpot, at 200 g a portion.
+// - The sirloin has no stockpot, and is at 160 g a portion.
+// - The practice joint is the page's own, but is given the topside's first two weights.
 import test_tabs { BrowserTab, css, open_tab, wait }
 import ./device { Device }
 import ./pages/recipe
@@ -71,7 +74,7 @@ pub fn finished_topside() -> BrowserTab {
   tab
 }
 
-// The joint of the carving tests, which has no stockpot. At 160 g, it gives 21 plates at £2.86.
+// So far it gives 21 plates at £2.86.
 pub fn rested_sirloin() -> BrowserTab {
   tab = open_tab("/")
   tab.type("The joint", "Sirloin")
@@ -138,6 +141,7 @@ pub fn enter(tab: BrowserTab, label: Str, text: Str) {
 }
 
 pub fn chapter(tab: BrowserTab) -> Text { tab.texts(css(".chapter")).join(", ") }
+pub fn menu_price(tab: BrowserTab) -> Text { tab.texts(css(".dish strong")).join("") }
 pub fn countdown(tab: BrowserTab) -> Text { tab.texts(css(".digits, .state")).join(" ") }
 
 // The wait is on its own page and on the sheet. This ends on the costing.

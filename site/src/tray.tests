@@ -3,7 +3,8 @@ import test_tabs { BrowserTab, css, open_tab, role, wait }
 import ./device { Device }
 import ./rules/samples { tied }
 import ./steps {
-  QuietDevice, chapter, enter, waste, serve, sheet_rows, start_timer, wait_and_weigh, write_weight,
+  QuietDevice, chapter, correct_invoice, enter, menu_price, serve, sheet_rows, start_timer,
+  wait_and_weigh, waste, write_weight,
 }
 
 with test_tabs, Device = QuietDevice {}
@@ -15,12 +16,6 @@ fn begin_sirloin(tray: Str) -> BrowserTab {
   tab.type("Tray", tray)
   tab.click("Begin the test")
   tab
-}
-
-fn correct_tray(tab: BrowserTab, kilos: Str) {
-  tab.click("Invoice")
-  tab.type("Tray", kilos)
-  tab.click("Correct it")
 }
 
 fn trimmed_sirloin(tray: Str) -> BrowserTab {
@@ -91,7 +86,7 @@ test "the costing is the same whichever weighings were in the tray" {
 test "each ticked weighing follows a tray that's corrected after the costing" {
   tab = finished_in_tray()
   before = costing(tab)
-  correct_tray(tab, "0.900")
+  correct_invoice(tab, tray: "0.900")
   tab.click("Costing")
   expect sheet_rows(tab) == [
     "Delivered | 5.000 kg | — | 100% | 31 | £1.94",
@@ -105,7 +100,7 @@ test "each ticked weighing follows a tray that's corrected after the costing" {
   expect tab.has_text(css(".tray-weight"), tied("tray of 900~g."))
   expect_roast_in_tray(tab, "4.300~kg less 900~g of tray is 3.400~kg")
 
-  correct_tray(tab, "0.800")
+  correct_invoice(tab, tray: "0.800")
   expect costing(tab) == before
 }
 
@@ -121,7 +116,7 @@ test "a tray that's added late changes nothing until a weighing is ticked" {
   write_weight(tab, "4.300")
   start_timer(tab, 30)
   for typed in ["tin", "-1", "10.001", "0.800"] {
-    correct_tray(tab, typed)
+    correct_invoice(tab, tray: typed)
     expect tab.count(css(".query")) == if typed == "0.800" { 0 } else { 1 }
     expect tab.texts(css(".ticket strong, .served strong")) == ["£2.31", "26"]
   }
@@ -203,10 +198,7 @@ test "a tray that doesn't fit her readings is queried, and the whole invoice sta
     ("1.201", "from 2.999~kg to 3.000~kg on the Hold page, and a joint can’t gain."),
     ("4.300", "The scale showed only 4.300~kg on the Roast page, tray and all."),
   ] {
-    tab.click("Invoice")
-    tab.type("The joint", "Rib")
-    tab.type("Invoice price", "70")
-    correct_tray(tab, kilos)
+    correct_invoice(tab, name: "Rib", price: "70", tray: kilos)
     expect tab.has_text(css(".field:has(#tray) .query"), tied(words))
     expect tab.stored(:unsent, "book") == before
   }
@@ -215,35 +207,31 @@ test "a tray that doesn't fit her readings is queried, and the whole invoice sta
 test "ticks outlast a cleared tray, even through a correction" {
   tab = finished_in_tray()
   before = costing(tab)
-  correct_tray(tab, "")
+  correct_invoice(tab, tray: "")
   tab.reload()
   expect tab.texts(css(".dish strong, .tray-weight")) == ["£9.79"]
   tab.click("Roast")
   expect tab.value("Weight out of the oven") == "4.300" and tab.is_checked("In its tray")
   expect tab.is_visible("The invoice has no tray, so a tick takes nothing off.")
   tab.click("Correct it")
-  correct_tray(tab, "0.800")
+  correct_invoice(tab, tray: "0.800")
   expect costing(tab) == before
-}
-
-fn price(tab: BrowserTab) -> Text {
-  tab.click("Costing")
-  tab.texts(css(".dish strong")).join("")
 }
 
 test "a tray that was cleared can be put back, once the later weighings are ticked" {
   is_ticked_at_once = each(false, true)
   tab = trimmed_sirloin("0.800")
   wait_and_weigh_in_tray(tab, "4.300")
-  correct_tray(tab, "")
+  correct_invoice(tab, tray: "")
   tab.click("Rest")
   for kilos in ["4.200", "3.800"] {
     if is_ticked_at_once { wait_and_weigh_in_tray(tab, kilos) } else { wait_and_weigh(tab, kilos) }
   }
 
-  expect price(tab) == "£9.79"
+  tab.click("Costing")
+  expect menu_price(tab) == "£9.79"
   if not is_ticked_at_once {
-    correct_tray(tab, "0.800")
+    correct_invoice(tab, tray: "0.800")
     expect tab.has_text(role(:alert), "Check your readings and ticks.")
     for leaf in ["Rest", "Hold"] {
       tab.click(leaf)
@@ -251,16 +239,18 @@ test "a tray that was cleared can be put back, once the later weighings are tick
       tab.click("Correct it")
     }
 
-    expect price(tab) == "£9.79"
+    tab.click("Costing")
+    expect menu_price(tab) == "£9.79"
   }
 
-  correct_tray(tab, "0.800")
-  expect price(tab) == "£12.53"
+  correct_invoice(tab, tray: "0.800")
+  tab.click("Costing")
+  expect menu_price(tab) == "£12.53"
 }
 
 test "ticks can be taken off while there's no tray, so it doesn't come off twice" {
   tab = finished_in_tray()
-  correct_tray(tab, "")
+  correct_invoice(tab, tray: "")
   if each(false, true) { tab.reload() }
   for (leaf, kilos) in [("Hold", "3.000"), ("Rest", "3.400"), ("Roast", "3.500")] {
     tab.click(leaf)
@@ -270,14 +260,16 @@ test "ticks can be taken off while there's no tray, so it doesn't come off twice
     tab.click("Correct it")
   }
 
-  expect price(tab) == "£12.53"
+  tab.click("Costing")
+  expect menu_price(tab) == "£12.53"
   for leaf in ["Weigh", "Trim", "Roast", "Rest", "Hold"] {
     tab.click(leaf)
     expect count_ticks(tab) == 0
   }
 
-  correct_tray(tab, "0.800")
-  expect price(tab) == "£12.53"
+  correct_invoice(tab, tray: "0.800")
+  tab.click("Costing")
+  expect menu_price(tab) == "£12.53"
 }
 
 test "a half-filled page keeps its tick, which counts only if it's on the page when it's sent" {
@@ -286,10 +278,10 @@ test "a half-filled page keeps its tick, which counts only if it's on the page w
   tab.click("In its tray")
   tab.type("Weight as delivered", "5.800")
   tab.reload()
-  correct_tray(tab, tray)
+  correct_invoice(tab, tray: tray)
   tab.click("Weigh")
   tab.click("Write it down")
-  correct_tray(tab, "0.900")
+  correct_invoice(tab, tray: "0.900")
   expect tab.is_visible(tied(meat))
 }
 
@@ -300,7 +292,7 @@ test "the heaviest joint can be weighed in the heaviest tray" {
   tab.click("In its tray")
   tab.click("Write it down")
   expect tab.is_visible(tied("50.000~kg of meat"))
-  correct_tray(tab, "9.999")
+  correct_invoice(tab, tray: "9.999")
   expect tab.has_text(role(:alert), tied("over 50~kg on the Weigh page."))
   tab.click("Weigh")
   expect tab.is_visible(tied("60.000~kg less 10.000~kg of tray is 50.000~kg"))
@@ -309,40 +301,6 @@ test "the heaviest joint can be weighed in the heaviest tray" {
 test "the method mentions the tick, before there's a tray too" {
   tab = begin_sirloin(each("", "0.800"))
   expect tab.has_text(css(".method"), "tick “In its tray”")
-}
-
-// A4, less margins of 10 mm, is 718 by 1046 pixels. The portions give 60, 200 and 1000 plates,
-// which are the most that are drawn at each size.
-test "the wordiest costing with a tray prints on one A4 page" {
-  set_time_limit(120s)
-  tab = open_tab("/")
-  tab.type("The joint", "Baron of beef ".repeat(5)[..60])
-  tab.type("Invoice price", "10000")
-  tab.type("Tray", "10")
-  tab.click("Begin the test")
-  tab.click("In its tray")
-  write_weight(tab, "60")
-  tab.type("For the stockpot", "8.125")
-  tab.type("Their worth", "102.50")
-  write_weight(tab, "41.650")
-  for kilos in ["33.320", "24.990", "2.330"] {
-    if kilos == "2.330" {
-      serve(tab, 42, "6.000")
-      waste(tab, "8.330")
-    }
-
-    start_timer(tab, 1439)
-    write_weight(tab, kilos)
-    tab.click("Cut it short")
-  }
-
-  tab.resize(718, 1046)
-  tab.set_printing(true)
-  expect [".tray-weight", ".totals", ".service"].all(it => tab.is_visible(css(it)))
-  for portion in [833, 250, 50] {
-    enter(tab, "One portion", "{portion}")
-    expect tab.bounding_box(css("main")).height <= 1046.0
-  }
 }
 
 test "the practice joint offers neither a tray nor a tick" {
@@ -368,7 +326,7 @@ test "the tray is saved with the invoice, and can be corrected or cleared" {
     tab.reload()
     tab.click("Invoice")
     expect tab.value("Tray") == saved
-    correct_tray(tab, typed)
+    correct_invoice(tab, tray: typed)
     expect tab.value("Tray") == shown
     saved = shown
   }

@@ -2,7 +2,7 @@
 import test_tabs { BrowserTab, css, open_tab, role }
 import ./device { Device }
 import ./steps {
-  QuietDevice, begin_topside, enter, finished_sirloin, finished_topside, rested_sirloin,
+  QuietDevice, begin_topside, enter, finished_sirloin, finished_topside, menu_price, rested_sirloin,
   start_timer,
 }
 
@@ -12,7 +12,6 @@ const not_yet = "This isn’t corrected yet."
 
 fn says_not_yet(tab: BrowserTab) -> Bool { tab.is_visible(css("footer *", text: not_yet)) }
 fn says_dropped(tab: BrowserTab) -> Bool { tab.is_visible(css(".toast", showing: "was dropped")) }
-fn price(tab: BrowserTab) -> Text { tab.texts(css(".dish strong")).join("") }
 
 test "a tick that isn't sent is marked, and she's told when it's dropped" {
   tab = finished_sirloin()
@@ -26,12 +25,12 @@ test "a tick that isn't sent is marked, and she's told when it's dropped" {
 
   tab.click(css(".ribbon", showing: "Back to your place"))
   expect tab.has_text(css(".toasts"), "Your correction on the Hold page was dropped")
-  expect price(tab) == "£12.53"
+  expect menu_price(tab) == "£12.53"
 
   for target in ["Hold", "In its tray", "Correct it"] { tab.click(target) }
   expect not says_not_yet(tab) and not says_dropped(tab)
   tab.click("Costing")
-  expect price(tab) == "£17.33" and not says_dropped(tab)
+  expect menu_price(tab) == "£17.33" and not says_dropped(tab)
 }
 
 test "an invoice price that isn't sent is marked, and she's told when it's dropped" {
@@ -43,7 +42,7 @@ test "an invoice price that isn't sent is marked, and she's told when it's dropp
   if is_sent { tab.click("Correct it") }
   expect says_not_yet(tab) == not is_sent
   tab.click("Costing")
-  expect (price(tab), says_dropped(tab))
+  expect (menu_price(tab), says_dropped(tab))
     == if is_sent { ("£14.59", false) } else { ("£12.53", true) }
 }
 

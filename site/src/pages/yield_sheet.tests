@@ -1,7 +1,10 @@
-import test_tabs { css, wait }
+import test_tabs { css, open_tab, wait }
 import ../device { Device }
 import ../rules/samples { tied }
-import ../steps { QuietDevice, start_timer, trimmed_topside, wait_and_weigh, write_weight }
+import ../steps {
+  QuietDevice, correct_invoice, enter, serve, start_timer, trimmed_topside, wait_and_weigh, waste,
+  write_weight,
+}
 
 with test_tabs, Device = QuietDevice {}
 
@@ -32,4 +35,50 @@ test "the sheet has every stage, with waits that were full, long and short" {
     css(".left .jotting"),
     tied("The wait was 3~min in all, on a timer of 1~min."),
   )
+}
+
+// A4, less margins of 10 mm, is 718 by 1046 pixels. The portions give 60, 200 and 1000 plates,
+// which are the most that are drawn at each size.
+test "the wordiest costing prints on one A4 page, with a tray's line or the practice joint's" {
+  set_time_limit(120s)
+  has_tray = each(false, true)
+  name = "Baron of beef ".repeat(5)[..60]
+  tab = open_tab("/")
+  if has_tray {
+    tab.type("The joint", name)
+    tab.type("Invoice price", "10000")
+    tab.type("Tray", "10")
+    tab.click("Begin the test")
+    tab.click("In its tray")
+    write_weight(tab, "60")
+  } else {
+    tab.click("Try the practice joint")
+    correct_invoice(tab, name: name, price: "10000")
+    tab.click("Weigh")
+    write_weight(tab, "50")
+  }
+
+  tab.type("For the stockpot", "8.125")
+  tab.type("Their worth", "102.50")
+  write_weight(tab, "41.650")
+  for kilos in ["33.320", "24.990", "2.330"] {
+    if kilos == "2.330" {
+      // However many carvings there are, the sheet gives only their totals.
+      for _ in 0..6 { serve(tab, 7, "1.000") }
+      waste(tab, "8.330")
+    }
+
+    start_timer(tab, 1439)
+    write_weight(tab, kilos)
+    tab.click("Cut it short")
+  }
+
+  tab.resize(718, 1046)
+  tab.set_printing(true)
+  expect tab.is_visible(css(".totals")) and tab.is_visible(css(".service"))
+  expect tab.is_visible(css(".tray-weight")) == has_tray
+  for portion in [833, 250, 50] {
+    enter(tab, "One portion", "{portion}")
+    expect tab.bounding_box(css("main")).height <= 1046.0
+  }
 }
