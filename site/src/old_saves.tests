@@ -140,3 +140,22 @@ test "an invoice that was half filled before there were trays is kept" {
   tab.reload()
   expect ["The joint", "Invoice price", "Tray"].map(it => tab.value(it)) == ["Rib", "120", ""]
 }
+
+test "a stage and a carving that were half filled are found under the keys that they had" {
+  tab = open_tab("/")
+  tab.store(:unsent, "book", book_before_carvings)
+  tab.store(
+    :session,
+    "draft/2/2027-03-01T09:03:00.000252Z/4",
+    `{"weight":"2.5","is_in_tray":false,"kept":"","worth":"","minutes":"180"}`,
+  )
+  tab.store(
+    :session,
+    "carving/2/2027-03-01T09:03:00.000252Z",
+    `{"is_waste":true,"plates":"","weight":"0.2"}`,
+  )
+  tab.reload()
+  tab.click(css(".ribbon"))
+  expect tab.value("Weight at the end of service") == "2.5"
+  expect tab.value("Weight of the waste") == "0.2"
+}
