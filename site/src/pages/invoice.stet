@@ -8,6 +8,7 @@ import ../rules/measures {
 }
 import ../rules/pricing { Terms }
 import ./correction { NotYetCorrected, correction }
+import ./kept_drafts { invoice_key, kept_draft }
 import ./querying { Refused, querying }
 
 data Invoice { name: Text, paid: Price, portion: Portion, tray: Tray }
@@ -53,22 +54,19 @@ fn InvoiceDraft.read(self) -> Invoice {
   }
 }
 
-// What's typed is kept in the tab's storage until its test begins.
+// This empties the kept draft once its test begins, as its form is then gone and can't. Since it's
+// given the key as a constant, `stet check` also refuses any change to that key.
+live next_invoice = storage.slot(invoice_key, blank, area: :session, shows_notice: false)
+
 pub view NewInvoice() {
-  live kept = storage.slot("new-invoice", blank, area: :session, shows_notice: false)
-  var typed = @kept.value
+  var typed = blank
+  live _kept = kept_draft(invoice_key, @typed, on.restore: @typed = value)
   live form = querying()
-
-  task keep_typed {
-    restart on @typed
-
-    @kept.set(@typed)
-  }
 
   fn begin() {
     invoice = @typed.read()
     kitchen.begin(invoice.name, invoice.paid, invoice.portion, invoice.tray)
-    @kept.set(blank)
+    @next_invoice.set(blank)
   }
 
   <InvoiceForm

@@ -1,15 +1,15 @@
 // The book, open at one joint.
-import storage
 import widgets/tabs
 import ../kitchen
 import ../rules/book { Entry }
 import ../rules/joint { Stage }
 import ../rules/outcome { Outcome }
-import ./draft { Draft }
 import ./figure { Figure }
 import ./invoice { InvoiceDraft, InvoicePage }
+import ./kept_drafts { kept_draft, stage_key }
 import ./reminders { Ribbon }
 import ./stage { StagePage }
+import ./stage_draft { StageDraft }
 import ./verdict { CostingPage }
 import ./yield_sheet { YieldSheet }
 import ./recipe
@@ -26,28 +26,15 @@ fn Leaf.title(self) -> Text {
   }
 }
 
-// A book that couldn't be read starts its ids again, so the id alone won't do.
-fn draft_key(entry: Entry) -> Text {
-  "draft/{entry.id}/{entry.begun}/{entry.joint.weighings.size}"
-}
-
-// This has to be given a new key at each stage. What's typed for the stage is kept in the tab's
-// storage, so that it's still there when she comes back from another page or joint.
+// This has to be given a new key at each stage.
 pub view Spread(entry: Entry) {
   live latest = entry.joint.stage().map(it => Leaf.stage(it)) else Leaf.costing
   live unreached =
     List.filled_by(leaves.size, i => i).filter(i => i > entry.joint.weighings.size + 1)
   live outcome = Outcome.of(entry.joint, entry.terms)
   var shown = @latest
-  live kept =
-    storage.slot(draft_key(entry), Draft.fresh(entry.joint), area: :session, shows_notice: false)
-  var typed = @kept.value
-
-  task keep_typed {
-    restart on @typed
-
-    @kept.set(@typed)
-  }
+  var typed = StageDraft.fresh(entry.joint)
+  live _kept = kept_draft(stage_key(entry), @typed, on.restore: @typed = value)
 
   <header id="running-head" class="running-head" on.mount={Window.scroll_into_view("running-head")}>
     <tabs.Tabs

@@ -1,5 +1,4 @@
 import locale
-import storage
 import ../kitchen
 import ../parts/practice_scale { PracticeScale }
 import ../rules/book { Entry }
@@ -7,28 +6,16 @@ import ../rules/joint { Reading, Stage, Weighing }
 import ../rules/practice
 import ./carving_form { CarvingDraft }
 import ./carvings { Carvings }
-import ./draft { Draft }
+import ./kept_drafts { carving_key, kept_draft }
 import ./recipe
+import ./stage_draft { StageDraft }
 import ./waiting { Countdown, TimerForm }
 import ./weighing { WeighingForm }
 
-pub view StagePage(entry: Entry, stage: Stage, edit typed: Draft) {
+pub view StagePage(entry: Entry, stage: Stage, edit typed: StageDraft) {
   live needs_timer = entry.joint.stage() == stage and stage.has_wait() and entry.joint.timer is none
-
-  // A new carving is kept in the tab's storage until it's added.
-  live kept = storage.slot(
-    "carving/{entry.id}/{entry.begun}",
-    CarvingDraft {},
-    area: :session,
-    shows_notice: false,
-  )
-  var carving = @kept.value
-
-  task keep_carving {
-    restart on @carving
-
-    @kept.set(@carving)
-  }
+  var carving = CarvingDraft {}
+  live _kept = kept_draft(carving_key(entry), @carving, on.restore: @carving = value)
 
   <header>
     <p class="kicker">"The {recipe.ordinal(stage)} weighing"</p>
@@ -48,7 +35,7 @@ pub view StagePage(entry: Entry, stage: Stage, edit typed: Draft) {
   } else if not @needs_timer {
     if entry.joint.pace == :practice
         and practice.scale_reading(entry.joint, kitchen.now) is some(shown) {
-      <PracticeScale reading={shown} on.use={@typed = Draft.of(shown)}/>
+      <PracticeScale reading={shown} on.use={@typed = StageDraft.of(shown)}/>
     }
     <WeighingForm
       entry={entry}
@@ -61,7 +48,7 @@ pub view StagePage(entry: Entry, stage: Stage, edit typed: Draft) {
 }
 
 view FinishedStage(entry: Entry, entered: Reading, weighed: Weighing) {
-  var typed = Draft.of(entered)
+  var typed = StageDraft.of(entered)
 
   <p class="jotting">
     "Weighed at {locale.moment_time(weighed.at)}."

@@ -5,9 +5,9 @@ import ../rules/book { Entry }
 import ../rules/joint { Joint, Reading, Stage, StillWaiting }
 import ../rules/measures { duration_text, plain_kilos, read_scale, weight_text }
 import ./correction { NotYetCorrected, correction }
-import ./draft { Draft }
 import ./querying { Refused, querying }
 import ./recipe
+import ./stage_draft { StageDraft }
 
 const unadded_query = Query {
   field: "weight",
@@ -18,7 +18,7 @@ const unadded_query = Query {
 pub view WeighingForm(
   entry: Entry,
   stage: Stage,
-  edit typed: Draft,
+  edit typed: StageDraft,
   has_unadded_carving: Bool = false,
 ) {
   live is_over = entry.joint.weighing(stage) is not none
@@ -67,7 +67,7 @@ fn record(id: Int, reading: Reading) {
   }
 }
 
-view WeighingFields(joint: Joint, stage: Stage, edit typed: Draft, query: Query?) {
+view WeighingFields(joint: Joint, stage: Stage, edit typed: StageDraft, query: Query?) {
   live if_sold_out = if @typed.is_in_tray and joint.tray > 0 {
     "Weigh the empty tray"
   } else {
