@@ -26,7 +26,7 @@ pub view Carvings(entry: Entry, edit typed: CarvingDraft) {
     }
   </section>
   if entry.joint.carvings.first_where(it => it.id == @opened) is some(carving) {
-    <Correction key={carving} entry={entry} carving={carving} on.close={@opened = none}/>
+    <CarvingDialog key={carving} entry={entry} carving={carving} on.close={@opened = none}/>
   }
 }
 
@@ -96,8 +96,8 @@ view CarvingList(entry: Entry, on.open: Int) {
   if @table.page_count > 1 { <data_table.Footer table={@table}/> }
 }
 
-// This has to be given a new key whenever the carving changes.
-view Correction(entry: Entry, carving: Carving, on.close) {
+// Corrects a carving or strikes it out. It has to be given a new key whenever the carving changes.
+view CarvingDialog(entry: Entry, carving: Carving, on.close) {
   var typed = CarvingDraft.of(carving.cut)
   live form = querying()
 

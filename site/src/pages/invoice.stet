@@ -7,9 +7,9 @@ import ../rules/measures {
   Portion, Price, Tray, plain_kilos, plain_pounds, read_portion, read_price, read_tray, tie,
 }
 import ../rules/pricing { Terms }
-import ./correction { NotYetCorrected, correction }
 import ./kept_drafts { invoice_key, kept_draft }
 import ./querying { Refused, querying }
+import ./unsent { NotYetCorrected, unsent_correction }
 
 data Invoice { name: Text, paid: Price, portion: Portion, tray: Tray }
 
@@ -81,7 +81,7 @@ pub view NewInvoice() {
 pub view InvoicePage(entry: Entry) {
   var typed = InvoiceDraft.of(entry)
   live differs = (@typed.read() != InvoiceDraft.of(entry).read()) catch _ { true }
-  live pending = correction("Invoice", @differs)
+  live correction = unsent_correction("Invoice", @differs)
   live form = querying()
 
   fn correct() {
@@ -91,7 +91,7 @@ pub view InvoicePage(entry: Entry) {
       fail Refused { attempt: :invoice(paid, tray), refusal, field, takes_focus: false }
     }
 
-    @pending.confirm()
+    @correction.mark_sent()
   }
 
   <header>

@@ -4,10 +4,10 @@ import ../parts/field { Field, Query }
 import ../rules/book { Entry }
 import ../rules/joint { Joint, Reading, Stage, StillWaiting }
 import ../rules/measures { duration_text, plain_kilos, read_scale, weight_text }
-import ./correction { NotYetCorrected, correction }
 import ./querying { Refused, querying }
 import ./recipe
 import ./stage_draft { StageDraft }
+import ./unsent { NotYetCorrected, unsent_correction }
 
 const unadded_query = Query {
   field: "weight",
@@ -23,7 +23,7 @@ pub view WeighingForm(
 ) {
   live is_over = entry.joint.weighing(stage) is not none
   live differs = @typed.differs(entry.joint, stage)
-  live pending = correction(recipe.title(stage), @differs)
+  live correction = unsent_correction(recipe.title(stage), @differs)
 
   // That carving's meat would be put down to the cupboard.
   live form = querying(hold_up: if has_unadded_carving { unadded_query } else { none })
@@ -31,7 +31,7 @@ pub view WeighingForm(
   fn save(reading: Reading) {
     if not @is_over { return await record(entry.id, reading) }
     kitchen.correct(entry.id, reading)
-    @pending.confirm()
+    @correction.mark_sent()
   }
 
   fn enter() {

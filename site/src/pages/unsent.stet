@@ -1,4 +1,5 @@
-// A correction counts only once it's sent. Until then she's reminded, and told if it's dropped.
+// A correction to a weighing or the invoice counts only once it's sent. Until then she's reminded,
+// and she's told if it's dropped.
 import widgets/toasts
 
 // The title of the page whose correction has just been dropped.
@@ -17,7 +18,9 @@ task tell_of_dropped {
 }
 
 // This goes by its form's leaving the screen, so it covers every way of turning the page.
-pub helper correction(page: Str, differs: Bool) {
+pub helper unsent_correction(page: Str, differs: Bool) {
+  // This follows `differs`, but for one moment. A correction that's taken replaces its form at
+  // once, so `differs` is still true as that form goes, and it would seem to have been dropped.
   var is_unsent = false
 
   task follow_form {
@@ -29,12 +32,13 @@ pub helper correction(page: Str, differs: Bool) {
     if differs { @dropped_from = none }
   }
 
+  // `on_exit` runs when the task ends, so this waits for ever. Only the form's going can stop it.
   task notice_drop {
     _notice = on_exit(() => if @is_unsent { @dropped_from = page })
     await until false
   }
 
-  pub fn confirm() {
+  pub fn mark_sent() {
     @is_unsent = false
     toasts.show("Corrected.", kind: :success)
   }
