@@ -157,17 +157,19 @@ spec fn Joint.has_room_for_carvings(self, stage: Stage, grams: Int) -> Bool {
 fn Joint.objection_to_rested(self, rested: Int, left: Int?) -> Refusal? {
   if @carvings.is_empty() { return none }
 
-  accounted = @served_grams() + @waste_grams() + (left else 0)
-  least = max(accounted, @waste_grams() + 1)
+  waste = @waste_grams()
+  accounted = @served_grams() + waste + (left else 0)
+  least = max(accounted, waste + 1)
   if rested < accounted { return :more_than_rested(:at_least(least)) }
   if rested < least { return :no_meat(:at_least(least)) }
   none
 }
 
 fn Joint.objection_to_left(self, rested: Int, left: Int) -> Refusal? {
-  if left + @served_grams() == 0 { return :no_meat(:at_least(1)) }
+  served = @served_grams()
+  if left + served == 0 { return :no_meat(:at_least(1)) }
   if @carvings.is_empty() { return none }
 
-  room = rested - @served_grams() - @waste_grams()
+  room = rested - served - @waste_grams()
   if left > room { :more_than_rested(:at_most(room)) } else { none }
 }
