@@ -1,7 +1,36 @@
-import test_tabs { css, open_tab, role }
+import test_tabs { css, open_tab, role, wait }
 import ./steps { QuietDevice }
 
 with test_tabs, Device = QuietDevice {}
+
+// This spells out each step, so that it can be read beside README.md.
+test "README.md's example runs as it's shown" {
+  tab = open_tab("/")
+  tab.type("The joint", "Sirloin")
+  tab.type("Invoice price", "60.00")
+  tab.click("Begin the test")
+  tab.type("Weight as delivered", "5.000")
+  tab.click("Write it down")
+  expect tab.texts(css(".ticket > *")) == ["A 160 g portion", "£1.94", "Delivered"]
+  tab.type("Weight once trimmed", "4.500")
+  tab.click("Write it down")
+  for (label, kilos) in [
+    ("Weight out of the oven", "3.500"),
+    ("Weight once rested", "3.400"),
+    ("Weight at the end of service", "3.000"),
+  ] {
+    tab.type("Set the timer for", "1")
+    tab.click("Start the timer")
+    wait(1m)
+    tab.type(label, kilos)
+    tab.click("Write it down")
+  }
+
+  expect tab.texts(css(".served p, .headline"))
+    == ["The warming cupboard alone cost you 3 plates.", "To serve 18"]
+  expect tab.texts(css(".dish > *")) == ["Menu price", "£12.53"]
+  expect tab.is_visible("The least that makes 68% on a plate costing £3.34, after 20% VAT.")
+}
 
 test "a test begins with the invoice, and is still open after a reload" {
   tab = open_tab("/")
